@@ -1,0 +1,21 @@
+# Notes
+
+## Open questions about the spec
+- **What becomes of a loop that's made of wires alone?** A patch may wire an input straight to an
+  output, and that output may be wired back to the input. The spec makes that a loop, but once it's
+  flattened, no box is left to hold it. Flattening leaves one built-in `(junction)` there, wired to
+  itself, so that the answer doesn't change.
+- **Does a port reach itself?** Here it does only if it's on a loop.
+- **Do two wires between the same ports differ from one?** Here they don't. So if two ways through
+  an instance join the same ports, flattening leaves one wire, which matters if wires add signals.
+
+## Rules that must always hold
+1. Whatever I ask about what reaches what, at any depth, I get the answer that the fully flattened
+   graph would give.
+2. A wire is called a loop exactly when a signal can come back to it. One from a box's output to its
+   own input is a loop only if that input really reaches that output.
+3. If I wrap a selection and flatten it again, I get the same boxes and the same wires back.
+4. Wrapping or flattening never connects or disconnects anything, and never adds or hides a loop.
+5. Asking a question never expands my instances, however many there would be.
+6. A change that's refused leaves my library as it was, and one that's accepted leaves no stale
+   answer, no dangling wire and no definition inside itself.
