@@ -1,0 +1,101 @@
+// A definition that has been checked, with its ports numbered as the nodes of a graph.
+//
+// The definition's own inputs come first, and then its own outputs. Each instance follows with its
+// ports in that same order, so port n of an instance is node `first_node + n` in the patch around
+// it and node n in its own definition.
+import ./definitions { Definition, End, Instance, Link, Patch, Side, Wire }
+import ./problems { Problem }
+
+// All that a patch needs to know about a definition that it uses.
+pub data Interface { inputs: Set<Text>, outputs: Set<Text> }
+
+pub data Placement { definition: Text, interface: Frozen<Interface>, first_node: Size }
+
+pub data Layout {
+  definition: Definition,
+  interface: Frozen<Interface>,
+  placements: Map<Text, Placement>,
+}
+
+pub fn Interface.port_count(self) -> Size { @inputs.size + @outputs.size }
+
+pub fn Interface.number_of(self, side: Side, name: Str) -> Size? {
+  match side {
+    :input => try @inputs.position(name)
+    :output => @inputs.size + (try @outputs.position(name))
+  }
+}
+
+// Checks a definition. `interface_of` looks up the definitions that it uses.
+pub fn Layout.of(take definition: Definition, interface_of: fn(Str) -> Frozen<Interface>?) -> Layout
+    fails Problem {
+  name = copy definition.name
+  interface = Interface {
+    inputs: distinct_ports(name, :input, definition.inputs),
+    outputs: distinct_ports(name, :output, definition.outputs),
+  }
+
+  var numbering = Numbering { name, interface, node_count: interface.port_count() }
+  match edit definition.body {
+    :primitive(links) => for link in links { _ = numbering.edge_of_link(link) }
+    :patch(patch) => {
+      for instance in patch.instances {
+        used = interface_of(instance.definition) else fail :unknown_definition(instance.definition)
+        numbering.place(instance, used)
+      }
+
+      patch.wires = Set.of(patch.wires).into_list()
+      for wire in patch.wires { _ = numbering.edge_of_wire(wire) }
+    }
+  }
+
+  Layout { definition, interface: Frozen.of(numbering.interface), placements: numbering.placements }
+}
+
+fn distinct_ports(owner: Str, side: Side, names: [Text]) -> Set<Text> fails Problem {
+  var ports = Set<Text>()
+  for name in names {
+    if not ports.add(name) { fail :duplicate_port(owner, side, name) }
+  }
+
+  ports
+}
+
+// The nodes of the definition that's being checked.
+type Numbering {
+  name: Text,
+  interface: Interface,
+  placements: Map<Text, Placement> = Map(),
+  node_count: Size,
+}
+
+fn Numbering.place(edit self, instance: Instance, take interface: Frozen<Interface>) fails Problem {
+  if @placements.has(instance.name) { fail :duplicate_instance(@name, instance.name) }
+
+  first_node = @node_count
+  @node_count += interface.port_count()
+  @placements[instance.name] = Placement { definition: instance.definition, interface, first_node }
+}
+
+fn Numbering.edge_of_link(self, link: Link) -> (Int, Int) fails Problem {
+  from = @interface.number_of(:input, link.input) else fail :unknown_port(@name, :input, link.input)
+  to = @interface.number_of(:output, link.output)
+    else fail :unknown_port(@name, :output, link.output)
+  (from, to)
+}
+
+fn Numbering.edge_of_wire(self, wire: Wire) -> (Int, Int) fails Problem {
+  from = @node_of(wire.from, :input, :output) else fail :bad_wire_start(@name, wire.from)
+  to = @node_of(wire.to, :output, :input) else fail :bad_wire_end(@name, wire.to)
+  (from, to)
+}
+
+fn Numbering.node_of(self, end: End, own_side: Side, instance_side: Side) -> Int? {
+  match end {
+    :own(port) => try @interface.number_of(own_side, port)
+    :on(instance, port) => {
+      placement = try @placements.get(instance)
+      placement.first_node + (try placement.interface.number_of(instance_side, port))
+    }
+  }
+}

@@ -1,0 +1,29 @@
+import ./definitions { End, Side }
+
+// Why a call was refused. The definition that's at fault comes first, and then a name inside it.
+pub type Problem =
+  | unknown_definition(Text)
+  | duplicate_definition(Text)
+  | contains_itself(List<Text>)  // Each has an instance of the next, and the last of the first.
+  | duplicate_instance(Text, Text)
+  | unknown_port(Text, Side, Text)
+  | duplicate_port(Text, Side, Text)
+  | bad_wire_start(Text, End)
+  | bad_wire_end(Text, End)
+
+Problem is Shown {
+  fn text(self) -> Text {
+    match self {
+      :unknown_definition(name) => "nothing is defined as '{name}'"
+      :duplicate_definition(name) => "'{name}' is already defined"
+      :contains_itself(ring) => "a definition would contain itself, through {ring.join(", ")}"
+      :duplicate_instance(patch, name) => "'{patch}' already has an instance '{name}'"
+      :unknown_port(owner, side, name) => "'{owner}' has no {side.name} '{name}'"
+      :duplicate_port(owner, side, name) => "'{owner}' already has an {side.name} '{name}'"
+      :bad_wire_start(patch, end) =>
+        "a wire in '{patch}' starts at '{end}', which isn't its input or an instance's output"
+      :bad_wire_end(patch, end) =>
+        "a wire in '{patch}' ends at '{end}', which isn't its output or an instance's input"
+    }
+  }
+}

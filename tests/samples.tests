@@ -1,0 +1,37 @@
+// Small definitions that several tests share.
+import patchwork { Definition, Library, patch, primitive, wire }
+
+// A gain passes its input on, and a delay doesn't. `pair` has two gains that never meet.
+pub fn basics() -> Library {
+  Library.of([
+    primitive("gain", ["in"], ["out"], [("in", "out")]),
+    primitive("delay", ["in"], ["out"], []),
+    patch(
+      "pair",
+      ["l", "r"],
+      ["l", "r"],
+      [("left", "gain"), ("right", "gain")],
+      [
+        wire(:own("l"), :on("left", "in")),
+        wire(:on("left", "out"), :own("l")),
+        wire(:own("r"), :on("right", "in")),
+        wire(:on("right", "out"), :own("r")),
+      ],
+    ),
+  ])
+}
+
+// A patch that leads from "in" to "out" through an instance "a" and then an instance "b".
+pub fn series(name: Str, first: Str, second: Str) -> Definition {
+  patch(
+    name,
+    ["in"],
+    ["out"],
+    [("a", first), ("b", second)],
+    [
+      wire(:own("in"), :on("a", "in")),
+      wire(:on("a", "out"), :on("b", "in")),
+      wire(:on("b", "out"), :own("out")),
+    ],
+  )
+}
