@@ -17,6 +17,7 @@ pub type Instance = definitions.Instance
 pub type Wire = definitions.Wire
 pub type End = definitions.End
 pub type Side = definitions.Side
+pub type Port = definitions.Port
 pub type Problem = problems.Problem
 
 // ## Describing boxes
@@ -44,6 +45,10 @@ pub fn patch(
 }
 
 pub fn wire(take from: End, take to: End) -> Wire { Wire { from, to } }
+
+// The ports of the box at `path`, such as ["voice", "filter"]. An empty path is the outermost box.
+pub fn input(path: [Str], name: Str) -> Port { Port { path: owned(path), side: :input, name } }
+pub fn output(path: [Str], name: Str) -> Port { Port { path: owned(path), side: :output, name } }
 
 fn owned(names: [Str]) -> List<Text> { names.map(name => copy name) }
 
@@ -106,4 +111,18 @@ fn innermost_first(names: [Text], uses: [(Text, Text)]) -> List<Text> fails Prob
     :sorted(order) => order
     :cycle(ring) => fail :contains_itself(ring)
   }
+}
+
+fn Library.layout(self, name: Str) -> read Layout fails Problem {
+  from self
+
+  @layouts.get(name) else fail :unknown_definition(name)
+}
+
+// ## Asking questions
+
+// Which of a definition's inputs reach which of its outputs, in the order of its ports. That was
+// worked out when it joined the library.
+pub fn Library.summary(self, name: Str) -> List<Link> fails Problem {
+  @layout(name).interface.links()
 }

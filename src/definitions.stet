@@ -24,6 +24,10 @@ pub type End = own(Text) | on(Text, Text)
 
 pub type Side = input | output
 
+// A port at any depth. Its path names the instances that lead to it from the definition that's
+// being asked about, outermost first, and is empty for that definition's own ports.
+pub data Port { path: List<Text>, side: Side, name: Text }
+
 // The definitions that this one has instances of, each once.
 pub fn Definition.used_names(self) -> List<Text> {
   :patch(patch) = @body else return []

@@ -3,11 +3,16 @@
 // The definition's own inputs come first, and then its own outputs. Each instance follows with its
 // ports in that same order, so port n of an instance is node `first_node + n` in the patch around
 // it and node n in its own definition.
+import graph { Graph }
 import ./definitions { Definition, End, Instance, Link, Patch, Side, Wire }
 import ./problems { Problem }
+import ./summaries { Summary, summarize }
+
+// The most nodes or edges that a Graph can hold.
+const max_graph_size = 1 << 30
 
 // All that a patch needs to know about a definition that it uses.
-pub data Interface { inputs: Set<Text>, outputs: Set<Text> }
+pub data Interface { inputs: Set<Text>, outputs: Set<Text>, summary: Summary }
 
 pub data Placement { definition: Text, interface: Frozen<Interface>, first_node: Size }
 
@@ -15,6 +20,8 @@ pub data Layout {
   definition: Definition,
   interface: Frozen<Interface>,
   placements: Map<Text, Placement>,
+  // An edge for each wire or link, and for each way across an instance that its summary allows.
+  forward: Graph,
 }
 
 pub fn Interface.port_count(self) -> Size { @inputs.size + @outputs.size }
@@ -26,18 +33,29 @@ pub fn Interface.number_of(self, side: Side, name: Str) -> Size? {
   }
 }
 
-// Checks a definition. `interface_of` looks up the definitions that it uses.
+pub fn Interface.links(self) -> List<Link> {
+  var links = List<Link>()
+  for number, outputs in @summary {
+    input = @inputs.key_at(number)
+    for output in outputs { links.push(Link { input, output: @outputs.key_at(output) }) }
+  }
+
+  links
+}
+
+// Checks and summarizes a definition. `interface_of` looks up the definitions that it uses.
 pub fn Layout.of(take definition: Definition, interface_of: fn(Str) -> Frozen<Interface>?) -> Layout
     fails Problem {
   name = copy definition.name
-  interface = Interface {
+  ports = Interface {
     inputs: distinct_ports(name, :input, definition.inputs),
     outputs: distinct_ports(name, :output, definition.outputs),
+    summary: [],
   }
 
-  var numbering = Numbering { name, interface, node_count: interface.port_count() }
-  match edit definition.body {
-    :primitive(links) => for link in links { _ = numbering.edge_of_link(link) }
+  var numbering = Numbering { name, interface: ports, node_count: ports.port_count() }
+  edges = match edit definition.body {
+    :primitive(links) => links.map(link => numbering.edge_of_link(link))
     :patch(patch) => {
       for instance in patch.instances {
         used = interface_of(instance.definition) else fail :unknown_definition(instance.definition)
@@ -45,11 +63,19 @@ pub fn Layout.of(take definition: Definition, interface_of: fn(Str) -> Frozen<In
       }
 
       patch.wires = Set.of(patch.wires).into_list()
-      for wire in patch.wires { _ = numbering.edge_of_wire(wire) }
+      patch.wires.map(wire => numbering.edge_of_wire(wire))
     }
   }
 
-  Layout { definition, interface: Frozen.of(numbering.interface), placements: numbering.placements }
+  forward = numbering.graph_with(edges)
+  components = forward.strongly_connected_components()
+  summary = summarize(forward, components, definition.inputs.size, definition.outputs.size)
+  Layout {
+    definition,
+    interface: Frozen.of(Interface { ..numbering.interface, summary }),
+    placements: numbering.placements,
+    forward,
+  }
 }
 
 fn distinct_ports(owner: Str, side: Side, names: [Text]) -> Set<Text> fails Problem {
@@ -98,4 +124,39 @@ fn Numbering.node_of(self, end: End, own_side: Side, instance_side: Side) -> Int
       placement.first_node + (try placement.interface.number_of(instance_side, port))
     }
   }
+}
+
+// The graph of these edges and of the instances' summaries.
+fn Numbering.graph_with(self, edges: [(Int, Int)]) -> Graph fails Problem {
+  // The size is checked first, since a few wide instances can ask for a very large graph.
+  edge_count = edges.size + @crossing_count()
+  if edge_count > max_graph_size { fail :too_large(@name) }
+
+  wires = Graph.from_edges(@node_count, edges) else fail :too_large(@name)
+  var forward = Graph.new()
+  for node in 0..@interface.port_count() { copy_node(edit forward, wires, node) }
+  for _, placement in @placements {
+    first_output = placement.first_node + placement.interface.inputs.size
+    for outputs in placement.interface.summary {
+      for output in outputs { forward.add(first_output + output) }
+      forward.end_node()
+    }
+
+    for output in 0..placement.interface.outputs.size {
+      copy_node(edit forward, wires, first_output + output)
+    }
+  }
+
+  forward
+}
+
+fn Numbering.crossing_count(self) -> Int {
+  var count = 0
+  for _, placement in @placements { count += placement.interface.summary.sum(row => row.size) }
+  count
+}
+
+fn copy_node(edit target: Graph, source: Graph, node: Size) {
+  for next in source.successors(node) { target.add(next) }
+  target.end_node()
 }

@@ -10,6 +10,7 @@ pub type Problem =
   | duplicate_port(Text, Side, Text)
   | bad_wire_start(Text, End)
   | bad_wire_end(Text, End)
+  | too_large(Text)
 
 Problem is Shown {
   fn text(self) -> Text {
@@ -24,6 +25,7 @@ Problem is Shown {
         "a wire in '{patch}' starts at '{end}', which isn't its input or an instance's output"
       :bad_wire_end(patch, end) =>
         "a wire in '{patch}' ends at '{end}', which isn't its output or an instance's input"
+      :too_large(name) => "'{name}' has more than 2^30 ports or connections"
     }
   }
 }

@@ -1,0 +1,58 @@
+// Random libraries. Names come from a small pool so that they often clash between levels, and the
+// wiring is free to fan in, fan out, loop, dangle and pass straight through.
+import patchwork { Definition, End, Instance, Link, Patch, Wire }
+import random { Rng }
+
+const port_names: List<Text> = ["x", "y", "x_2"]
+const instance_names: List<Text> = ["a", "b", "a/a", "a/b"]
+
+// Each definition only uses earlier ones, and the last is a patch called "top".
+pub fn random_definitions(edit rng: Rng) -> List<Definition> {
+  var made = List<Definition>()
+  for name in ["p", "q"] { made.push(random_primitive(edit rng, name)) }
+  for name in ["low", "middle", "top"] { made.push(random_patch(edit rng, name, made)) }
+  made
+}
+
+pub fn random_primitive(edit rng: Rng, name: Str) -> Definition {
+  inputs = some_names(edit rng, port_names)
+  outputs = some_names(edit rng, port_names)
+  var links = List<Link>()
+  for input in inputs {
+    for output in outputs {
+      if rng.below(2) == 0 { links.push(Link { input, output }) }
+    }
+  }
+
+  Definition { name, inputs, outputs, body: :primitive(links) }
+}
+
+pub fn random_patch(edit rng: Rng, name: Str, usable: [Definition]) -> Definition {
+  inputs = some_names(edit rng, port_names)
+  outputs = some_names(edit rng, port_names)
+  var starts = inputs.map(port => End.own(port)), ends = outputs.map(port => End.own(port))
+  var instances = List<Instance>()
+  for instance in some_names(edit rng, instance_names) {
+    // Later definitions are likelier, which makes for deeper nesting.
+    used = usable[max(rng.below(usable.size), rng.below(usable.size))]
+    instances.push(Instance { name: instance, definition: used.name })
+    for port in used.outputs { starts.push(:on(instance, port)) }
+    for port in used.inputs { ends.push(:on(instance, port)) }
+  }
+
+  var wires = List<Wire>()
+  for _ in 0..rng.below(starts.size + ends.size + 1) {
+    if rng.choice(starts) is some(from) and rng.choice(ends) is some(to) {
+      wires.push(Wire { from, to })
+    }
+  }
+
+  Definition { name, inputs, outputs, body: :patch(Patch { instances, wires }) }
+}
+
+// About two thirds of the pool, in any order.
+pub fn some_names(edit rng: Rng, pool: [Text]) -> List<Text> {
+  var names = pool.filter(_ => rng.below(3) > 0)
+  rng.shuffle(edit names)
+  names
+}

@@ -1,0 +1,61 @@
+// The fully flattened graph, built the slow and obvious way. It only reads the package's plain
+// data, and uses no summary. Every port of every instance is a node.
+import patchwork { Definition, End, Port, Side }
+
+pub data Flat { ports: List<Port> = [], edges: List<(Port, Port)> = [] }
+
+pub fn expand(definitions: [Definition], root: Str) -> Flat {
+  var flat = Flat {}
+  flat.add(definitions, root, [])
+  flat
+}
+
+fn Flat.add(edit self, definitions: [Definition], name: Str, path: [Text]) {
+  definition = definitions.first_where(each => each.name == name) else panic("{name} is defined")
+  for port in definition.inputs { @ports.push(Port { path, side: :input, name: port }) }
+  for port in definition.outputs { @ports.push(Port { path, side: :output, name: port }) }
+
+  match definition.body {
+    :primitive(links) => for link in links {
+      from = Port { path, side: :input, name: link.input }
+      @edges.push((from, Port { path, side: :output, name: link.output }))
+    }
+    :patch(patch) => {
+      for wire in patch.wires {
+        @edges.push((start_of(path, wire.from), end_of(path, wire.to)))
+      }
+
+      for instance in patch.instances {
+        @add(definitions, instance.definition, inside(path, instance.name))
+      }
+    }
+  }
+}
+
+pub fn inside(path: [Text], instance: Str) -> List<Text> {
+  var longer = copy path
+  longer.push(instance)
+  longer
+}
+
+pub fn start_of(path: [Text], end: End) -> Port { port_of(path, end, :input, :output) }
+pub fn end_of(path: [Text], end: End) -> Port { port_of(path, end, :output, :input) }
+
+fn port_of(path: [Text], end: End, own_side: Side, instance_side: Side) -> Port {
+  match end {
+    :own(name) => Port { path, side: own_side, name }
+    :on(instance, name) => Port { path: inside(path, instance), side: instance_side, name }
+  }
+}
+
+// The ports that one or more edges lead to.
+pub fn Flat.after(self, start: Port) -> Set<Port> {
+  var reached = Set<Port>(), pending: List<Port> = [start]
+  while pending.pop() is some(port) {
+    for (from, to) in @edges {
+      if from == port and reached.add(to) { pending.push(to) }
+    }
+  }
+
+  reached
+}
