@@ -8,6 +8,8 @@ import graph
 import ./src/definitions
 import ./src/layouts { Layout }
 import ./src/problems
+import ./src/searches
+import ./src/views { View }
 
 pub type Definition = definitions.Definition
 pub type Body = definitions.Body
@@ -125,4 +127,23 @@ fn Library.layout(self, name: Str) -> read Layout fails Problem {
 // worked out when it joined the library.
 pub fn Library.summary(self, name: Str) -> List<Link> fails Problem {
   @layout(name).interface.links()
+}
+
+// Whether a signal at one port gets to another, inside the definition `root`. The ports may be at
+// any depth. A port only reaches itself if it's on a loop.
+pub fn Library.reaches(self, root: Str, from: Port, to: Port) -> Bool fails Problem {
+  var view = View.new(@layouts, root)
+  start = view.locate(from)
+  goal = view.locate(to)
+  searches.search(view, start, goal).has(goal)
+}
+
+// The ports that a signal passes on its way from one port to another, with both ends, or none if it
+// doesn't get there. Each step follows a wire, or crosses a box from an input to an output. To see
+// how it crosses one, trace that step in the box's own definition.
+pub fn Library.trace(self, root: Str, from: Port, to: Port) -> List<Port>? fails Problem {
+  var view = View.new(@layouts, root)
+  start = view.locate(from)
+  goal = view.locate(to)
+  (try searches.route(view, start, goal)).map(spot => view.port_at(spot))
 }

@@ -46,3 +46,9 @@ End is Shown {
 Wire is Shown {
   fn text(self) -> Text { "{@from} -> {@to}" }
 }
+
+Port is Shown {
+  fn text(self) -> Text {
+    if @path.is_empty() { @name } else { "{@path.join("/")}.{@name}" }
+  }
+}

@@ -4,7 +4,7 @@
 // ports in that same order, so port n of an instance is node `first_node + n` in the patch around
 // it and node n in its own definition.
 import graph { Graph }
-import ./definitions { Definition, End, Instance, Link, Patch, Side, Wire }
+import ./definitions { Definition, End, Instance, Link, Patch, Port, Side, Wire }
 import ./problems { Problem }
 import ./summaries { Summary, summarize }
 
@@ -20,6 +20,7 @@ pub data Layout {
   definition: Definition,
   interface: Frozen<Interface>,
   placements: Map<Text, Placement>,
+  first_nodes: List<Size>,  // Those of `placements`, for finding the instance that a node is on.
   // An edge for each wire or link, and for each way across an instance that its summary allows.
   forward: Graph,
 }
@@ -33,6 +34,14 @@ pub fn Interface.number_of(self, side: Side, name: Str) -> Size? {
   }
 }
 
+fn Interface.port_at(self, take path: List<Text>, number: Size) -> Port {
+  if number < @inputs.size {
+    return Port { path, side: :input, name: @inputs.key_at(number) }
+  }
+
+  Port { path, side: :output, name: @outputs.key_at(number - @inputs.size) }
+}
+
 pub fn Interface.links(self) -> List<Link> {
   var links = List<Link>()
   for number, outputs in @summary {
@@ -41,6 +50,29 @@ pub fn Interface.links(self) -> List<Link> {
   }
 
   links
+}
+
+pub fn Placement.node(self, side: Side, name: Str) -> Size fails Problem {
+  number = @interface.number_of(side, name) else fail :unknown_port(@definition, side, name)
+  @first_node + number
+}
+
+pub fn Layout.own_node(self, side: Side, name: Str) -> Size fails Problem {
+  @interface.number_of(side, name) else fail :unknown_port(@definition.name, side, name)
+}
+
+pub fn Layout.placement(self, instance: Str) -> read Placement fails Problem {
+  from self
+
+  @placements.get(instance) else fail :unknown_instance(@definition.name, instance)
+}
+
+pub fn Layout.port_at(self, node: Size) -> Port {
+  if node < @interface.port_count() { return @interface.port_at([], node) }
+
+  position = @first_nodes.partition_point(first_node => first_node <= node) - 1
+  placement = @placements.value_at(position)
+  placement.interface.port_at([@placements.key_at(position)], node - placement.first_node)
 }
 
 // Checks and summarizes a definition. `interface_of` looks up the definitions that it uses.
@@ -73,6 +105,7 @@ pub fn Layout.of(take definition: Definition, interface_of: fn(Str) -> Frozen<In
   Layout {
     definition,
     interface: Frozen.of(Interface { ..numbering.interface, summary }),
+    first_nodes: numbering.placements.map((_, placement) => placement.first_node),
     placements: numbering.placements,
     forward,
   }

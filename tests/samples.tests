@@ -35,3 +35,15 @@ pub fn series(name: Str, first: Str, second: Str) -> Definition {
     ],
   )
 }
+
+// "tower 0" is a gain, and each one above it is two of the last in series, so it has 2^height
+// gains.
+pub fn towers(height: Size) -> Library {
+  var library = basics()
+  library.add([primitive("tower 0", ["in"], ["out"], [("in", "out")])])
+  for n in 0..height {
+    library.add([series("tower {n + 1}", "tower {n}", "tower {n}")])
+  }
+
+  library
+}

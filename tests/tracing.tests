@@ -1,0 +1,98 @@
+import patchwork { Library, Port, input, output, patch, wire }
+import random
+import ./generated { random_definitions }
+import ./model { Flat }
+import ./samples { basics, series, towers }
+
+fn crossed_pairs() -> Library {
+  var library = basics()
+  library.add([
+    patch(
+      "crossed",
+      ["in"],
+      ["out"],
+      [("one", "pair"), ("two", "pair")],
+      [
+        wire(:own("in"), :on("one", "l")),
+        wire(:on("one", "l"), :on("two", "r")),
+        wire(:on("two", "r"), :own("out")),
+      ],
+    ),
+  ])
+  library
+}
+
+test "two instances of one definition aren't confused" {
+  library = crossed_pairs()
+  start = output(["one", "left"], "out")
+  expect library.reaches("crossed", start, input(["two", "right"], "in"))
+  expect not library.reaches("crossed", start, input(["one", "right"], "in"))
+  expect not library.reaches("crossed", start, input(["two", "left"], "in"))
+  expect not library.reaches("crossed", start, start)
+}
+
+test "a trace climbs out of one box and crosses the next in one step" {
+  library = crossed_pairs()
+  ports = try library.trace("crossed", output(["one", "left"], "out"), output([], "out"))
+  expect ports.map(port => "{port}") == ["one/left.out", "one.l", "two.r", "two.r", "out"]
+  expect library.trace("crossed", output([], "out"), input([], "in")) is none
+}
+
+test "a port that isn't there is refused, and isn't called unreachable" {
+  library = crossed_pairs()
+  start = input([], "in")
+  expect library.reaches("nothing", start, start) fails :unknown_definition("nothing")
+  expect library.reaches("crossed", output([], "in"), start) fails :unknown_port(
+    "crossed",
+    :output,
+    "in",
+  )
+  expect library.reaches("crossed", start, input(["one", "mid"], "in")) fails :unknown_instance(
+    "pair",
+    "mid",
+  )
+  expect library.trace("crossed", start, input(["one", "left"], "out")) fails :unknown_port(
+    "gain",
+    :input,
+    "out",
+  )
+  expect library.trace(
+    "crossed",
+    start,
+    input(["one", "left", "core"], "in"),
+  ) fails :unknown_instance("gain", "core")
+}
+
+test "a question about 2^200 boxes is answered without expanding them" {
+  library = towers(200)
+  first = Port { path: List.filled(200, "a"), side: :input, name: "in" }
+  last = Port { path: List.filled(200, "b"), side: :output, name: "out" }
+  expect library.reaches("tower 200", first, last)
+  expect not library.reaches("tower 200", last, first)
+  expect (try library.trace("tower 200", first, last)).size < 2000
+}
+
+fn is_step(flat: Flat, from: Port, to: Port) -> Bool {
+  is_across = from.path == to.path and from.side == :input and to.side == :output
+  flat.edges.has((from, to)) or (is_across and flat.after(from).has(to))
+}
+
+test "every answer and trace matches the flattened graph" (seed: u64) {
+  var rng = random.new(seed)
+  definitions = random_definitions(edit rng)
+  library = Library.of(definitions)
+  flat = model.expand(definitions, "top")
+  for _ in 0..8 {
+    from = rng.choice(flat.ports) else return
+    reached = flat.after(from)
+    for to in flat.ports {
+      expect library.reaches("top", from, to) == reached.has(to)
+
+      traced = library.trace("top", from, to)
+      expect (traced is not none) == reached.has(to)
+      ports = traced else continue
+      expect ports.size >= 2 and ports.first() == from and ports.last() == to
+      for at in 1..ports.size { expect is_step(flat, ports[at - 1], ports[at]) }
+    }
+  }
+}
