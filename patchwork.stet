@@ -9,7 +9,7 @@ import ./src/definitions
 import ./src/layouts { Layout }
 import ./src/problems
 import ./src/searches
-import ./src/views { View }
+import ./src/views { Direction, View }
 
 pub type Definition = definitions.Definition
 pub type Body = definitions.Body
@@ -132,7 +132,7 @@ pub fn Library.summary(self, name: Str) -> List<Link> fails Problem {
 // Whether a signal at one port gets to another, inside the definition `root`. The ports may be at
 // any depth. A port only reaches itself if it's on a loop.
 pub fn Library.reaches(self, root: Str, from: Port, to: Port) -> Bool fails Problem {
-  var view = View.new(@layouts, root)
+  var view = View.new(@layouts, root, :downstream)
   start = view.locate(from)
   goal = view.locate(to)
   searches.search(view, start, goal).has(goal)
@@ -142,8 +142,29 @@ pub fn Library.reaches(self, root: Str, from: Port, to: Port) -> Bool fails Prob
 // doesn't get there. Each step follows a wire, or crosses a box from an input to an output. To see
 // how it crosses one, trace that step in the box's own definition.
 pub fn Library.trace(self, root: Str, from: Port, to: Port) -> List<Port>? fails Problem {
-  var view = View.new(@layouts, root)
+  var view = View.new(@layouts, root, :downstream)
   start = view.locate(from)
   goal = view.locate(to)
   (try searches.route(view, start, goal)).map(spot => view.port_at(spot))
+}
+
+// What an editor would light up: the ports that `from` reaches, among those on show in the box at
+// the path `within`. Those are that box's own ports, and the ports of the instances directly in it.
+pub fn Library.downstream(self, root: Str, from: Port, within: [Str] = []) -> List<Port>
+    fails Problem {
+  @connected(root, from, within, :downstream)
+}
+
+// Like `downstream`, but it returns the ports that reach `to`.
+pub fn Library.upstream(self, root: Str, to: Port, within: [Str] = []) -> List<Port> fails Problem {
+  @connected(root, to, within, :upstream)
+}
+
+fn Library.connected(self, root: Str, port: Port, within: [Str], direction: Direction) -> List<Port>
+    fails Problem {
+  var view = View.new(@layouts, root, direction)
+  start = view.locate(port)
+  level = view.open(owned(within))
+  spots = searches.search(view, start, none).keys()
+  spots.filter(spot => view.is_shown_in(level, spot)).map(spot => view.port_at(spot))
 }

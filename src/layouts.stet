@@ -23,6 +23,7 @@ pub data Layout {
   first_nodes: List<Size>,  // Those of `placements`, for finding the instance that a node is on.
   // An edge for each wire or link, and for each way across an instance that its summary allows.
   forward: Graph,
+  backward: Graph,
 }
 
 pub fn Interface.port_count(self) -> Size { @inputs.size + @outputs.size }
@@ -107,6 +108,7 @@ pub fn Layout.of(take definition: Definition, interface_of: fn(Str) -> Frozen<In
     interface: Frozen.of(Interface { ..numbering.interface, summary }),
     first_nodes: numbering.placements.map((_, placement) => placement.first_node),
     placements: numbering.placements,
+    backward: forward.reversed(),
     forward,
   }
 }

@@ -16,13 +16,16 @@ type Origin { level: Size, instance: Text, first_node: Size }
 // around it, so no port has two spots.
 pub data Spot { level: Size, node: Size }
 
-pub type View { layouts: read Map<Text, Layout>, levels: List<Level> }
+// Whether steps go with the signal or against it.
+pub type Direction = downstream | upstream
 
-pub fn View.new(layouts: Map<Text, Layout>, root: Str) -> View fails Problem {
+pub type View { layouts: read Map<Text, Layout>, direction: Direction, levels: List<Level> }
+
+pub fn View.new(layouts: Map<Text, Layout>, root: Str, direction: Direction) -> View fails Problem {
   from layouts
 
   layout = layouts.get(root) else fail :unknown_definition(root)
-  View { layouts, levels: [Level { layout, origin: none }] }
+  View { layouts, direction, levels: [Level { layout, origin: none }] }
 }
 
 // Opens each instance on a path, and returns the innermost level.
@@ -68,25 +71,38 @@ pub fn View.port_at(self, spot: Spot) -> Port {
   port
 }
 
-// The ports that are one step on: along a wire, or across a box from an input to an output.
+// Whether a spot is one of a level's own ports, or a port of an instance directly inside it.
+pub fn View.is_shown_in(self, level: Size, spot: Spot) -> Bool {
+  spot.level == level or @own_node(level, spot) is not none
+}
+
+// The ports that are one step away: along a wire, or across a box between an input and an output.
 pub fn View.steps_from(self, spot: Spot) -> List<Spot> {
   var steps = List<Spot>()
   @add_steps(edit steps, spot.level, spot.node)
   for inner in @levels[spot.level].opened {
-    origin = @levels[inner].origin else panic("only the root has no origin")
-    node = spot.node - origin.first_node
-    if 0 <= node < @levels[inner].layout.interface.port_count() {
-      @add_steps(edit steps, inner, node)
-    }
+    if @own_node(inner, spot) is some(node) { @add_steps(edit steps, inner, node) }
   }
 
   steps
 }
 
 fn View.add_steps(self, edit steps: List<Spot>, level: Size, node: Size) {
-  for next in @levels[level].layout.forward.successors(node) {
-    steps.push(@spot_of(level, Int(next)))
+  layout = @levels[level].layout
+  nodes = match @direction {
+    :downstream => layout.forward.successors(node)
+    :upstream => layout.backward.successors(node)
   }
+
+  for next in nodes { steps.push(@spot_of(level, Int(next))) }
+}
+
+// If a spot is one of an opened instance's ports, its node inside that instance.
+fn View.own_node(self, level: Size, spot: Spot) -> Size? {
+  origin = try @levels[level].origin
+  node = spot.node - origin.first_node
+  is_own = origin.level == spot.level and 0 <= node < @levels[level].layout.interface.port_count()
+  if is_own { node } else { none }
 }
 
 fn View.spot_of(self, level: Size, node: Size) -> Spot {

@@ -96,3 +96,45 @@ test "every answer and trace matches the flattened graph" (seed: u64) {
     }
   }
 }
+
+test "what a port feeds, and what feeds it, are listed one box at a time" {
+  library = crossed_pairs()
+  start = input(["one", "left"], "in")
+  expect library.downstream("crossed", start, ["two"]) == [
+    input(["two"], "r"),
+    output(["two"], "r"),
+    input(["two", "right"], "in"),
+    output(["two", "right"], "out"),
+  ]
+
+  expect library.upstream("crossed", start) == [input(["one"], "l"), input([], "in")]
+  expect library.upstream("crossed", start, ["two"]).is_empty()
+  expect library.upstream("crossed", start, ["three"]) fails :unknown_instance("crossed", "three")
+}
+
+test "everything downstream and upstream matches the flattened graph" (seed: u64) {
+  var rng = random.new(seed)
+  definitions = random_definitions(edit rng)
+  library = Library.of(definitions)
+  flat = model.expand(definitions, "top")
+  for _ in 0..8 {
+    port = rng.choice(flat.ports) else return
+    path = (try rng.choice(flat.ports)).path
+    within = path.first_items(rng.below(path.size + 1))
+    shown = flat.ports.filter(other => {
+      other.path.size <= within.size + 1 and other.path.first_items(within.size) == within
+    })
+
+    names = within.map(name => name[..])
+    reached = flat.after(port)
+    expect_same(library.downstream("top", port, names), shown.filter(to => reached.has(to)))
+    expect_same(
+      library.upstream("top", port, names),
+      shown.filter(from => flat.after(from).has(port)),
+    )
+  }
+}
+
+fn expect_same(found: [Port], expected: [Port]) {
+  expect Set.of(found) == Set.of(expected) and found.size == expected.size
+}
