@@ -7,6 +7,7 @@ pub module
 import graph
 import ./src/definitions
 import ./src/layouts { Layout }
+import ./src/loops
 import ./src/problems
 import ./src/searches
 import ./src/views { Direction, View }
@@ -20,6 +21,7 @@ pub type Wire = definitions.Wire
 pub type End = definitions.End
 pub type Side = definitions.Side
 pub type Port = definitions.Port
+pub type Loop = loops.Loop
 pub type Problem = problems.Problem
 
 // ## Describing boxes
@@ -167,4 +169,10 @@ fn Library.connected(self, root: Str, port: Port, within: [Str], direction: Dire
   level = view.open(owned(within))
   spots = searches.search(view, start, none).keys()
   spots.filter(spot => view.is_shown_in(level, spot)).map(spot => view.port_at(spot))
+}
+
+// Every feedback loop in `root`, at any depth, outermost first. A loop is listed once, under the
+// definition whose wires close it, however many instances that definition has.
+pub fn Library.loops(self, root: Str) -> List<Loop> fails Problem {
+  loops.loops_in(@layouts, @layout(root))
 }

@@ -5,6 +5,7 @@
 // it and node n in its own definition.
 import graph { Graph }
 import ./definitions { Definition, End, Instance, Link, Patch, Port, Side, Wire }
+import ./loops { group_cycles }
 import ./problems { Problem }
 import ./summaries { Summary, summarize }
 
@@ -24,6 +25,7 @@ pub data Layout {
   // An edge for each wire or link, and for each way across an instance that its summary allows.
   forward: Graph,
   backward: Graph,
+  loops: List<List<Size>>,  // For each loop at this level, the positions of its wires.
 }
 
 pub fn Interface.port_count(self) -> Size { @inputs.size + @outputs.size }
@@ -110,6 +112,7 @@ pub fn Layout.of(take definition: Definition, interface_of: fn(Str) -> Frozen<In
     placements: numbering.placements,
     backward: forward.reversed(),
     forward,
+    loops: group_cycles(edges, components),
   }
 }
 

@@ -2,7 +2,11 @@
 // data, and uses no summary. Every port of every instance is a node.
 import patchwork { Definition, End, Port, Side }
 
-pub data Flat { ports: List<Port> = [], edges: List<(Port, Port)> = [] }
+pub data Flat {
+  definitions: Set<Text> = Set(),
+  ports: List<Port> = [],
+  edges: List<(Port, Port)> = [],
+}
 
 pub fn expand(definitions: [Definition], root: Str) -> Flat {
   var flat = Flat {}
@@ -12,6 +16,7 @@ pub fn expand(definitions: [Definition], root: Str) -> Flat {
 
 fn Flat.add(edit self, definitions: [Definition], name: Str, path: [Text]) {
   definition = definitions.first_where(each => each.name == name) else panic("{name} is defined")
+  @definitions.add(name)
   for port in definition.inputs { @ports.push(Port { path, side: :input, name: port }) }
   for port in definition.outputs { @ports.push(Port { path, side: :output, name: port }) }
 
