@@ -4,12 +4,12 @@
 
 pub module
 
-import graph
 import ./src/definitions
 import ./src/layouts { Layout }
 import ./src/loops
 import ./src/problems
 import ./src/searches
+import ./src/updates { updated_layouts }
 import ./src/views { Direction, View }
 
 pub type Definition = definitions.Definition
@@ -76,8 +76,29 @@ pub fn Library.add(edit self, batch: [Definition]) fails Problem {
     if @layouts.has(definition.name) { fail :duplicate_definition(definition.name) }
   }
 
-  checked = @check(batch)
-  for layout in take checked { @layouts.put(copy layout.definition.name, layout) }
+  @store(batch)
+}
+
+// Changes all of these definitions, or none of them. Every instance follows its definition, so to
+// rename or drop a port that's wired, replace the patches that use it in the same call.
+pub fn Library.replace(edit self, batch: [Definition]) fails Problem {
+  for definition in batch {
+    if not @layouts.has(definition.name) { fail :unknown_definition(definition.name) }
+  }
+
+  @store(batch)
+}
+
+// Removes a definition that nothing has an instance of.
+pub fn Library.remove(edit self, name: Str) fails Problem {
+  if not @layouts.has(name) { fail :unknown_definition(name) }
+  for user, layout in @layouts {
+    if layout.placements.any((_, placement) => placement.definition == name) {
+      fail :in_use(name, user)
+    }
+  }
+
+  @layouts.swap_remove(name)
 }
 
 pub fn Library.get(self, name: Str) -> read Definition? { (try @layouts.get(name)).definition }
@@ -87,33 +108,10 @@ pub fn Library.definitions(self) -> List<Definition> {
   @layouts.map((_, layout) => copy layout.definition)
 }
 
-// Lays out each definition after those that it uses, and changes nothing.
-fn Library.check(self, batch: [Definition]) -> List<Layout> fails Problem {
-  var given = Map<Text, read Definition>()
-  for definition in batch {
-    if given.has(definition.name) { fail :duplicate_definition(definition.name) }
-    given[definition.name] = definition
-  }
-
-  var uses = List<(Text, Text)>()
-  for name, definition in given {
-    for used in definition.used_names() { uses.push((name, used)) }
-  }
-
-  var checked = Map<Text, Layout>()
-  for name in innermost_first(given.keys(), uses) {
-    definition = given.get(name) else continue
-    layout = Layout.of(definition, used => (checked.get(used) else @layouts.get(used))?.interface)
-    checked[name] = layout
-  }
-
-  checked.into_list().map(((_, layout)) => layout)
-}
-
-fn innermost_first(names: [Text], uses: [(Text, Text)]) -> List<Text> fails Problem {
-  match take graph.dependency_order(names, uses) {
-    :sorted(order) => order
-    :cycle(ring) => fail :contains_itself(ring)
+// Every change goes through here, and is checked in full before any of it is stored.
+fn Library.store(edit self, batch: [Definition]) fails Problem {
+  for (name, layout) in take updated_layouts(@layouts, batch).into_list() {
+    @layouts.put(name, layout)
   }
 }
 

@@ -30,6 +30,13 @@ pub data Layout {
 
 pub fn Interface.port_count(self) -> Size { @inputs.size + @outputs.size }
 
+// The order of the ports counts, since it decides their numbers, and `==` on Sets would ignore it.
+pub fn Interface.is_same_as(self, other: Interface) -> Bool {
+  @inputs.keys() == other.inputs.keys()
+    and @outputs.keys() == other.outputs.keys()
+    and @summary == other.summary
+}
+
 pub fn Interface.number_of(self, side: Side, name: Str) -> Size? {
   match side {
     :input => try @inputs.position(name)

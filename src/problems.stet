@@ -5,6 +5,7 @@ pub type Problem =
   | unknown_definition(Text)
   | duplicate_definition(Text)
   | contains_itself(List<Text>)  // Each has an instance of the next, and the last of the first.
+  | in_use(Text, Text)           // The second has an instance of the first.
   | unknown_instance(Text, Text)
   | duplicate_instance(Text, Text)
   | unknown_port(Text, Side, Text)
@@ -19,6 +20,7 @@ Problem is Shown {
       :unknown_definition(name) => "nothing is defined as '{name}'"
       :duplicate_definition(name) => "'{name}' is already defined"
       :contains_itself(ring) => "a definition would contain itself, through {ring.join(", ")}"
+      :in_use(name, user) => "'{name}' is still used by '{user}'"
       :unknown_instance(patch, name) => "'{patch}' has no instance '{name}'"
       :duplicate_instance(patch, name) => "'{patch}' already has an instance '{name}'"
       :unknown_port(owner, side, name) => "'{owner}' has no {side.name} '{name}'"

@@ -1,0 +1,100 @@
+import patchwork { Definition, Library, input, output, patch, primitive, wire }
+import random { Rng }
+import ./generated { random_definitions, random_patch, random_primitive }
+import ./model
+import ./samples { basics, series, towers }
+
+test "a change deep inside opens and closes a loop far above it" {
+  var library = towers(50)
+  feedback = wire(:on("box", "out"), :on("box", "in"))
+  library.add([patch("top", [], [], [("box", "tower 50")], [feedback])])
+  expect library.loops("top").size == 1
+
+  library.replace([primitive("tower 0", ["in"], ["out"], [])])
+  expect library.loops("top").is_empty()
+
+  library.replace([series("tower 0", "gain", "gain")])
+  expect library.loops("top").size == 1
+}
+
+test "putting a definition's ports in another order doesn't cross its instances' wires" {
+  var library = basics()
+  library.add([
+    primitive("gate", ["in", "side"], ["out"], [("in", "out"), ("side", "out")]),
+    series("top", "gate", "gain"),
+  ])
+
+  library.replace([primitive("gate", ["side", "in"], ["out"], [("in", "out"), ("side", "out")])])
+  expect library.reaches("top", input([], "in"), input(["a"], "in"))
+  expect not library.reaches("top", input([], "in"), input(["a"], "side"))
+}
+
+test "a wired port can only go together with its wires" {
+  var library = basics()
+  deaf = primitive("gain", [], ["out"], [])
+  expect library.replace([deaf]) fails :bad_wire_end("pair", :on("left", "in"))
+  expect library.definitions() == basics().definitions()
+
+  library.replace([deaf, patch("pair", ["l"], ["l"], [("left", "gain")], [])])
+  expect library.summary("pair").is_empty()
+}
+
+test "a replacement can't put a definition inside itself, but can turn a nesting inside out" {
+  var library = towers(2)
+  expect library.replace([series("tower 0", "gain", "tower 2")]) fails :contains_itself([
+    "tower 0", "tower 2", "tower 1",
+  ])
+
+  library.replace([series("tower 0", "gain", "tower 2"), series("tower 1", "gain", "delay")])
+  expect library.summary("tower 0").is_empty()
+  expect library.replace([series("new", "gain", "gain")]) fails :unknown_definition("new")
+}
+
+test "only a definition that nothing uses can be removed" {
+  var library = basics()
+  expect library.remove("gain") fails :in_use("gain", "pair")
+  library.remove("pair")
+  library.remove("gain")
+  expect library.definitions().map(definition => definition.name) == ["delay"]
+  expect library.remove("gain") fails :unknown_definition("gain")
+}
+
+// A new version of one definition, which may use any of them, and often doesn't fit its users.
+fn random_version(edit rng: Rng, definitions: [Definition], at: Size) -> Definition {
+  name = definitions[at].name
+  if rng.below(3) == 0 { return random_primitive(edit rng, name) }
+  random_patch(
+    edit rng,
+    name,
+    if rng.below(4) == 0 or at == 0 { definitions } else { definitions[..at] },
+  )
+}
+
+fn is_valid(definitions: [Definition]) -> Bool {
+  _ = Library.of(definitions) catch _ { return false }
+  true
+}
+
+test "after any replacements, the answers match the flattened graph" (seed: u64) {
+  var rng = random.new(seed)
+  var definitions = random_definitions(edit rng), library = Library.of(definitions)
+  for _ in 0..12 {
+    at = rng.below(definitions.size)
+    var proposed = copy definitions
+    proposed[at] = random_version(edit rng, definitions, at)
+    before = library.definitions()
+    if is_valid(proposed) {
+      library.replace([proposed[at]])
+      definitions = proposed
+    } else {
+      expect library.replace([proposed[at]]) fails _
+      expect library.definitions() == before
+    }
+
+    expect library.loops("top") == Library.of(definitions).loops("top")
+    flat = model.expand(definitions, "top")
+    from = rng.choice(flat.ports) else continue
+    reached = flat.after(from)
+    for to in flat.ports { expect library.reaches("top", from, to) == reached.has(to) }
+  }
+}
