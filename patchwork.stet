@@ -11,6 +11,7 @@ import ./src/problems
 import ./src/searches
 import ./src/updates { updated_layouts }
 import ./src/views { Direction, View }
+import ./src/wrapping
 
 pub type Definition = definitions.Definition
 pub type Body = definitions.Body
@@ -173,4 +174,25 @@ fn Library.connected(self, root: Str, port: Port, within: [Str], direction: Dire
 // definition whose wires close it, however many instances that definition has.
 pub fn Library.loops(self, root: Str) -> List<Loop> fails Problem {
   loops.loops_in(@layouts, @layout(root))
+}
+
+// ## Wrapping and flattening
+
+// Moves the selected instances of the patch `parent` into a new definition, and puts one instance
+// of that in their place. It gets an input for each port that feeds the selection from outside, and
+// an output for each selected port that feeds something outside.
+pub fn Library.wrap(edit self, parent: Str, selection: [Str], definition: Str, instance: Str)
+    fails Problem {
+  layout = @layout(parent)
+  contents = layout.patch()
+  selected = Set.of(owned(selection))
+  for name in selected { _ = layout.placement(name) }
+  if @layouts.has(definition) { fail :duplicate_definition(definition) }
+  if layout.placements.has(instance) and not selected.has(instance) {
+    fail :duplicate_instance(parent, instance)
+  }
+
+  wrapped = wrapping.wrap(contents, selected, Instance { name: instance, definition })
+  outer = layout.definition.with_patch(wrapped.outer)
+  @store([wrapped.inner, outer])
 }

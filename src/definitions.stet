@@ -34,6 +34,17 @@ pub fn Definition.used_names(self) -> List<Text> {
   Set.of(patch.instances.map(instance => copy instance.definition)).into_list()
 }
 
+// A definition with the same name and ports, and other contents.
+pub fn Definition.with_patch(self, take patch: Patch) -> Definition {
+  Definition { name: @name, inputs: @inputs, outputs: @outputs, body: :patch(patch) }
+}
+
+pub fn End.port(self) -> Str {
+  match self {
+    :own(port) | :on(_, port) => port
+  }
+}
+
 End is Shown {
   fn text(self) -> Text {
     match self {

@@ -67,6 +67,11 @@ pub fn Placement.node(self, side: Side, name: Str) -> Size fails Problem {
   @first_node + number
 }
 
+pub fn Layout.patch(self) -> read Patch fails Problem {
+  :patch(patch) = @definition.body else fail :not_a_patch(@definition.name)
+  patch
+}
+
 pub fn Layout.own_node(self, side: Side, name: Str) -> Size fails Problem {
   @interface.number_of(side, name) else fail :unknown_port(@definition.name, side, name)
 }

@@ -1,5 +1,5 @@
 // Small definitions that several tests share.
-import patchwork { Definition, Library, patch, primitive, wire }
+import patchwork { Definition, Library, Patch, patch, primitive, wire }
 
 // A gain passes its input on, and a delay doesn't. `pair` has two gains that never meet.
 pub fn basics() -> Library {
@@ -46,4 +46,15 @@ pub fn towers(height: Size) -> Library {
   }
 
   library
+}
+
+pub fn contents(library: Library, name: Str) -> Patch {
+  definition = library.get(name) else panic("{name} is defined")
+  :patch(found) = definition.body else panic("{name} is a patch")
+  found
+}
+
+// A patch's wires as text, in order, so that tests can spell them out.
+pub fn wiring(library: Library, name: Str) -> List<Text> {
+  contents(library, name).wires.map(each => "{each}").sorted()
 }
