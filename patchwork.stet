@@ -5,6 +5,7 @@
 pub module
 
 import ./src/definitions
+import ./src/flattening
 import ./src/layouts { Layout }
 import ./src/loops
 import ./src/problems
@@ -24,6 +25,10 @@ pub type Side = definitions.Side
 pub type Port = definitions.Port
 pub type Loop = loops.Loop
 pub type Problem = problems.Problem
+
+// The one definition that every library has. Its input "in" reaches its output "out". Flattening
+// leaves one wherever a loop would otherwise have no box on it, and so be lost.
+pub const junction: Str = flattening.junction
 
 // ## Describing boxes
 
@@ -62,7 +67,11 @@ fn owned(names: [Str]) -> List<Text> { names.map(name => copy name) }
 // A set of definitions in which every name that's used is defined, and none contains itself.
 pub type Library { layouts: Map<Text, Layout> }
 
-pub fn Library.new() -> Library { Library { layouts: Map() } }
+pub fn Library.new() -> Library {
+  var library = Library { layouts: Map() }
+  library.store([flattening.junction_definition()]) catch _ { panic("the junction is valid") }
+  library
+}
 
 // A library of these definitions, which may come in any order.
 pub fn Library.of(batch: [Definition]) -> Library fails Problem {
@@ -83,16 +92,14 @@ pub fn Library.add(edit self, batch: [Definition]) fails Problem {
 // Changes all of these definitions, or none of them. Every instance follows its definition, so to
 // rename or drop a port that's wired, replace the patches that use it in the same call.
 pub fn Library.replace(edit self, batch: [Definition]) fails Problem {
-  for definition in batch {
-    if not @layouts.has(definition.name) { fail :unknown_definition(definition.name) }
-  }
+  for definition in batch { @check_changeable(definition.name) }
 
   @store(batch)
 }
 
 // Removes a definition that nothing has an instance of.
 pub fn Library.remove(edit self, name: Str) fails Problem {
-  if not @layouts.has(name) { fail :unknown_definition(name) }
+  @check_changeable(name)
   for user, layout in @layouts {
     if layout.placements.any((_, placement) => placement.definition == name) {
       fail :in_use(name, user)
@@ -104,9 +111,18 @@ pub fn Library.remove(edit self, name: Str) fails Problem {
 
 pub fn Library.get(self, name: Str) -> read Definition? { (try @layouts.get(name)).definition }
 
-// Copies of all the definitions, from which `Library.of` builds the same library again.
+// Copies of the definitions that were added, from which `Library.of` builds the same library again.
 pub fn Library.definitions(self) -> List<Definition> {
-  @layouts.map((_, layout) => copy layout.definition)
+  @layouts.filter_map((name, layout) => if name == junction {
+    none
+  } else {
+    copy layout.definition
+  })
+}
+
+fn Library.check_changeable(self, name: Str) fails Problem {
+  if not @layouts.has(name) { fail :unknown_definition(name) }
+  if name == junction { fail :built_in(name) }
 }
 
 // Every change goes through here, and is checked in full before any of it is stored.
@@ -195,4 +211,20 @@ pub fn Library.wrap(edit self, parent: Str, selection: [Str], definition: Str, i
   wrapped = wrapping.wrap(contents, selected, Instance { name: instance, definition })
   outer = layout.definition.with_patch(wrapped.outer)
   @store([wrapped.inner, outer])
+}
+
+// Replaces an instance in the patch `parent` with the instances and wires that are directly inside
+// it. They keep their names, unless those are taken, and the result maps each old name to its new
+// one. The instance's definition stays in the library.
+pub fn Library.flatten(edit self, parent: Str, instance: Str) -> ignorable Map<Text, Text>
+    fails Problem {
+  flattened = flattening.flatten_one(@layouts, @layout(parent), instance)
+  @store([flattened.definition])
+
+  var renamed = Map<Text, Text>()
+  for name, path in flattened.origins {
+    if path is [_, inner] { renamed[inner] = name }
+  }
+
+  renamed
 }

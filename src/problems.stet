@@ -6,6 +6,7 @@ pub type Problem =
   | duplicate_definition(Text)
   | contains_itself(List<Text>)  // Each has an instance of the next, and the last of the first.
   | in_use(Text, Text)           // The second has an instance of the first.
+  | built_in(Text)
   | not_a_patch(Text)
   | unknown_instance(Text, Text)
   | duplicate_instance(Text, Text)
@@ -22,6 +23,7 @@ Problem is Shown {
       :duplicate_definition(name) => "'{name}' is already defined"
       :contains_itself(ring) => "a definition would contain itself, through {ring.join(", ")}"
       :in_use(name, user) => "'{name}' is still used by '{user}'"
+      :built_in(name) => "'{name}' is built in, and can't be changed"
       :not_a_patch(name) => "'{name}' is a primitive, and has nothing inside it"
       :unknown_instance(patch, name) => "'{patch}' has no instance '{name}'"
       :duplicate_instance(patch, name) => "'{patch}' already has an instance '{name}'"

@@ -1,0 +1,123 @@
+import patchwork { Library, Port, input, junction, output, patch, primitive, wire }
+import random
+import ./generated { random_definitions }
+import ./model { Flat }
+import ./samples { basics, contents, series, towers, wiring }
+
+fn with_cable() -> Library {
+  var library = basics()
+  library.add([patch("cable", ["in"], ["out"], [], [wire(:own("in"), :own("out"))])])
+  library
+}
+
+test "flattening opens one level, and renames only what clashes" {
+  var library = towers(2)
+  expect library.flatten("tower 2", "a") == Map.of_pairs([("a", "a"), ("b", "b_2")])
+  expect wiring(library, "tower 2")
+    == ["a.out -> b_2.in", "b.out -> out", "b_2.out -> b.in", "in -> a.in"]
+  expect library.get("tower 1") == towers(2).get("tower 1")
+}
+
+test "a wire that passes straight through is joined up" {
+  var library = with_cable()
+  library.add([series("top", "cable", "cable")])
+  library.flatten("top", "a")
+  library.flatten("top", "b")
+  expect wiring(library, "top") == ["in -> out"]
+}
+
+test "a loop of bare wires is kept on a junction" {
+  var library = with_cable()
+  library.add([
+    patch(
+      "top",
+      ["in"],
+      ["out"],
+      [("c", "cable")],
+      [
+        wire(:own("in"), :on("c", "in")),
+        wire(:on("c", "out"), :on("c", "in")),
+        wire(:on("c", "out"), :own("out")),
+      ],
+    ),
+  ])
+
+  expect library.flatten("top", "c").is_empty()
+  expect wiring(library, "top")
+    == ["in -> junction.in", "junction.out -> junction.in", "junction.out -> out"]
+  expect Library.of(library.definitions()).loops("top").size == 1
+}
+
+test "the junction can't be changed" {
+  var library = basics()
+  blocked = primitive(junction, ["in"], ["out"], [])
+  expect library.add([blocked]) fails :duplicate_definition(junction)
+  expect library.replace([blocked]) fails :built_in(junction)
+  expect library.remove(junction) fails :built_in(junction)
+}
+
+test "only an instance of a patch can be flattened" {
+  var library = basics()
+  expect library.flatten("nothing", "left") fails :unknown_definition("nothing")
+  expect library.flatten("pair", "middle") fails :unknown_instance("pair", "middle")
+  expect library.flatten("pair", "left") fails :not_a_patch("gain")
+  expect library.definitions() == basics().definitions()
+}
+
+test "wrapping any selection and flattening it restores the same boxes and wires" (seed: u64) {
+  var rng = random.new(seed)
+  original = Library.of(random_definitions(edit rng))
+  for parent in ["low", "middle", "top"] {
+    before = contents(original, parent)
+    for subset in 0..1 << before.instances.size {
+      var library = copy original, selection = List<Str>()
+      for bit, instance in before.instances {
+        if ((subset >> bit) & 1) == 1 { selection.push(instance.name) }
+      }
+
+      wrapper = rng.choice(selection) else "wrapper"
+      library.wrap(parent, selection, "group", wrapper)
+      library.flatten(parent, wrapper)
+      after = contents(library, parent)
+      expect Set.of(after.instances) == Set.of(before.instances)
+      expect Set.of(after.wires) == Set.of(before.wires)
+    }
+  }
+}
+
+// Checks that the ports which `moved` keeps are connected as they were, and that a loop remains
+// exactly if there was one.
+fn expect_same_connections(before: Flat, after: Flat, moved: fn(Port) -> Port?) {
+  for from in before.ports {
+    start = moved(from) else continue
+    expect after.ports.has(start)
+    expected = before.after(from)
+    reached = after.after(start)
+    for to in before.ports {
+      if moved(to) is some(end) { expect reached.has(end) == expected.has(to) }
+    }
+  }
+
+  expect has_loop(after) == has_loop(before)
+}
+
+fn has_loop(flat: Flat) -> Bool { flat.ports.any(port => flat.after(port).has(port)) }
+
+test "flattening an instance connects and disconnects nothing" (seed: u64) {
+  var rng = random.new(seed)
+  var library = Library.of(random_definitions(edit rng))
+  instances = contents(library, "top").instances
+  patches = instances.filter(instance => library.get(instance.definition)?.body is some(:patch(_)))
+  chosen = rng.choice(patches) else return
+
+  before = model.expand(library.definitions(), "top")
+  renamed = library.flatten("top", chosen.name)
+  after = model.expand(library.definitions() + [try library.get(junction)], "top")
+  expect_same_connections(before, after, port => {
+    if port.path.first() != chosen.name { return copy port }
+    inner = try port.path.get(1)  // The flattened instance's own ports are gone.
+    var path = copy port.path[1..]
+    path[0] = renamed[inner]
+    Port { ..port, path }
+  })
+}
