@@ -24,6 +24,7 @@ pub type End = definitions.End
 pub type Side = definitions.Side
 pub type Port = definitions.Port
 pub type Loop = loops.Loop
+pub type Flattened = flattening.Flattened
 pub type Problem = problems.Problem
 
 // The one definition that every library has. Its input "in" reaches its output "out". Flattening
@@ -227,4 +228,11 @@ pub fn Library.flatten(edit self, parent: Str, instance: Str) -> ignorable Map<T
   }
 
   renamed
+}
+
+// Returns `root` with nothing but primitives inside it, named as in "voice/filter", and leaves the
+// library as it is. A few small definitions can expand to more than any memory holds, so the caller
+// says how many instances are too many. That counts the patches at every depth too.
+pub fn Library.fully_flattened(self, root: Str, max_instances: Size) -> Flattened fails Problem {
+  flattening.flatten_all(@layouts, @layout(root), max_instances)
 }

@@ -26,6 +26,28 @@ pub fn flatten_one(layouts: Map<Text, Layout>, root: Layout, instance: Str) -> F
   expansion.finish(path => copy path[path.size - 1])
 }
 
+// Flattens every instance down to primitives, each of which is named after its path.
+pub fn flatten_all(layouts: Map<Text, Layout>, root: Layout, max_instances: Size) -> Flattened
+    fails Problem {
+  if root.definition.body is :primitive(_) {
+    return Flattened { definition: root.definition, origins: Map() }
+  }
+
+  var expansion = Expansion { layouts, frames: [Frame { layout: root, origin: none }] }
+  var frame = 0, instance_count = 0
+  while frame < expansion.frames.size {
+    instance_count += expansion.frames[frame].layout.placements.size
+    if instance_count > max_instances {
+      fail :too_many_instances(root.definition.name, max_instances)
+    }
+
+    expansion.unpack(frame, (_, inner) => inner.definition.body is :patch(_))
+    frame += 1
+  }
+
+  expansion.finish(path => path.join("/"))
+}
+
 // The root patch, or an instance that's being flattened away.
 type Frame { layout: read Layout, origin: Origin? }
 

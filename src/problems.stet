@@ -15,6 +15,7 @@ pub type Problem =
   | bad_wire_start(Text, End)
   | bad_wire_end(Text, End)
   | too_large(Text)
+  | too_many_instances(Text, Size)
 
 Problem is Shown {
   fn text(self) -> Text {
@@ -34,6 +35,8 @@ Problem is Shown {
       :bad_wire_end(patch, end) =>
         "a wire in '{patch}' ends at '{end}', which isn't its output or an instance's input"
       :too_large(name) => "'{name}' has more than 2^30 ports or connections"
+      :too_many_instances(name, limit) =>
+        "'{name}' expands to more instances than max_instances, which is {limit}"
     }
   }
 }

@@ -121,3 +121,45 @@ test "flattening an instance connects and disconnects nothing" (seed: u64) {
     Port { ..port, path }
   })
 }
+
+test "a full flattening names each primitive after its path" {
+  var library = towers(2)
+  flattened = library.fully_flattened("tower 2", 6)
+  expect flattened.origins["b/a"] == ["b", "a"]
+
+  library.replace([flattened.definition])
+  expect wiring(library, "tower 2") == [
+    "a/a.out -> a/b.in",
+    "a/b.out -> b/a.in",
+    "b/a.out -> b/b.in",
+    "b/b.out -> out",
+    "in -> a/a.in",
+  ]
+
+  expect library.fully_flattened("gain", 0).definition == library.get("gain")
+}
+
+test "a full flattening stops at the caller's limit" {
+  library = towers(200)
+  expect library.fully_flattened("tower 2", 5) fails :too_many_instances("tower 2", 5)
+  expect library.fully_flattened("tower 200", 1000) fails :too_many_instances("tower 200", 1000)
+}
+
+test "a full flattening has every primitive, connected as it was" (seed: u64) {
+  var rng = random.new(seed)
+  var library = Library.of(random_definitions(edit rng))
+  before = model.expand(library.definitions(), "top")
+  flattened = library.fully_flattened("top", 1000)
+  library.replace([flattened.definition])
+  expect contents(library, "top").instances
+    .all(it => it.definition is "p" | "q" or it.definition == junction)
+
+  var names = Map<List<Text>, Text>()
+  for name, path in flattened.origins { names[path] = name }
+  expect Set.of(names.keys()) == before.primitives and names.size == flattened.origins.size
+
+  after = model.expand(library.definitions() + [try library.get(junction)], "top")
+  expect_same_connections(before, after, port => {
+    if port.path.is_empty() { copy port } else { Port { ..port, path: [try names.get(port.path)] } }
+  })
+}
