@@ -83,6 +83,8 @@ pub fn Library.of(batch: [Definition]) -> Library fails Problem {
 
 // Adds all of these definitions, or none of them. They may use each other, in any order.
 pub fn Library.add(edit self, batch: [Definition]) fails Problem {
+  claim if fails { identical(self, old self) }
+
   for definition in batch {
     if @layouts.has(definition.name) { fail :duplicate_definition(definition.name) }
   }
@@ -93,6 +95,8 @@ pub fn Library.add(edit self, batch: [Definition]) fails Problem {
 // Changes all of these definitions, or none of them. Every instance follows its definition, so to
 // rename or drop a port that's wired, replace the patches that use it in the same call.
 pub fn Library.replace(edit self, batch: [Definition]) fails Problem {
+  claim if fails { identical(self, old self) }
+
   for definition in batch { @check_changeable(definition.name) }
 
   @store(batch)
@@ -100,6 +104,8 @@ pub fn Library.replace(edit self, batch: [Definition]) fails Problem {
 
 // Removes a definition that nothing has an instance of.
 pub fn Library.remove(edit self, name: Str) fails Problem {
+  claim if fails { identical(self, old self) }
+
   @check_changeable(name)
   for user, layout in @layouts {
     if layout.placements.any((_, placement) => placement.definition == name) {
@@ -128,6 +134,8 @@ fn Library.check_changeable(self, name: Str) fails Problem {
 
 // Every change goes through here, and is checked in full before any of it is stored.
 fn Library.store(edit self, batch: [Definition]) fails Problem {
+  claim if fails { identical(self, old self) }
+
   for (name, layout) in take updated_layouts(@layouts, batch).into_list() {
     @layouts.put(name, layout)
   }
@@ -200,6 +208,8 @@ pub fn Library.loops(self, root: Str) -> List<Loop> fails Problem {
 // an output for each selected port that feeds something outside.
 pub fn Library.wrap(edit self, parent: Str, selection: [Str], definition: Str, instance: Str)
     fails Problem {
+  claim if fails { identical(self, old self) }
+
   layout = @layout(parent)
   contents = layout.patch()
   selected = Set.of(owned(selection))
@@ -219,6 +229,8 @@ pub fn Library.wrap(edit self, parent: Str, selection: [Str], definition: Str, i
 // one. The instance's definition stays in the library.
 pub fn Library.flatten(edit self, parent: Str, instance: Str) -> ignorable Map<Text, Text>
     fails Problem {
+  claim if fails { identical(self, old self) }
+
   flattened = flattening.flatten_one(@layouts, @layout(parent), instance)
   @store([flattened.definition])
 
