@@ -1,6 +1,8 @@
 // Gives each of these a name of its own. The first to want a name gets it, and the others get "_2",
 // "_3" and so on added, skipping any name that something else wants.
 pub fn distinct_names(wanted: [Text]) -> Set<Text> {
+  claim result.size == wanted.size
+
   reserved = Set.of(wanted)
   var names = Set<Text>(), last_suffixes = Map<Text, Int>()
   for name in wanted {
