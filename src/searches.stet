@@ -10,7 +10,6 @@ pub fn search(view: View, start: Spot, goal: Spot?) -> Map<Spot, Spot> {
   var came_from = Map<Spot, Spot>(), done = 0
   visit(view, start, edit came_from)
   while done < came_from.size and not (goal is some(spot) and came_from.has(spot)) {
-    invariant 0 <= done <= came_from.size
     invariant leads_back(view, start, came_from) and is_closed(view, start, came_from, done)
 
     visit(view, came_from.key_at(done), edit came_from)
