@@ -78,11 +78,15 @@ fn deep(depth: Size) {
   })
 }
 
-fn wide(width: Size, count: Size) {
-  Console.print("{count} mixers, each of {width} inputs that all reach {width} outputs")
+fn mixer(width: Size) -> Definition {
   names = List.filled_by(width, n => "{n}")
   ports = names.map(name => name[..])
-  mixer = primitive("mixer", ports, ports, ports.flat_map(from => ports.map(to => (from, to))))
+  primitive("mixer", ports, ports, ports.flat_map(from => ports.map(to => (from, to))))
+}
+
+fn wide(width: Size, count: Size) {
+  Console.print("{count} mixers, each of {width} inputs that all reach {width} outputs")
+  ports = List.filled_by(width, n => "{n}")
   var ring = Patch { instances: [], wires: [] }
   for n in 0..count {
     ring.instances.push(Instance { name: "{n}", definition: "mixer" })
@@ -91,7 +95,7 @@ fn wide(width: Size, count: Size) {
     }
   }
 
-  var library = Library.of([mixer])
+  var library = Library.of([mixer(width)])
   top = Definition { name: "top", inputs: [], outputs: [], body: :patch(ring) }
   step("  add", () => {
     library.add([top])
@@ -102,8 +106,27 @@ fn wide(width: Size, count: Size) {
   step("  loops", () => library.loops("top").map(found => found.wires.size) == [width * count])
 }
 
+// Each mixer has 2^20 ways across it, so 1,025 of them don't fit in one patch.
+fn too_wide() {
+  Console.print("A patch with more than 2^30 connections")
+  var library = Library.of([mixer(1024)])
+  instances = List.filled_by(1025, n => Instance { name: "{n}", definition: "mixer" })
+  top = Definition {
+    name: "top",
+    inputs: [],
+    outputs: [],
+    body: :patch(Patch { instances, wires: [] }),
+  }
+
+  step("  refuse", () => {
+    library.add([top]) catch problem { return problem == :too_large("top") }
+    false
+  })
+}
+
 fn main() {
   long(200_000)
   deep(100_000)
   wide(64, 2000)
+  too_wide()
 }
