@@ -26,7 +26,9 @@ pub fn updated_layouts(layouts: Map<Text, Layout>, batch: [Definition]) -> Map<T
       continue
     }
 
-    layout = Layout.of(definition, used => (updated.get(used) else layouts.get(used))?.interface)
+    // An `else` between the layouts themselves would copy a whole one for each instance.
+    layout =
+      Layout.of(definition, used => updated.get(used)?.interface else layouts.get(used)?.interface)
     if layouts.get(name) is some(before) and not before.interface.is_same_as(layout.interface) {
       changed.add(name)
     }
