@@ -1,6 +1,6 @@
 import patchwork { Definition, Library, input, output, patch, primitive, wire }
 import random { Rng }
-import ./generated { random_definitions, random_patch, random_primitive }
+import ./generated { random_definitions, random_patch, random_primitive, rewired }
 import ./model
 import ./samples { basics, series, towers }
 
@@ -15,6 +15,27 @@ test "a change deep inside opens and closes a loop far above it" {
 
   library.replace([series("tower 0", "gain", "gain")])
   expect library.loops("top").size == 1
+}
+
+test "replacing several definitions updates the users of each" {
+  var library = basics()
+  library.add([series("open", "gain", "gain"), series("blocked", "delay", "delay")])
+  batch = [
+    primitive("gain", ["in"], ["out"], []),
+    primitive("delay", ["in"], ["out"], [("in", "out")]),
+  ]
+
+  library.replace(if each(false, true) { batch.reversed() } else { copy batch[..] })
+  expect library.summary("open").is_empty()
+  expect library.summary("blocked").size == 1
+}
+
+test "a wire can't be left dangling by any definition in a batch" {
+  var library = basics()
+  batch = [primitive("delay", [], [], []), primitive("gain", [], ["out"], [])]
+  ordered = if each(false, true) { batch.reversed() } else { copy batch[..] }
+  expect library.replace(ordered) fails :bad_wire_end("pair", :on("left", "in"))
+  expect library.definitions() == basics().definitions()
 }
 
 test "putting a definition's ports in another order doesn't cross its instances' wires" {
@@ -70,11 +91,6 @@ fn random_version(edit rng: Rng, definitions: [Definition], at: Size) -> Definit
   )
 }
 
-fn is_valid(definitions: [Definition]) -> Bool {
-  _ = Library.of(definitions) catch _ { return false }
-  true
-}
-
 test "after any replacements, the answers match the flattened graph" (seed: u64) {
   var rng = random.new(seed)
   var definitions = random_definitions(edit rng), library = Library.of(definitions)
@@ -83,7 +99,7 @@ test "after any replacements, the answers match the flattened graph" (seed: u64)
     var proposed = copy definitions
     proposed[at] = random_version(edit rng, definitions, at)
     before = library.definitions()
-    if is_valid(proposed) {
+    if model.is_valid(proposed) {
       library.replace([proposed[at]])
       definitions = proposed
     } else {
@@ -96,5 +112,41 @@ test "after any replacements, the answers match the flattened graph" (seed: u64)
     from = rng.choice(flat.ports) else continue
     reached = flat.after(from)
     for to in flat.ports { expect library.reaches("top", from, to) == reached.has(to) }
+  }
+}
+
+test "a batch is accepted exactly if it fits, and leaves no definition stale" (seed: u64) {
+  var rng = random.new(seed)
+  var definitions = random_definitions(edit rng), library = Library.of(definitions)
+  for _ in 0..8 {
+    var proposed = copy definitions, batch = List<Definition>()
+    for at in 0..definitions.size {
+      if rng.below(5) >= 2 { continue }
+
+      // A version with the same ports still fits its users, so that many batches are accepted.
+      proposed[at] = if rng.below(4) == 0 {
+        random_version(edit rng, proposed, at)
+      } else {
+        rewired(edit rng, definitions[at], proposed[..at])
+      }
+
+      batch.push(proposed[at])
+    }
+
+    rng.shuffle(edit batch)
+    if model.is_valid(proposed) {
+      library.replace(batch)
+      definitions = proposed
+    } else {
+      expect library.replace(batch) fails _
+    }
+
+    fresh = Library.of(definitions)
+    for definition in definitions {
+      name = definition.name
+      expect library.get(name) == fresh.get(name)
+      expect library.summary(name) == model.summary(definitions, definition)
+      expect library.loops(name) == fresh.loops(name)
+    }
   }
 }

@@ -17,6 +17,25 @@ pub fn random_definitions(edit rng: Rng) -> List<Definition> {
 pub fn random_primitive(edit rng: Rng, name: Str) -> Definition {
   inputs = some_names(edit rng, port_names)
   outputs = some_names(edit rng, port_names)
+  primitive_with(edit rng, name, inputs, outputs)
+}
+
+pub fn random_patch(edit rng: Rng, name: Str, usable: [Definition]) -> Definition {
+  inputs = some_names(edit rng, port_names)
+  outputs = some_names(edit rng, port_names)
+  patch_with(edit rng, name, inputs, outputs, usable)
+}
+
+// A definition with the same ports and other contents.
+pub fn rewired(edit rng: Rng, original: Definition, usable: [Definition]) -> Definition {
+  if original.body is :primitive(_) or usable.is_empty() {
+    return primitive_with(edit rng, original.name, original.inputs, original.outputs)
+  }
+
+  patch_with(edit rng, original.name, original.inputs, original.outputs, usable)
+}
+
+fn primitive_with(edit rng: Rng, name: Str, inputs: [Text], outputs: [Text]) -> Definition {
   var links = List<Link>()
   for input in inputs {
     for output in outputs {
@@ -27,9 +46,13 @@ pub fn random_primitive(edit rng: Rng, name: Str) -> Definition {
   Definition { name, inputs, outputs, body: :primitive(links) }
 }
 
-pub fn random_patch(edit rng: Rng, name: Str, usable: [Definition]) -> Definition {
-  inputs = some_names(edit rng, port_names)
-  outputs = some_names(edit rng, port_names)
+fn patch_with(
+  edit rng: Rng,
+  name: Str,
+  inputs: [Text],
+  outputs: [Text],
+  usable: [Definition],
+) -> Definition {
   var starts = inputs.map(port => End.own(port)), ends = outputs.map(port => End.own(port))
   var instances = List<Instance>()
   for instance in some_names(edit rng, instance_names) {

@@ -1,6 +1,6 @@
 // The fully flattened graph, built the slow and obvious way. It only reads the package's plain
 // data, and uses no summary. Every port of every instance is a node.
-import patchwork { Definition, End, Port, Side }
+import patchwork { Definition, End, Link, Port, Side }
 
 pub data Flat {
   definitions: Set<Text> = Set(),
@@ -65,4 +65,59 @@ pub fn Flat.after(self, start: Port) -> Set<Port> {
   }
 
   reached
+}
+
+// Which of a definition's inputs reach which of its outputs, in the order of its ports.
+pub fn summary(definitions: [Definition], definition: Definition) -> List<Link> {
+  flat = expand(definitions, definition.name)
+  var links = List<Link>()
+  for input in definition.inputs {
+    reached = flat.after(Port { path: [], side: :input, name: input })
+    for output in definition.outputs {
+      if reached.has(Port { path: [], side: :output, name: output }) {
+        links.push(Link { input, output })
+      }
+    }
+  }
+
+  links
+}
+
+// Whether these definitions make a library: no name is used twice, each refers to something, and
+// no definition is inside itself.
+pub fn is_valid(definitions: [Definition]) -> Bool {
+  are_distinct(definitions.map(definition => copy definition.name))
+    and definitions.all(definition => is_well_formed(definitions, definition))
+    and definitions.all(definition => nests_within(definitions, definition, definitions.size))
+}
+
+fn are_distinct(names: [Text]) -> Bool { Set.of(names).size == names.size }
+
+fn is_well_formed(definitions: [Definition], definition: Definition) -> Bool {
+  if not are_distinct(definition.inputs) or not are_distinct(definition.outputs) { return false }
+
+  match definition.body {
+    :primitive(links) =>
+      links.all(link => definition.inputs.has(link.input) and definition.outputs.has(link.output))
+    :patch(patch) => {
+      var starts = definition.inputs.map(port => End.own(port))
+      var ends = definition.outputs.map(port => End.own(port))
+      for instance in patch.instances {
+        used = definitions.first_where(each => each.name == instance.definition) else return false
+        for port in used.outputs { starts.push(:on(instance.name, port)) }
+        for port in used.inputs { ends.push(:on(instance.name, port)) }
+      }
+
+      are_distinct(patch.instances.map(instance => copy instance.name))
+        and patch.wires.all(wire => starts.has(wire.from) and ends.has(wire.to))
+    }
+  }
+}
+
+fn nests_within(definitions: [Definition], definition: Definition, depth: Int) -> Bool {
+  :patch(patch) = definition.body else return true
+  depth > 0 and definitions.all(used => {
+    not patch.instances.any(instance => instance.definition == used.name)
+      or nests_within(definitions, used, depth - 1)
+  })
 }

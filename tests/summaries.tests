@@ -1,4 +1,4 @@
-import patchwork { Definition, Library, Link, input, output, patch, wire }
+import patchwork { Library, Link, patch, wire }
 import random
 import ./generated { random_definitions }
 import ./model
@@ -31,15 +31,6 @@ test "every summary matches the flattened graph" (seed: u64) {
   definitions = random_definitions(edit rng)
   library = Library.of(definitions)
   for definition in definitions {
-    flat = model.expand(definitions, definition.name)
-    var expected = List<Link>()
-    for from in definition.inputs {
-      reached = flat.after(input([], from))
-      for to in definition.outputs {
-        if reached.has(output([], to)) { expected.push(Link { input: from, output: to }) }
-      }
-    }
-
-    expect library.summary(definition.name) == expected
+    expect library.summary(definition.name) == model.summary(definitions, definition)
   }
 }
