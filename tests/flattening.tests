@@ -1,7 +1,7 @@
-import patchwork { Library, Port, input, junction, output, patch, primitive, wire }
-import random
-import ./generated { random_definitions }
-import ./model { Flat }
+import patchwork { Instance, Library, Port, input, junction, output, patch, primitive, wire }
+import random { Rng }
+import ./generated { random_cabling, random_definitions }
+import ./model { expect_same_connections }
 import ./samples { basics, contents, series, towers, wiring }
 
 fn with_cable() -> Library {
@@ -48,6 +48,49 @@ test "a loop of bare wires is kept on a junction" {
   expect Library.of(library.definitions()).loops("top").size == 1
 }
 
+test "each loop of bare wires gets a junction of its own" {
+  var library = basics()
+  lanes = ["l", "r"]
+  library.add([
+    patch("cables", lanes, lanes, [], lanes.map(lane => wire(:own(lane), :own(lane)))),
+    patch(
+      "top",
+      [],
+      [],
+      [("c", "cables")],
+      lanes.map(lane => wire(:on("c", lane), :on("c", lane))),
+    ),
+  ])
+
+  if each(false, true) {
+    library.flatten("top", "c")
+  } else {
+    library.replace([library.fully_flattened("top", 1).definition])
+  }
+
+  expect wiring(library, "top")
+    == ["junction.out -> junction.in", "junction_2.out -> junction_2.in"]
+  expect library.loops("top").size == 2
+}
+
+test "a new junction doesn't take the name of a box that's already there" {
+  var library = with_cable()
+  library.add([
+    patch(
+      "top",
+      ["in"],
+      [],
+      [("c", "cable"), ("junction", "delay")],
+      [wire(:on("c", "out"), :on("c", "in")), wire(:own("in"), :on("junction", "in"))],
+    ),
+  ])
+
+  expect library.fully_flattened("top", 2).origins.keys() == ["junction"]
+  library.flatten("top", "c")
+  expect contents(library, "top").instances.has(Instance { name: "junction", definition: "delay" })
+  expect wiring(library, "top") == ["in -> junction.in", "junction_2.out -> junction_2.in"]
+}
+
 test "the junction can't be changed" {
   var library = basics()
   blocked = primitive(junction, ["in"], ["out"], [])
@@ -85,33 +128,33 @@ test "wrapping any selection and flattening it restores the same boxes and wires
   }
 }
 
-// Checks that the ports which `moved` keeps are connected as they were, and that a loop remains
-// exactly if there was one.
-fn expect_same_connections(before: Flat, after: Flat, moved: fn(Port) -> Port?) {
-  for from in before.ports {
-    start = moved(from) else continue
-    expect after.ports.has(start)
-    expected = before.after(from)
-    reached = after.after(start)
-    for to in before.ports {
-      if moved(to) is some(end) { expect reached.has(end) == expected.has(to) }
-    }
-  }
-
-  expect has_loop(after) == has_loop(before)
+fn random_library(edit rng: Rng) -> Library {
+  Library.of(
+    if each(false, true) { random_cabling(edit rng) } else { random_definitions(edit rng) }
+  )
 }
-
-fn has_loop(flat: Flat) -> Bool { flat.ports.any(port => flat.after(port).has(port)) }
 
 test "flattening an instance connects and disconnects nothing" (seed: u64) {
   var rng = random.new(seed)
-  var library = Library.of(random_definitions(edit rng))
+  var library = random_library(edit rng)
   instances = contents(library, "top").instances
   patches = instances.filter(instance => library.get(instance.definition)?.body is some(:patch(_)))
   chosen = rng.choice(patches) else return
 
   before = model.expand(library.definitions(), "top")
   renamed = library.flatten("top", chosen.name)
+
+  // Every box is still what it was, and only one that came out of the instance can have a new name.
+  staying = instances.filter(instance => instance != chosen)
+  var expected = copy staying
+  for inner in contents(library, chosen.definition).instances {
+    expect (renamed[inner.name] == inner.name) == staying.all(other => other.name != inner.name)
+    expected.push(Instance { name: renamed[inner.name], definition: inner.definition })
+  }
+
+  boxes = contents(library, "top").instances.filter(instance => instance.definition != junction)
+  expect Set.of(boxes) == Set.of(expected)
+
   after = model.expand(library.definitions() + [try library.get(junction)], "top")
   expect_same_connections(before, after, port => {
     if port.path.first() != chosen.name { return copy port }
@@ -147,7 +190,7 @@ test "a full flattening stops at the caller's limit" {
 
 test "a full flattening has every primitive, connected as it was" (seed: u64) {
   var rng = random.new(seed)
-  var library = Library.of(random_definitions(edit rng))
+  var library = random_library(edit rng)
   before = model.expand(library.definitions(), "top")
   flattened = library.fully_flattened("top", 1000)
   library.replace([flattened.definition])
@@ -157,6 +200,10 @@ test "a full flattening has every primitive, connected as it was" (seed: u64) {
   var names = Map<List<Text>, Text>()
   for name, path in flattened.origins { names[path] = name }
   expect Set.of(names.keys()) == before.primitives and names.size == flattened.origins.size
+  for path, name in names {
+    joined = path.join("/")
+    expect name == joined or (name.starts_with("{joined}_") and flattened.origins.has(joined))
+  }
 
   after = model.expand(library.definitions() + [try library.get(junction)], "top")
   expect_same_connections(before, after, port => {

@@ -1,16 +1,45 @@
 // Random libraries. Names come from a small pool so that they often clash between levels, and the
 // wiring is free to fan in, fan out, loop, dangle and pass straight through.
-import patchwork { Definition, End, Instance, Link, Patch, Wire }
+import patchwork { Body, Definition, End, Instance, Link, Patch, Wire }
 import random { Rng }
 
 const port_names: List<Text> = ["x", "y", "x_2"]
 const instance_names: List<Text> = ["a", "b", "a/a", "a/b"]
+const cabling_names: List<Text> = ["a", "a_2", "junction", "junction_2"]
 
 // Each definition only uses earlier ones, and the last is a patch called "top".
 pub fn random_definitions(edit rng: Rng) -> List<Definition> {
   var made = List<Definition>()
   for name in ["p", "q"] { made.push(random_primitive(edit rng, name)) }
   for name in ["low", "middle", "top"] { made.push(random_patch(edit rng, name, made)) }
+  made
+}
+
+// Like `random_definitions`, but most boxes hold nothing but wires, so one patch often has several
+// loops with no primitive on them. Some boxes have the names that new junctions want.
+pub fn random_cabling(edit rng: Rng) -> List<Definition> {
+  var made: List<Definition> = [random_primitive(edit rng, "p")]
+  for name in ["low", "middle", "top"] {
+    var instances = List<Instance>(), wires = List<Wire>()
+    for instance in some_names(edit rng, if name == "low" { [] } else { cabling_names }) {
+      used = made[max(rng.below(made.size), rng.below(made.size))]
+      instances.push(Instance { name: instance, definition: used.name })
+      for port in used.outputs {
+        if used.inputs.has(port) and rng.below(2) == 0 {
+          wires.push(Wire { from: :on(instance, port), to: :on(instance, port) })
+        }
+      }
+    }
+
+    for port in port_names {
+      if rng.below(4) > 0 { wires.push(Wire { from: :own(port), to: :own(port) }) }
+    }
+
+    wires.append(random_wires(edit rng, port_names, port_names, instances, made).first_items(4))
+    body: Body = :patch(Patch { instances, wires })
+    made.push(Definition { name, inputs: port_names, outputs: port_names, body })
+  }
+
   made
 }
 
@@ -53,14 +82,29 @@ fn patch_with(
   outputs: [Text],
   usable: [Definition],
 ) -> Definition {
-  var starts = inputs.map(port => End.own(port)), ends = outputs.map(port => End.own(port))
   var instances = List<Instance>()
   for instance in some_names(edit rng, instance_names) {
     // Later definitions are likelier, which makes for deeper nesting.
     used = usable[max(rng.below(usable.size), rng.below(usable.size))]
     instances.push(Instance { name: instance, definition: used.name })
-    for port in used.outputs { starts.push(:on(instance, port)) }
-    for port in used.inputs { ends.push(:on(instance, port)) }
+  }
+
+  wires = random_wires(edit rng, inputs, outputs, instances, usable)
+  Definition { name, inputs, outputs, body: :patch(Patch { instances, wires }) }
+}
+
+fn random_wires(
+  edit rng: Rng,
+  inputs: [Text],
+  outputs: [Text],
+  instances: [Instance],
+  usable: [Definition],
+) -> List<Wire> {
+  var starts = inputs.map(port => End.own(port)), ends = outputs.map(port => End.own(port))
+  for instance in instances {
+    used = usable.first_where(each => each.name == instance.definition) else panic("it's usable")
+    for port in used.outputs { starts.push(:on(instance.name, port)) }
+    for port in used.inputs { ends.push(:on(instance.name, port)) }
   }
 
   var wires = List<Wire>()
@@ -70,7 +114,7 @@ fn patch_with(
     }
   }
 
-  Definition { name, inputs, outputs, body: :patch(Patch { instances, wires }) }
+  wires
 }
 
 // About two thirds of the pool, in any order.

@@ -67,6 +67,44 @@ pub fn Flat.after(self, start: Port) -> Set<Port> {
   reached
 }
 
+// The ports of each loop, which all lead to each other.
+pub fn Flat.loops(self) -> List<Set<Port>> {
+  var loops = List<Set<Port>>()
+  for port in @ports {
+    if loops.any(found => found.has(port)) { continue }
+
+    reached = @after(port)
+    if reached.has(port) {
+      loops.push(Set.of(reached.keys().filter(other => @after(other).has(port))))
+    }
+  }
+
+  loops
+}
+
+// Checks that the ports which `moved` keeps are connected as they were, and that each loop is still
+// there, between the same ports.
+pub fn expect_same_connections(before: Flat, after: Flat, moved: fn(Port) -> Port?) {
+  kept = before.ports.filter(port => moved(port) is not none)
+  places = kept.filter_map(port => moved(port))
+  expect places.all(place => after.ports.has(place))
+  expect connections(after, places) == connections(before, kept)
+}
+
+// For each of these ports, the positions of those that it reaches. Then for each loop, the
+// positions of those that reach it and of those that it reaches.
+fn connections(flat: Flat, ports: [Port]) -> (List<List<Int>>, List<(List<Int>, List<Int>)>) {
+  positions = List.filled_by(ports.size, at => at)
+  reached = ports.map(port => flat.after(port))
+  loops = flat.loops().map(found => {
+    member = found.key_at(0)
+    fed = flat.after(member)
+    (positions.filter(at => reached[at].has(member)), positions.filter(at => fed.has(ports[at])))
+  })
+
+  (reached.map(found => positions.filter(at => found.has(ports[at]))), loops.sorted())
+}
+
 // Which of a definition's inputs reach which of its outputs, in the order of its ports.
 pub fn summary(definitions: [Definition], definition: Definition) -> List<Link> {
   flat = expand(definitions, definition.name)

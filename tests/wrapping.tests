@@ -76,9 +76,5 @@ test "wrapping connects and disconnects nothing" (seed: u64) {
   library.wrap("top", selection.map(name => name[..]), "group", "wrapper")
 
   after = model.expand(library.definitions(), "top")
-  for from in before.ports {
-    expected = before.after(from)
-    reached = after.after(moved(from, selection))
-    for to in before.ports { expect reached.has(moved(to, selection)) == expected.has(to) }
-  }
+  model.expect_same_connections(before, after, port => moved(port, selection))
 }
