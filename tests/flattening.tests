@@ -1,6 +1,6 @@
 import patchwork { Instance, Library, Port, input, junction, output, patch, primitive, wire }
-import random { Rng }
-import ./generated { random_cabling, random_definitions }
+import random
+import ./generated { any_definitions }
 import ./model { expect_same_connections }
 import ./samples { basics, contents, series, towers, wiring }
 
@@ -109,7 +109,7 @@ test "only an instance of a patch can be flattened" {
 
 test "wrapping any selection and flattening it restores the same boxes and wires" (seed: u64) {
   var rng = random.new(seed)
-  original = Library.of(random_definitions(edit rng))
+  original = Library.of(any_definitions(edit rng))
   for parent in ["low", "middle", "top"] {
     before = contents(original, parent)
     for subset in 0..1 << before.instances.size {
@@ -128,15 +128,9 @@ test "wrapping any selection and flattening it restores the same boxes and wires
   }
 }
 
-fn random_library(edit rng: Rng) -> Library {
-  Library.of(
-    if each(false, true) { random_cabling(edit rng) } else { random_definitions(edit rng) }
-  )
-}
-
 test "flattening an instance connects and disconnects nothing" (seed: u64) {
   var rng = random.new(seed)
-  var library = random_library(edit rng)
+  var library = Library.of(any_definitions(edit rng))
   instances = contents(library, "top").instances
   patches = instances.filter(instance => library.get(instance.definition)?.body is some(:patch(_)))
   chosen = rng.choice(patches) else return
@@ -190,7 +184,7 @@ test "a full flattening stops at the caller's limit" {
 
 test "a full flattening has every primitive, connected as it was" (seed: u64) {
   var rng = random.new(seed)
-  var library = random_library(edit rng)
+  var library = Library.of(any_definitions(edit rng))
   before = model.expand(library.definitions(), "top")
   flattened = library.fully_flattened("top", 1000)
   library.replace([flattened.definition])

@@ -7,6 +7,11 @@ const port_names: List<Text> = ["x", "y", "x_2"]
 const instance_names: List<Text> = ["a", "b", "a/a", "a/b"]
 const cabling_names: List<Text> = ["a", "a_2", "junction", "junction_2"]
 
+// A test that calls this runs once with each kind of library.
+pub fn any_definitions(edit rng: Rng) -> List<Definition> {
+  if each(false, true) { random_cabling(edit rng) } else { random_definitions(edit rng) }
+}
+
 // Each definition only uses earlier ones, and the last is a patch called "top".
 pub fn random_definitions(edit rng: Rng) -> List<Definition> {
   var made = List<Definition>()
@@ -17,7 +22,7 @@ pub fn random_definitions(edit rng: Rng) -> List<Definition> {
 
 // Like `random_definitions`, but most boxes hold nothing but wires, so one patch often has several
 // loops with no primitive on them. Some boxes have the names that new junctions want.
-pub fn random_cabling(edit rng: Rng) -> List<Definition> {
+fn random_cabling(edit rng: Rng) -> List<Definition> {
   var made: List<Definition> = [random_primitive(edit rng, "p")]
   for name in ["low", "middle", "top"] {
     var instances = List<Instance>(), wires = List<Wire>()

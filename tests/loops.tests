@@ -1,6 +1,6 @@
 import patchwork { Definition, Library, Loop, Wire, input, patch, wire }
 import random
-import ./generated { random_definitions }
+import ./generated { any_definitions }
 import ./model { end_of, start_of }
 import ./samples { basics, series, towers }
 
@@ -42,9 +42,27 @@ test "a loop that has 2^100 instances is listed once, with a way to one of them"
   expect library.loops("nothing") fails :unknown_definition("nothing")
 }
 
+test "a loop's path leads to one of its least deeply nested instances" {
+  var library = basics()
+  instances = [("near", "howl"), ("far", "two howls")]
+  library.add([
+    patch("howl", ["in"], ["out"], [("box", "gain")], [back("out", "in")]),
+    series("two howls", "howl", "howl"),
+    patch(
+      "top",
+      [],
+      [],
+      if each(false, true) { instances.reversed() } else { copy instances[..] },
+      [],
+    ),
+  ])
+
+  expect library.loops("top").map(found => copy found.path) == [["near"]]
+}
+
 test "each definition's loops are those of its flattened graph" (seed: u64) {
   var rng = random.new(seed)
-  definitions = random_definitions(edit rng)
+  definitions = any_definitions(edit rng)
   library = Library.of(definitions)
   for definition in definitions {
     :patch(contents) = definition.body else continue
@@ -67,7 +85,7 @@ test "each definition's loops are those of its flattened graph" (seed: u64) {
 
 test "the loops at every depth are found, and are real" (seed: u64) {
   var rng = random.new(seed)
-  definitions = random_definitions(edit rng)
+  definitions = any_definitions(edit rng)
   library = Library.of(definitions)
   flat = model.expand(definitions, "top")
   loops = library.loops("top")
@@ -79,7 +97,10 @@ test "the loops at every depth are found, and are real" (seed: u64) {
   }
 
   expect loops.size == expected
+  expect loops.map(found => found.path.size).is_sorted()
   for found in loops {
+    expect flat.boxes[found.path] == found.definition
+    expect flat.boxes.all((path, name) => name != found.definition or path.size >= found.path.size)
     for one in found.wires {
       from = start_of(found.path, one.from)
       to = end_of(found.path, one.to)

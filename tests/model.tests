@@ -4,7 +4,8 @@ import patchwork { Definition, End, Link, Port, Side }
 
 pub data Flat {
   definitions: Set<Text> = Set(),
-  primitives: Set<List<Text>> = Set(),  // The path of each.
+  boxes: Map<List<Text>, Text> = Map(),  // The definition at each path.
+  primitives: Set<List<Text>> = Set(),   // The path of each.
   ports: List<Port> = [],
   edges: List<(Port, Port)> = [],
 }
@@ -18,6 +19,7 @@ pub fn expand(definitions: [Definition], root: Str) -> Flat {
 fn Flat.add(edit self, definitions: [Definition], name: Str, path: [Text]) {
   definition = definitions.first_where(each => each.name == name) else panic("{name} is defined")
   @definitions.add(name)
+  @boxes[path] = name
   if definition.body is :primitive(_) { @primitives.add(path) }
   for port in definition.inputs { @ports.push(Port { path, side: :input, name: port }) }
   for port in definition.outputs { @ports.push(Port { path, side: :output, name: port }) }
