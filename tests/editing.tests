@@ -50,6 +50,28 @@ test "putting a definition's ports in another order doesn't cross its instances'
   expect not library.reaches("top", input([], "in"), input(["a"], "side"))
 }
 
+fn tee(outputs: [Str]) -> Definition {
+  patch(
+    "tee",
+    ["in"],
+    outputs,
+    [("g", "gain")],
+    [
+      wire(:own("in"), :on("g", "in")),
+      wire(:on("g", "out"), :own("out")),
+      wire(:own("in"), :own("tap")),
+    ],
+  )
+}
+
+test "putting a patch's outputs in another order doesn't cross the wires that leave it" {
+  var library = basics()
+  library.add([tee(["out", "tap"]), series("top", "tee", "gain")])
+  library.replace([tee(["tap", "out"])])
+  expect library.reaches("top", output(["a", "g"], "out"), output(["a"], "out"))
+  expect not library.reaches("top", output(["a", "g"], "out"), output(["a"], "tap"))
+}
+
 test "a wired port can only go together with its wires" {
   var library = basics()
   deaf = primitive("gain", [], ["out"], [])

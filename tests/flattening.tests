@@ -163,6 +163,7 @@ test "a full flattening names each primitive after its path" {
   var library = towers(2)
   flattened = library.fully_flattened("tower 2", 6)
   expect flattened.origins["b/a"] == ["b", "a"]
+  expect towers(5).fully_flattened("tower 5", 62).origins["a/b/b/a/b"] == ["a", "b", "b", "a", "b"]
 
   library.replace([flattened.definition])
   expect wiring(library, "tower 2") == [

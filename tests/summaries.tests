@@ -18,7 +18,7 @@ test "a primitive that passes nothing on blocks the patch around it" {
 }
 
 test "outputs on both sides of a 64-bit word are told apart" {
-  size = each(63, 64, 65, 129)
+  size = each(63, 64, 65, 129, 300)
   names = List.filled_by(size, n => "{n}")
   ports = names.map(name => name[..])
   links = List.filled_by(size, n => Link { input: names[n], output: names[size - 1 - n] })
