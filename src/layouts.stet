@@ -4,6 +4,7 @@
 // ports in that same order, so port n of an instance is node `first_node + n` in the patch around
 // it and node n in its own definition.
 import graph { Graph }
+import ./components { components_of, reverse_of }
 import ./definitions { Definition, End, Instance, Link, Patch, Port, Side, Wire }
 import ./loops { group_cycles }
 import ./problems { Problem }
@@ -115,16 +116,17 @@ pub fn Layout.of(take definition: Definition, interface_of: fn(Str) -> Frozen<In
   }
 
   forward = numbering.graph_with(edges)
-  components = forward.strongly_connected_components()
+  backward = reverse_of(forward)
+  components = components_of(forward, backward)
   summary = summarize(forward, components, definition.inputs.size, definition.outputs.size)
   Layout {
     definition,
     interface: Frozen.of(Interface { ..numbering.interface, summary }),
     first_nodes: numbering.placements.map((_, placement) => placement.first_node),
     placements: numbering.placements,
-    backward: forward.reversed(),
+    backward,
+    loops: group_cycles(forward, components, edges),
     forward,
-    loops: group_cycles(edges, components),
   }
 }
 
