@@ -3,31 +3,64 @@
 // The definition's own inputs come first, and then its own outputs. Each instance follows with its
 // ports in that same order, so port n of an instance is node `first_node + n` in the patch around
 // it and node n in its own definition.
+part layout_terms
+
 import graph { Graph }
 import ./components { components_of, reverse_of }
 import ./definitions { Definition, End, Instance, Link, Patch, Port, Side, Wire }
-import ./loops { group_cycles }
+import ./loops { are_loops, group_cycles }
+import ./paths { has_edge, has_edges, is_reverse }
+import ./places { Place, connections, end_of, instances, place_of, start_of }
 import ./problems { Problem }
-import ./summaries { Summary, summarize }
+import ./summaries { Summary, is_summary, summarize }
 
 // The most nodes or edges that a Graph can hold.
 const max_graph_size = 1 << 30
 
 // All that a patch needs to know about a definition that it uses.
-pub data Interface { inputs: Set<Text>, outputs: Set<Text>, summary: Summary }
+pub type Interface {
+  pub readonly inputs: Set<Text>,
+  pub readonly outputs: Set<Text>,
+  pub readonly summary: Summary,
+}
+  claim @summary.size == @inputs.size
+  claim every row in @summary {
+    every output in row { output < @outputs.size }
+  }
 
 pub data Placement { definition: Text, interface: Frozen<Interface>, first_node: Size }
 
-pub data Layout {
-  definition: Definition,
-  interface: Frozen<Interface>,
-  placements: Map<Text, Placement>,
+pub type Layout {
+  pub readonly definition: Definition,
+  pub readonly interface: Frozen<Interface>,
+  pub readonly placements: Map<Text, Placement>,
   first_nodes: List<Size>,  // Those of `placements`, for finding the instance that a node is on.
   // An edge for each wire or link, and for each way across an instance that its summary allows.
-  forward: Graph,
-  backward: Graph,
-  loops: List<List<Size>>,  // For each loop at this level, the positions of its wires.
+  pub readonly forward: Graph,
+  pub readonly backward: Graph,
+  pub readonly loops: List<List<Size>>,  // For each loop at this level, the positions of its wires.
+  pub readonly edges: ProofOnly<List<(Int, Int)>>,  // The nodes that each wire or link joins.
 }
+  claim @interface.inputs.keys() == @definition.inputs
+    and @interface.outputs.keys() == @definition.outputs
+  claim are_placed(instances(@definition), @placements)
+  claim are_numbered(
+    @interface.inputs.size + @interface.outputs.size,
+    @placements,
+    @forward.node_count,
+  )
+  claim @first_nodes.size == @placements.size
+    and every at, first_node in @first_nodes { first_node == @placements.value_at(at).first_node }
+  claim are_edges_of(
+    connections(@definition),
+    @interface.inputs,
+    @interface.outputs,
+    @placements,
+    @edges,
+  )
+  claim is_graph_of(@edges, @placements, @forward) and is_reverse(@forward, @backward)
+  claim is_summary(@forward, @interface.inputs.size, @interface.outputs.size, @interface.summary)
+  claim are_loops(@forward, @edges, @loops)
 
 pub fn Interface.port_count(self) -> Size { @inputs.size + @outputs.size }
 
@@ -94,27 +127,40 @@ pub fn Layout.port_at(self, node: Size) -> Port {
 // Checks and summarizes a definition. `interface_of` looks up the definitions that it uses.
 pub fn Layout.of(take definition: Definition, interface_of: fn(Str) -> Frozen<Interface>?) -> Layout
     fails Problem {
-  name = copy definition.name
-  ports = Interface {
-    inputs: distinct_ports(name, :input, definition.inputs),
-    outputs: distinct_ports(name, :output, definition.outputs),
-    summary: [],
-  }
-
-  var numbering = Numbering { name, interface: ports, node_count: ports.port_count() }
-  edges = match edit definition.body {
-    :primitive(links) => links.map(link => numbering.edge_of_link(link))
-    :patch(patch) => {
-      for instance in patch.instances {
-        used = interface_of(instance.definition) else fail :unknown_definition(instance.definition)
-        numbering.place(instance, used)
-      }
-
-      patch.wires = Set.of(patch.wires).into_list()
-      patch.wires.map(wire => numbering.edge_of_wire(wire))
+  claim if succeeds { is_stored_as(definition, result.definition) }
+  claim if succeeds {
+    every _, placement in result.placements {
+      identical(interface_of(placement.definition), placement.interface)
     }
   }
 
+  if edit definition.body is :patch(patch) { patch.wires = Set.of(patch.wires).into_list() }
+
+  var numbering = Numbering.of(definition)
+  if definition.body is :patch(patch) {
+    for done, instance in patch.instances {
+      invariant are_placed(patch.instances[..done], numbering.placements)
+      invariant every _, placement in numbering.placements {
+        identical(interface_of(placement.definition), placement.interface)
+      }
+
+      used = interface_of(instance.definition) else fail :unknown_definition(instance.definition)
+      numbering.place(instance, used)
+    }
+  }
+
+  Layout.numbered(definition, numbering)
+}
+
+fn Layout.numbered(take definition: Definition, take numbering: Numbering) -> Layout fails Problem {
+  proved require numbering.interface.inputs.keys() == definition.inputs
+    and numbering.interface.outputs.keys() == definition.outputs
+  proved require are_placed(instances(definition), numbering.placements)
+  claim if succeeds {
+    result.definition == definition and identical(result.placements, numbering.placements)
+  }
+
+  edges = numbering.edges_of(definition)
   forward = numbering.graph_with(edges)
   backward = reverse_of(forward)
   components = components_of(forward, backward)
@@ -127,12 +173,17 @@ pub fn Layout.of(take definition: Definition, interface_of: fn(Str) -> Frozen<In
     backward,
     loops: group_cycles(forward, components, edges),
     forward,
+    edges: proof_only(edges),
   }
 }
 
 fn distinct_ports(owner: Str, side: Side, names: [Text]) -> Set<Text> fails Problem {
+  claim if succeeds { result.keys() == names }
+
   var ports = Set<Text>()
-  for name in names {
+  for done, name in names {
+    invariant ports.keys() == names[..done]
+
     if not ports.add(name) { fail :duplicate_port(owner, side, name) }
   }
 
@@ -146,6 +197,18 @@ type Numbering {
   placements: Map<Text, Placement> = Map(),
   node_count: Size,
 }
+  claim are_numbered(@interface.inputs.size + @interface.outputs.size, @placements, @node_count)
+
+// Numbers a definition's own ports.
+fn Numbering.of(definition: Definition) -> Numbering fails Problem {
+  interface = Interface {
+    inputs: distinct_ports(definition.name, :input, definition.inputs),
+    outputs: distinct_ports(definition.name, :output, definition.outputs),
+    summary: List.filled(definition.inputs.size, List<u32>()),
+  }
+
+  Numbering { name: definition.name, node_count: interface.port_count(), interface }
+}
 
 fn Numbering.place(edit self, instance: Instance, take interface: Frozen<Interface>) fails Problem {
   if @placements.has(instance.name) { fail :duplicate_instance(@name, instance.name) }
@@ -155,7 +218,35 @@ fn Numbering.place(edit self, instance: Instance, take interface: Frozen<Interfa
   @placements[instance.name] = Placement { definition: instance.definition, interface, first_node }
 }
 
+fn Numbering.edges_of(self, definition: Definition) -> List<(Int, Int)> fails Problem {
+  claim if succeeds {
+    are_edges_of(
+      connections(definition),
+      @interface.inputs,
+      @interface.outputs,
+      @placements,
+      result,
+    )
+  }
+
+  claim if succeeds {
+    every (from, _) in result { not is_instance_input(@placements, from) }
+  }
+
+  match definition.body {
+    :primitive(links) => links.map(link => @edge_of_link(link))
+    :patch(patch) => patch.wires.map(wire => @edge_of_wire(wire))
+  }
+}
+
 fn Numbering.edge_of_link(self, link: Link) -> (Int, Int) fails Problem {
+  claim if succeeds {
+    @node_at(:own(:input, link.input)) == result.0
+      and @node_at(:own(:output, link.output)) == result.1
+  }
+
+  claim if succeeds { not is_instance_input(@placements, result.0) }
+
   from = @interface.number_of(:input, link.input) else fail :unknown_port(@name, :input, link.input)
   to = @interface.number_of(:output, link.output)
     else fail :unknown_port(@name, :output, link.output)
@@ -163,12 +254,20 @@ fn Numbering.edge_of_link(self, link: Link) -> (Int, Int) fails Problem {
 }
 
 fn Numbering.edge_of_wire(self, wire: Wire) -> (Int, Int) fails Problem {
+  claim if succeeds {
+    @node_at(start_of(wire.from)) == result.0 and @node_at(end_of(wire.to)) == result.1
+  }
+
+  claim if succeeds { not is_instance_input(@placements, result.0) }
+
   from = @node_of(wire.from, :input, :output) else fail :bad_wire_start(@name, wire.from)
   to = @node_of(wire.to, :output, :input) else fail :bad_wire_end(@name, wire.to)
   (from, to)
 }
 
 fn Numbering.node_of(self, end: End, own_side: Side, instance_side: Side) -> Int? {
+  claim result == @node_at(place_of(end, own_side, instance_side))
+
   match end {
     :own(port) => try @interface.number_of(own_side, port)
     :on(instance, port) => {
@@ -180,23 +279,35 @@ fn Numbering.node_of(self, end: End, own_side: Side, instance_side: Side) -> Int
 
 // The graph of these edges and of the instances' summaries.
 fn Numbering.graph_with(self, edges: [(Int, Int)]) -> Graph fails Problem {
+  proved require every (from, _) in edges { not is_instance_input(@placements, from) }
+  claim if succeeds {
+    result.node_count == @node_count and is_graph_of(edges, @placements, result)
+  }
+
   // The size is checked first, since a few wide instances can ask for a very large graph.
   edge_count = edges.size + @crossing_count()
   if edge_count > max_graph_size { fail :too_large(@name) }
 
   wires = Graph.from_edges(@node_count, edges) else fail :too_large(@name)
+  prove every from: Int {
+    every to: Int { has_edge(wires, from, to) == edges.has((from, to)) }
+  }
+
   var forward = Graph.new()
-  for node in 0..@interface.port_count() { copy_node(edit forward, wires, node) }
-  for _, placement in @placements {
-    first_output = placement.first_node + placement.interface.inputs.size
-    for outputs in placement.interface.summary {
-      for output in outputs { forward.add(first_output + output) }
-      forward.end_node()
+  copy_nodes(edit forward, wires, @interface.port_count())
+  for at in 0..@placements.size {
+    invariant is_ended(forward)
+      and forward.node_count == node_after(@interface.port_count(), @placements, at)
+    invariant every from in 0..forward.node_count {
+      every to: Int {
+        has_edge(forward, from, to)
+          == (has_edge(wires, from, to) or is_crossing(@placements, from, to))
+      }
     }
 
-    for output in 0..placement.interface.outputs.size {
-      copy_node(edit forward, wires, first_output + output)
-    }
+    interface = @placements.value_at(at).interface
+    add_crossings(edit forward, interface)
+    copy_nodes(edit forward, wires, interface.outputs.size)
   }
 
   forward
@@ -208,7 +319,88 @@ fn Numbering.crossing_count(self) -> Int {
   count
 }
 
-fn copy_node(edit target: Graph, source: Graph, node: Size) {
-  for next in source.successors(node) { target.add(next) }
-  target.end_node()
+// Adds the next few nodes, with the edges that they have in `source`.
+fn copy_nodes(edit graph: Graph, source: Graph, count: Size) {
+  proved require is_ended(graph)
+  claim is_ended(graph) and graph.node_count == old graph.node_count + count
+  claim every from in 0..graph.node_count {
+    every to: Int {
+      has_edge(graph, from, to)
+        == has_edge(if from < old graph.node_count { old graph } else { source }, from, to)
+    }
+  }
+
+  spec before = graph
+  for done in 0..count {
+    invariant is_ended(graph) and graph.node_count == before.node_count + done
+    invariant every from in 0..graph.node_count {
+      every to: Int {
+        has_edge(graph, from, to)
+          == has_edge(if from < before.node_count { before } else { source }, from, to)
+      }
+    }
+
+    add_node(edit graph, 0, source.successors(graph.node_count))
+  }
+}
+
+// Adds an instance's inputs, with an edge to each output that they reach.
+fn add_crossings(edit graph: Graph, interface: Interface) {
+  spec first = old graph.node_count
+
+  proved require is_ended(graph)
+  claim is_ended(graph) and graph.node_count == first + interface.inputs.size
+  claim every from in 0..graph.node_count {
+    every to: Int {
+      has_edge(graph, from, to)
+        == (has_edge(old graph, from, to) or crosses(interface, from - first, to - first))
+    }
+  }
+
+  spec before = graph
+  first_output = graph.node_count + interface.inputs.size
+  for done, outputs in interface.summary {
+    invariant is_ended(graph) and graph.node_count == first + done
+    invariant every from in 0..graph.node_count {
+      every to: Int {
+        has_edge(graph, from, to)
+          == (has_edge(before, from, to) or crosses(interface, from - first, to - first))
+      }
+    }
+
+    add_node(edit graph, first_output, outputs)
+  }
+}
+
+// Adds a node that has an edge to `base + offset` for each offset.
+inline fn add_node(edit graph: Graph, base: Size, offsets: [u32]) {
+  spec node = old graph.node_count
+
+  proved require is_ended(graph)
+  claim is_ended(graph) and graph.node_count == node + 1
+  claim every from in 0..node {
+    every to: Int { has_edge(graph, from, to) == has_edge(old graph, from, to) }
+  }
+
+  claim every to: Int {
+    has_edge(graph, node, to) == any offset in offsets { base + offset == to }
+  }
+
+  spec before = graph
+  for done, offset in offsets {
+    invariant graph.node_count == node and graph.targets.size == before.targets.size + done
+    invariant every at in 0..=node { graph.first_edge(at) == before.first_edge(at) }
+    invariant every at, target in graph.targets {
+      target
+        == if at < before.targets.size {
+          Int(before.targets[at])
+        } else {
+          base + offsets[at - before.targets.size]
+        }
+    }
+
+    graph.add(base + offset)
+  }
+
+  graph.end_node()
 }

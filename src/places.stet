@@ -1,0 +1,29 @@
+// What a definition says about its ports, in terms that claims can use at any depth.
+import ./definitions { Definition, End, Instance, Side }
+
+// A port of a box, or a port somewhere inside one of that box's instances.
+pub spec type Place = own(Side, Text) | inside(Text, Place)
+
+pub spec fn start_of(end: End) -> Place { place_of(end, :input, :output) }
+pub spec fn end_of(end: End) -> Place { place_of(end, :output, :input) }
+
+pub spec fn place_of(end: End, own_side: Side, instance_side: Side) -> Place {
+  match end {
+    :own(port) => :own(own_side, port)
+    :on(instance, port) => :inside(instance, :own(instance_side, port))
+  }
+}
+
+// Where each of a primitive's links, or each of a patch's wires, starts and ends.
+pub spec fn connections(definition: Definition) -> List<(Place, Place)> {
+  match definition.body {
+    :primitive(links) =>
+      links.map(link => (Place.own(:input, link.input), Place.own(:output, link.output)))
+    :patch(patch) => patch.wires.map(wire => (start_of(wire.from), end_of(wire.to)))
+  }
+}
+
+// The instances that are directly inside a definition.
+pub spec fn instances(definition: Definition) -> List<Instance> {
+  if definition.body is :patch(patch) { patch.instances } else { [] }
+}
