@@ -6,11 +6,12 @@ pub module
 
 import ./src/definitions
 import ./src/flattening
-import ./src/layouts { Layout }
+import ./src/layouts { Layout, is_stored_as }
+import ./src/libraries { is_sound, stays_finite }
 import ./src/loops
 import ./src/problems
 import ./src/searches
-import ./src/updates { updated_layouts }
+import ./src/updates { is_applied, updated_layouts }
 import ./src/views { Direction, View }
 import ./src/wrapping
 
@@ -67,6 +68,7 @@ fn owned(names: [Str]) -> List<Text> { names.map(name => copy name) }
 
 // A set of definitions in which every name that's used is defined, and none contains itself.
 pub type Library { layouts: Map<Text, Layout> }
+  claim is_sound(@layouts)
 
 pub fn Library.new() -> Library {
   var library = Library { layouts: Map() }
@@ -84,6 +86,7 @@ pub fn Library.of(batch: [Definition]) -> Library fails Problem {
 // Adds all of these definitions, or none of them. They may use each other, in any order.
 pub fn Library.add(edit self, batch: [Definition]) fails Problem {
   claim if fails { identical(self, old self) }
+  claim if succeeds { is_stored(old @layouts, batch, @layouts) }
 
   for definition in batch {
     if @layouts.has(definition.name) { fail :duplicate_definition(definition.name) }
@@ -96,6 +99,7 @@ pub fn Library.add(edit self, batch: [Definition]) fails Problem {
 // rename or drop a port that's wired, replace the patches that use it in the same call.
 pub fn Library.replace(edit self, batch: [Definition]) fails Problem {
   claim if fails { identical(self, old self) }
+  claim if succeeds { is_stored(old @layouts, batch, @layouts) }
 
   for definition in batch { @check_changeable(definition.name) }
 
@@ -105,6 +109,11 @@ pub fn Library.replace(edit self, batch: [Definition]) fails Problem {
 // Removes a definition that nothing has an instance of.
 pub fn Library.remove(edit self, name: Str) fails Problem {
   claim if fails { identical(self, old self) }
+  claim if succeeds {
+    every other: Text {
+      @get(other) == if other == name { none } else { (old self).get(other) }
+    }
+  }
 
   @check_changeable(name)
   for user, layout in @layouts {
@@ -113,7 +122,9 @@ pub fn Library.remove(edit self, name: Str) fails Problem {
     }
   }
 
+  spec before = @layouts
   @layouts.swap_remove(name)
+  proof stays_finite(before, @layouts, Set())
 }
 
 pub fn Library.get(self, name: Str) -> read Definition? { (try @layouts.get(name)).definition }
@@ -135,10 +146,51 @@ fn Library.check_changeable(self, name: Str) fails Problem {
 // Every change goes through here, and is checked in full before any of it is stored.
 fn Library.store(edit self, batch: [Definition]) fails Problem {
   claim if fails { identical(self, old self) }
+  claim if succeeds { is_stored(old @layouts, batch, @layouts) }
 
-  for (name, layout) in take updated_layouts(@layouts, batch).into_list() {
-    @layouts.put(name, layout)
+  updated = updated_layouts(@layouts, batch)
+  spec changes = updated
+  put_all(edit @layouts, updated)
+  prove is_applied(old @layouts, changes, @layouts)
+}
+
+fn put_all(edit layouts: Map<Text, Layout>, take updated: Map<Text, Layout>) {
+  claim is_applied(old layouts, updated, layouts)
+
+  spec changes = updated
+  for done, (name, layout) in take updated.into_list() {
+    invariant every other: Text {
+      identical(
+        layouts.get(other),
+        if changes.position(other) is some(at) and at < done {
+          changes.get(other)
+        } else {
+          (old layouts).get(other)
+        },
+      )
+    }
+
+    layouts.put(name, layout)
   }
+}
+
+// The library now has the batch, and its other definitions say what they did before.
+spec fn is_stored(
+  before: Map<Text, Layout>,
+  batch: [Definition],
+  after: Map<Text, Layout>,
+) -> Bool {
+  (every given in batch {
+    after.get(given.name) is some(layout) and is_stored_as(given, layout.definition)
+  })
+    and every name: Text {
+      (any given in batch { given.name == name })
+        or if before.get(name) is some(earlier) {
+          after.get(name) is some(layout) and is_stored_as(earlier.definition, layout.definition)
+        } else {
+          not after.has(name)
+        }
+    }
 }
 
 fn Library.layout(self, name: Str) -> read Layout fails Problem {

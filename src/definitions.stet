@@ -30,6 +30,10 @@ pub data Port { path: List<Text>, side: Side, name: Text }
 
 // The definitions that this one has instances of, each once.
 pub fn Definition.used_names(self) -> List<Text> {
+  claim if @body is :patch(patch) {
+    every instance in patch.instances { result.has(instance.definition) }
+  }
+
   :patch(patch) = @body else return []
   Set.of(patch.instances.map(instance => copy instance.definition)).into_list()
 }

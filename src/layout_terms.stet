@@ -4,6 +4,12 @@ part of layouts
 // No edge is waiting for its node to end.
 spec fn is_ended(graph: Graph) -> Bool { graph.first_edge(graph.node_count) == graph.targets.size }
 
+pub spec fn Interface.agrees_with(self, other: Interface) -> Bool {
+  @inputs.items() == other.inputs.items()
+    and @outputs.items() == other.outputs.items()
+    and @summary == other.summary
+}
+
 // A definition is stored as it was given, except that a wire that's given twice is kept once.
 pub spec fn is_stored_as(given: Definition, stored: Definition) -> Bool {
   if given.body is :patch(before) and stored.body is :patch(after) {

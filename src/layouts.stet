@@ -66,6 +66,8 @@ pub fn Interface.port_count(self) -> Size { @inputs.size + @outputs.size }
 
 // The order of the ports counts, since it decides their numbers, and `==` on Sets would ignore it.
 pub fn Interface.is_same_as(self, other: Interface) -> Bool {
+  claim if result { @agrees_with(other) }
+
   @inputs.keys() == other.inputs.keys()
     and @outputs.keys() == other.outputs.keys()
     and @summary == other.summary
