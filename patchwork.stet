@@ -5,11 +5,13 @@
 pub module
 
 import ./src/definitions
+import ./src/flat { flat_reaches }
 import ./src/flattening
 import ./src/layouts { Layout, is_stored_as }
 import ./src/libraries { is_sound, stays_finite }
 import ./src/loops
 import ./src/problems
+import ./src/proofs/levels { summary_matches }
 import ./src/searches
 import ./src/updates { is_applied, updated_layouts }
 import ./src/views { Direction, View }
@@ -204,7 +206,23 @@ fn Library.layout(self, name: Str) -> read Layout fails Problem {
 // Which of a definition's inputs reach which of its outputs, in the order of its ports. That was
 // worked out when it joined the library.
 pub fn Library.summary(self, name: Str) -> List<Link> fails Problem {
-  @layout(name).interface.links()
+  claim succeeds == @layouts.has(name)
+  claim if succeeds {
+    every link: Link {
+      result.has(link)
+        == flat_reaches(@layouts, name, :own(:input, link.input), :own(:output, link.output))
+    }
+  }
+
+  interface = @layout(name).interface
+  prove every link: Link {
+    interface.has_link(link.input, link.output)
+      == flat_reaches(@layouts, name, :own(:input, link.input), :own(:output, link.output))
+  } by {
+    summary_matches(@layouts, name, link.input, link.output)
+  }
+
+  interface.links()
 }
 
 // Whether a signal at one port gets to another, inside the definition `root`. The ports may be at

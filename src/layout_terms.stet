@@ -92,6 +92,33 @@ pub spec fn node_of_place(
   }
 }
 
+pub spec fn Layout.node_at(self, place: Place) -> Int? {
+  node_of_place(@interface.inputs, @interface.outputs, @placements, place)
+}
+
+// The place that a node stands for.
+pub spec fn Layout.place_at(self, node: Int) -> Place {
+  at = range_list(0, @placements.size).find_where(
+    at => @placements.value_at(at).first_node <= node < @placements.value_at(at).end()
+  ) else return @interface.place_at(node)
+  placement = @placements.value_at(at)
+  :inside(@placements.key_at(at), placement.interface.place_at(node - placement.first_node))
+}
+
+pub spec fn Interface.place_at(self, number: Int) -> Place {
+  if number < @inputs.size {
+    return :own(:input, @inputs.items().get(number)?.key else "")
+  }
+
+  :own(:output, @outputs.items().get(number - @inputs.size)?.key else "")
+}
+
+pub spec fn Interface.has_link(self, input: Text, output: Text) -> Bool {
+  port_number(@inputs, @outputs, :input, input) is some(from)
+    and port_number(@inputs, @outputs, :output, output) is some(to)
+    and crosses(self, from, to)
+}
+
 spec fn Numbering.node_at(self, place: Place) -> Int? {
   node_of_place(@interface.inputs, @interface.outputs, @placements, place)
 }

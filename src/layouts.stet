@@ -89,10 +89,17 @@ fn Interface.port_at(self, take path: List<Text>, number: Size) -> Port {
 }
 
 pub fn Interface.links(self) -> List<Link> {
+  claim every link: Link { result.has(link) == @has_link(link.input, link.output) }
+
   var links = List<Link>()
   for number, outputs in @summary {
+    invariant every link: Link {
+      links.has(link)
+        == (@has_link(link.input, link.output) and (@inputs.position(link.input) else 0) < number)
+    }
+
     input = @inputs.key_at(number)
-    for output in outputs { links.push(Link { input, output: @outputs.key_at(output) }) }
+    links.append(outputs.map(output => Link { input, output: @outputs.key_at(output) }))
   }
 
   links
