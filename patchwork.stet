@@ -5,11 +5,12 @@
 pub module
 
 import ./src/definitions
-import ./src/flat { flat_reaches }
+import ./src/flat { flat_reaches, has_port, no_box_beyond }
 import ./src/flattening
 import ./src/layouts { Layout, is_stored_as }
 import ./src/libraries { is_sound, stays_finite }
 import ./src/loops
+import ./src/places { place_of_port }
 import ./src/problems
 import ./src/proofs/levels { summary_matches }
 import ./src/searches
@@ -203,6 +204,11 @@ fn Library.layout(self, name: Str) -> read Layout fails Problem {
 
 // ## Asking questions
 
+// The answer that the fully flattened graph gives.
+spec fn Library.flat_reaches(self, root: Text, from: Port, to: Port) -> Bool {
+  flat_reaches(@layouts, root, place_of_port(from), place_of_port(to))
+}
+
 // Which of a definition's inputs reach which of its outputs, in the order of its ports. That was
 // worked out when it joined the library.
 pub fn Library.summary(self, name: Str) -> List<Link> fails Problem {
@@ -228,6 +234,10 @@ pub fn Library.summary(self, name: Str) -> List<Link> fails Problem {
 // Whether a signal at one port gets to another, inside the definition `root`. The ports may be at
 // any depth. A port only reaches itself if it's on a loop.
 pub fn Library.reaches(self, root: Str, from: Port, to: Port) -> Bool fails Problem {
+  claim succeeds == (has_port(@layouts, root, from) and has_port(@layouts, root, to))
+  claim if succeeds { result == @flat_reaches(root, from, to) }
+
+  proof no_box_beyond(@layouts, root, from.path, 0)
   var view = View.new(@layouts, root, :downstream)
   start = view.locate(from)
   goal = view.locate(to)

@@ -1,5 +1,6 @@
 // The fully flattened graph, which every answer is claimed to match. It has a node for each port of
 // each instance at any depth. It's defined by the definitions alone, and uses no summary.
+import ./definitions { Port }
 import ./layouts { Layout }
 import ./places { Place, connections, instances }
 
@@ -33,7 +34,34 @@ spec fn follows(layouts: Map<Text, Layout>, root: Text, from: Place, to: Place, 
   }
 }
 
+// The definition of the box that a path leads to.
+pub spec fn box_at(layouts: Map<Text, Layout>, root: Text, path: [Text]) -> Text? {
+  last = path.last() else return if layouts.has(root) { root } else { none }
+  outer = try box_at(layouts, root, path[..path.size - 1])
+  (try layouts.get(outer)).placements.get(last)?.definition
+}
+
+pub spec fn has_port(layouts: Map<Text, Layout>, root: Text, port: Port) -> Bool {
+  box_at(layouts, root, port.path) is some(name)
+    and layouts.get(name) is some(layout)
+    and if port.side == :input {
+      layout.definition.inputs.has(port.name)
+    } else {
+      layout.definition.outputs.has(port.name)
+    }
+}
+
 // ## Lemmas
+
+pub proof fn no_box_beyond(layouts: Map<Text, Layout>, root: Text, path: [Text], size: Int) {
+  require 0 <= size <= path.size
+  claim if box_at(layouts, root, path[..size]) is none { box_at(layouts, root, path) is none }
+
+  if size < path.size {
+    prove path[..path.size - 1][..size] == path[..size]
+    no_box_beyond(layouts, root, path[..path.size - 1], size)
+  }
+}
 
 pub proof fn flat_reaches_on(
   layouts: Map<Text, Layout>,

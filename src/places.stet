@@ -1,8 +1,24 @@
 // What a definition says about its ports, in terms that claims can use at any depth.
-import ./definitions { Definition, End, Instance, Side }
+import ./definitions { Definition, End, Instance, Port, Side }
 
 // A port of a box, or a port somewhere inside one of that box's instances.
 pub spec type Place = own(Side, Text) | inside(Text, Place)
+
+pub spec fn place_of_port(port: Port) -> Place { under(port.path, :own(port.side, port.name)) }
+
+// A place in the box that a path leads to, as seen from where that path starts.
+pub spec fn under(path: [Text], inner: Place) -> Place {
+  if path.size == 0 { inner } else { :inside(path[0], under(path[1..], inner)) }
+}
+
+pub proof fn under_last(path: [Text], instance: Text, inner: Place) {
+  claim under(path + [instance], inner) == under(path, :inside(instance, inner))
+
+  if path.size > 0 {
+    prove (path + [instance])[1..] == path[1..] + [instance]
+    under_last(path[1..], instance, inner)
+  }
+}
 
 pub spec fn start_of(end: End) -> Place { place_of(end, :input, :output) }
 pub spec fn end_of(end: End) -> Place { place_of(end, :output, :input) }

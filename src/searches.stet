@@ -1,11 +1,25 @@
 // Breadth-first search through a View.
-import ./views { Spot, View }
+import ./flat { flat_reaches_through }
+import ./views { Spot, View, nothing_is_missed, step_is_real }
 
 // Each spot that one or more steps lead to, nearest first, with the spot that it was reached from.
 // The search ends early if it reaches the goal.
 pub fn search(view: View, start: Spot, goal: Spot?) -> Map<Spot, Spot> {
   claim leads_back(view, start, result)
   claim (goal is some(spot) and result.has(spot)) or is_closed(view, start, result, result.size)
+
+  // So it finds just what the flattened graph connects to the start.
+  claim every spot, _ in result {
+    view.is_spot(spot) and view.connects(view.place_at(start), view.place_at(spot))
+  }
+
+  claim if view.is_spot(start) and not (goal is some(spot) and result.has(spot)) {
+    every end: Spot {
+      if view.is_spot(end) and view.connects(view.place_at(start), view.place_at(end)) {
+        result.has(end)
+      }
+    }
+  }
 
   var came_from = Map<Spot, Spot>(), done = 0
   visit(view, start, edit came_from)
@@ -16,6 +30,30 @@ pub fn search(view: View, start: Spot, goal: Spot?) -> Map<Spot, Spot> {
     done += 1
   }
 
+  proof {
+    prove every at in 0..came_from.size {
+      view.is_spot(came_from.key_at(at))
+        and view.connects(view.place_at(start), view.place_at(came_from.key_at(at)))
+    } by {
+      found_is_real(view, start, came_from, at)
+    }
+
+    if view.is_spot(start) and done >= came_from.size {
+      prove every spot, _ in came_from { has_steps_from(view, spot, came_from) }
+      prove every spot: Spot {
+        if spot == start or came_from.has(spot) { has_steps_from(view, spot, came_from) }
+      }
+
+      prove every end: Spot {
+        if view.is_spot(end) and view.connects(view.place_at(start), view.place_at(end)) {
+          came_from.has(end)
+        }
+      } by {
+        nothing_is_missed(view, start, came_from, end)
+      }
+    }
+  }
+
   came_from
 }
 
@@ -23,7 +61,7 @@ pub fn search(view: View, start: Spot, goal: Spot?) -> Map<Spot, Spot> {
 fn visit(view: View, at: Spot, edit came_from: Map<Spot, Spot>) {
   spec before = old came_from
 
-  claim every next in view.steps_from(at) { came_from.has(next) }
+  claim has_steps_from(view, at, came_from)
   claim came_from.size >= before.size
   claim every i in 0..before.size {
     came_from.key_at(i) == before.key_at(i) and came_from.value_at(i) == before.value_at(i)
@@ -31,7 +69,7 @@ fn visit(view: View, at: Spot, edit came_from: Map<Spot, Spot>) {
 
   claim every spot, _ in before { came_from.has(spot) }
   claim every i in before.size..came_from.size {
-    came_from.value_at(i) == at and view.steps_from(at).has(came_from.key_at(i))
+    came_from.value_at(i) == at and view.is_step(at, came_from.key_at(i))
   }
 
   for next in view.steps_from(at) {
@@ -56,7 +94,7 @@ pub fn route(view: View, start: Spot, goal: Spot) -> List<Spot>? {
 // Nothing is found without a reason: each spot is a step from the start or from an earlier spot.
 spec fn leads_back(view: View, start: Spot, came_from: Map<Spot, Spot>) -> Bool {
   every i in 0..came_from.size {
-    view.steps_from(came_from.value_at(i)).has(came_from.key_at(i))
+    view.is_step(came_from.value_at(i), came_from.key_at(i))
       and (came_from.value_at(i) == start
         or any j in 0..i { came_from.key_at(j) == came_from.value_at(i) })
   }
@@ -64,8 +102,36 @@ spec fn leads_back(view: View, start: Spot, came_from: Map<Spot, Spot>) -> Bool 
 
 // Nothing is missed: every step from the start or from the first `done` spots has been found.
 spec fn is_closed(view: View, start: Spot, came_from: Map<Spot, Spot>, done: Int) -> Bool {
-  (every next in view.steps_from(start) { came_from.has(next) })
-    and every i in 0..min(done, came_from.size) {
-      every next in view.steps_from(came_from.key_at(i)) { came_from.has(next) }
+  has_steps_from(view, start, came_from) and every i in 0..min(done, came_from.size) {
+    has_steps_from(view, came_from.key_at(i), came_from)
+  }
+}
+
+spec fn has_steps_from(view: View, spot: Spot, came_from: Map<Spot, Spot>) -> Bool {
+  every next: Spot {
+    if view.is_step(spot, next) { came_from.has(next) }
+  }
+}
+
+proof fn found_is_real(view: View, start: Spot, came_from: Map<Spot, Spot>, at: Int) {
+  require leads_back(view, start, came_from), 0 <= at < came_from.size
+  claim view.is_spot(came_from.key_at(at))
+    and view.connects(view.place_at(start), view.place_at(came_from.key_at(at)))
+  decreases at
+
+  step_is_real(view, came_from.value_at(at), came_from.key_at(at))
+  if came_from.value_at(at) != start
+      and came_from.position(came_from.value_at(at)) is some(earlier) {
+    found_is_real(view, start, came_from, earlier)
+    (first, middle, last) = (
+      view.place_at(start),
+      view.place_at(came_from.value_at(at)),
+      view.place_at(came_from.key_at(at)),
+    )
+    if view.direction == :downstream {
+      flat_reaches_through(view.layouts, view.root(), first, middle, last)
+    } else {
+      flat_reaches_through(view.layouts, view.root(), last, middle, first)
     }
+  }
 }

@@ -22,6 +22,35 @@ pub proof fn place_of_node(layout: Layout, place: Place, node: Int) {
   }
 }
 
+pub proof fn node_of_its_place(layout: Layout, node: Int) {
+  require 0 <= node < layout.forward.node_count
+  claim layout.node_at(layout.place_at(node)) == node
+
+  if node >= layout.interface.inputs.size + layout.interface.outputs.size {
+    at = instance_before(layout, node, layout.placements.size)
+    place_in_instance(layout, at, node)
+  }
+}
+
+// The last of the first few instances that starts at or before a node.
+spec fn instance_before(layout: Layout, node: Int, count: Int) -> Int {
+  require 0 < count <= layout.placements.size
+  require layout.placements.value_at(0).first_node
+    <= node
+    < layout.placements.value_at(count - 1).end()
+  claim 0 <= result < count
+    and layout.placements.value_at(result).first_node
+      <= node
+      < layout.placements.value_at(result).end()
+  decreases count
+
+  if layout.placements.value_at(count - 1).first_node <= node {
+    count - 1
+  } else {
+    instance_before(layout, node, count - 1)
+  }
+}
+
 pub proof fn place_in_instance(layout: Layout, at: Int, node: Int) {
   require 0 <= at < layout.placements.size
   require layout.placements.value_at(at).first_node <= node < layout.placements.value_at(at).end()
