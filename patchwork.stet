@@ -5,17 +5,17 @@
 pub module
 
 import ./src/definitions
-import ./src/flat { flat_reaches, has_port, no_box_beyond }
+import ./src/flat { box_at, flat_reaches, has_port, no_box_beyond }
 import ./src/flattening
 import ./src/layouts { Layout, is_stored_as }
 import ./src/libraries { is_sound, stays_finite }
 import ./src/loops
-import ./src/places { place_of_port }
+import ./src/places { is_on_show, one_port_at_a_place, place_of_port }
 import ./src/problems
 import ./src/proofs/levels { summary_matches }
 import ./src/searches
 import ./src/updates { is_applied, updated_layouts }
-import ./src/views { Direction, View }
+import ./src/views { View }
 import ./src/wrapping
 
 pub type Definition = definitions.Definition
@@ -65,7 +65,11 @@ pub fn wire(take from: End, take to: End) -> Wire { Wire { from, to } }
 pub fn input(path: [Str], name: Str) -> Port { Port { path: owned(path), side: :input, name } }
 pub fn output(path: [Str], name: Str) -> Port { Port { path: owned(path), side: :output, name } }
 
-fn owned(names: [Str]) -> List<Text> { names.map(name => copy name) }
+fn owned(names: [Str]) -> List<Text> {
+  claim result == names
+
+  names.map(name => copy name)
+}
 
 // ## Keeping definitions
 
@@ -248,31 +252,67 @@ pub fn Library.reaches(self, root: Str, from: Port, to: Port) -> Bool fails Prob
 // doesn't get there. Each step follows a wire, or crosses a box from an input to an output. To see
 // how it crosses one, trace that step in the box's own definition.
 pub fn Library.trace(self, root: Str, from: Port, to: Port) -> List<Port>? fails Problem {
+  claim succeeds == (has_port(@layouts, root, from) and has_port(@layouts, root, to))
+  claim if succeeds { (result is not none) == @flat_reaches(root, from, to) }
+  claim if succeeds and result is some(ports) {
+    ports.size >= 2
+      and ports[0] == from
+      and ports[ports.size - 1] == to
+      and every at in 1..ports.size { @flat_reaches(root, ports[at - 1], ports[at]) }
+  }
+
+  proof no_box_beyond(@layouts, root, from.path, 0)
   var view = View.new(@layouts, root, :downstream)
   start = view.locate(from)
   goal = view.locate(to)
-  (try searches.route(view, start, goal)).map(spot => view.port_at(spot))
+  spots = try searches.route(view, start, goal)
+  ports = spots.map(spot => view.port_at(spot))
+  proof {
+    prove every at, spot in spots { place_of_port(ports[at]) == view.place_at(spot) }
+    one_port_at_a_place(ports[0], from)
+    one_port_at_a_place(ports[ports.size - 1], to)
+  }
+
+  ports
 }
 
 // What an editor would light up: the ports that `from` reaches, among those on show in the box at
 // the path `within`. Those are that box's own ports, and the ports of the instances directly in it.
 pub fn Library.downstream(self, root: Str, from: Port, within: [Str] = []) -> List<Port>
     fails Problem {
-  @connected(root, from, within, :downstream)
+  claim succeeds == (has_port(@layouts, root, from) and box_at(@layouts, root, within) is not none)
+  claim if succeeds {
+    @lists_just(result, root, within, port => @flat_reaches(root, from, port))
+  }
+
+  proof no_box_beyond(@layouts, root, from.path, 0)
+  searches.connected(View.new(@layouts, root, :downstream), from, owned(within))
 }
 
 // Like `downstream`, but it returns the ports that reach `to`.
 pub fn Library.upstream(self, root: Str, to: Port, within: [Str] = []) -> List<Port> fails Problem {
-  @connected(root, to, within, :upstream)
+  claim succeeds == (has_port(@layouts, root, to) and box_at(@layouts, root, within) is not none)
+  claim if succeeds {
+    @lists_just(result, root, within, port => @flat_reaches(root, port, to))
+  }
+
+  proof no_box_beyond(@layouts, root, to.path, 0)
+  searches.connected(View.new(@layouts, root, :upstream), to, owned(within))
 }
 
-fn Library.connected(self, root: Str, port: Port, within: [Str], direction: Direction) -> List<Port>
-    fails Problem {
-  var view = View.new(@layouts, root, direction)
-  start = view.locate(port)
-  level = view.open(owned(within))
-  spots = searches.search(view, start, none).keys()
-  spots.filter(spot => view.is_shown_in(level, spot)).map(spot => view.port_at(spot))
+// The list has just those ports on show in the box at `within` that are connected.
+spec fn Library.lists_just(
+  self,
+  ports: [Port],
+  root: Text,
+  within: [Text],
+  is_connected: fn(Port) -> Bool,
+) -> Bool {
+  (every port in ports { is_on_show(within, port) and is_connected(port) }) and every port: Port {
+    if has_port(@layouts, root, port) and is_on_show(within, port) and is_connected(port) {
+      ports.has(port)
+    }
+  }
 }
 
 // Every feedback loop in `root`, at any depth, outermost first. A loop is listed once, under the

@@ -10,8 +10,9 @@ import ./components { components_of, reverse_of }
 import ./definitions { Definition, End, Instance, Link, Patch, Port, Side, Wire }
 import ./loops { are_loops, group_cycles }
 import ./paths { has_edge, has_edges, is_reverse }
-import ./places { Place, connections, end_of, instances, place_of, start_of }
+import ./places { Place, connections, end_of, instances, place_of, place_of_port, start_of }
 import ./problems { Problem }
+import ./proofs/levels { place_in_instance }
 import ./summaries { Summary, is_summary, summarize }
 
 // The most nodes or edges that a Graph can hold.
@@ -126,10 +127,15 @@ pub fn Layout.placement(self, instance: Str) -> read Placement fails Problem {
 }
 
 pub fn Layout.port_at(self, node: Size) -> Port {
+  claim if node < @forward.node_count {
+    place_of_port(result) == @place_at(node) and result.path.size <= 1
+  }
+
   if node < @interface.port_count() { return @interface.port_at([], node) }
 
   position = @first_nodes.partition_point(first_node => first_node <= node) - 1
   placement = @placements.value_at(position)
+  proof if node < @forward.node_count { place_in_instance(self, position, node) }
   placement.interface.port_at([@placements.key_at(position)], node - placement.first_node)
 }
 

@@ -20,6 +20,32 @@ pub proof fn under_last(path: [Text], instance: Text, inner: Place) {
   }
 }
 
+pub proof fn one_path_to_a_port(path: [Text], port: Place, other_path: [Text], other: Place) {
+  require port is :own(_, _), other is :own(_, _)
+  claim if under(path, port) == under(other_path, other) { path == other_path and port == other }
+
+  if path.size > 0 and other_path.size > 0 {
+    one_path_to_a_port(path[1..], port, other_path[1..], other)
+    prove path == [path[0]] + path[1..] and other_path == [other_path[0]] + other_path[1..]
+  }
+}
+
+pub proof fn one_port_at_a_place(port: Port, other: Port) {
+  claim if place_of_port(port) == place_of_port(other) { port == other }
+
+  one_path_to_a_port(
+    port.path,
+    :own(port.side, port.name),
+    other.path,
+    :own(other.side, other.name),
+  )
+}
+
+// Whether a port is on show in a box: it's the box's own, or one of an instance directly inside it.
+pub spec fn is_on_show(within: [Text], port: Port) -> Bool {
+  port.path == within or (port.path.size > 0 and port.path[..port.path.size - 1] == within)
+}
+
 pub spec fn start_of(end: End) -> Place { place_of(end, :input, :output) }
 pub spec fn end_of(end: End) -> Place { place_of(end, :output, :input) }
 

@@ -12,7 +12,9 @@ import ./flat {
 import ./layouts { Layout }
 import ./libraries { is_sound }
 import ./paths { has_edge }
-import ./places { Place, connections, place_of_port, under, under_last }
+import ./places {
+  Place, connections, is_on_show, one_path_to_a_port, place_of_port, under, under_last,
+}
 import ./problems { Problem }
 import ./proofs/levels {
   connection_is_edge, edge_is_real, is_explained, node_of_its_place, place_in_instance,
@@ -129,20 +131,35 @@ pub fn View.locate(edit self, port: Port) -> Spot fails Problem {
 }
 
 pub fn View.port_at(self, spot: Spot) -> Port {
+  claim if @is_spot(spot) { place_of_port(result) == @place_at(spot) }
+
   var port = @levels[spot.level].layout.port_at(spot.node), level = spot.level
+  spec local = port
+  prove local.path.size > 1 or local.path.reversed() == local.path
   while @levels[level].origin is some(origin) {
     decreases level
+    invariant level < @levels.size and port.side == local.side and port.name == local.name
+    invariant @levels[level].path + port.path.reversed()
+      == @levels[spot.level].path + local.path.reversed()
 
+    prove (port.path + [origin.instance]).reversed() == [origin.instance] + port.path.reversed()
     port.path.push(origin.instance)
     level = origin.level
   }
 
   port.path.reverse()
+  proof if local.path.size == 1 {
+    prove local.path == [local.path[0]]
+    under_last(@levels[spot.level].path, local.path[0], :own(port.side, port.name))
+  }
+
   port
 }
 
 // Whether a spot is one of a level's own ports, or a port of an instance directly inside it.
 pub fn View.is_shown_in(self, level: Size, spot: Spot) -> Bool {
+  claim result == @shows(level, spot)
+
   spot.level == level or @own_node(level, spot) is not none
 }
 
@@ -256,6 +273,8 @@ spec fn View.has_edge_in(self, level: Size, node: Size, next: Size) -> Bool {
       has_edge(found.layout.backward, node, next)
     }
 }
+
+pub spec fn View.shows(self, level: Size, spot: Spot) -> Bool { @node_in(level, spot) is not none }
 
 spec fn View.spot_for(self, level: Size, node: Size) -> Spot {
   if @levels.get(level) is some(found)

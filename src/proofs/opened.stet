@@ -37,6 +37,75 @@ proof fn place_of_spot(view: View, level: Size, spot: Spot, node: Size) {
   }
 }
 
+pub proof fn shown_spot_is_on_show(
+  view: View,
+  level: Size,
+  within: [Text],
+  spot: Spot,
+  port: Port,
+) {
+  require view.is_level_at(level, within),
+    view.shows(level, spot),
+    view.place_at(spot) == place_of_port(port)
+  claim is_on_show(within, port)
+
+  node = view.node_in(level, spot) else 0
+  own = Place.own(port.side, port.name)
+  place_of_spot(view, level, spot, node)
+  local = view.levels[level].layout.place_at(node)
+  if local is :inside(instance, inner) {
+    under_last(within, instance, inner)
+    one_path_to_a_port(within + [instance], inner, port.path, own)
+  } else {
+    one_path_to_a_port(within, local, port.path, own)
+  }
+}
+
+// The spot of a port that's on show in a level.
+pub spec fn View.spot_on_show(self, level: Size, port: Port) -> Spot {
+  found = @levels.get(level) else @levels[0]
+  own = Place.own(port.side, port.name)
+  place = if port.path != found.path and port.path.last() is some(instance) {
+    Place.inside(instance, own)
+  } else {
+    own
+  }
+
+  @spot_for(level, Size.of(found.layout.node_at(place) else 0) else 0)
+}
+
+pub proof fn port_on_show_has_spot(view: View, level: Size, within: [Text], port: Port) {
+  spec spot = view.spot_on_show(level, port)
+
+  require view.is_level_at(level, within),
+    is_on_show(within, port),
+    has_port(view.layouts, view.root(), port)
+
+  claim view.is_spot(spot)
+    and view.shows(level, spot)
+    and view.place_at(spot) == place_of_port(port)
+
+  layout = view.levels[level].layout
+  own = Place.own(port.side, port.name)
+  place = if port.path != within and port.path.last() is some(instance) {
+    Place.inside(instance, own)
+  } else {
+    own
+  }
+
+  if place is :inside(instance, _) {
+    prove port.path == within + [instance]
+    under_last(within, instance, own)
+    port_of_instance(view.layouts, layout.definition.name, instance, own)
+  }
+
+  prove layout.node_at(place) is not none
+  node = layout.node_at(place) else 0
+  place_of_node(layout, place, node)
+  spot_of_node(view, level, node)
+  place_of_spot(view, level, spot, node)
+}
+
 // ## Every step is real
 
 proof fn flat_reaches_in_level(view: View, level: Size, from: Place, to: Place) {
