@@ -15,6 +15,7 @@ import ./src/problems
 import ./src/proofs/levels { summary_matches }
 import ./src/searches
 import ./src/updates { is_applied, updated_layouts }
+import ./src/uses { is_shortest }
 import ./src/views { View }
 import ./src/wrapping
 
@@ -318,7 +319,22 @@ spec fn Library.lists_just(
 // Every feedback loop in `root`, at any depth, outermost first. A loop is listed once, under the
 // definition whose wires close it, however many instances that definition has.
 pub fn Library.loops(self, root: Str) -> List<Loop> fails Problem {
-  loops.loops_in(@layouts, @layout(root))
+  claim succeeds == @layouts.has(root)
+  claim if succeeds {
+    every found in result {
+      loops.is_loop(@layouts, found.definition, found.wires)
+        and is_shortest(@layouts, root, found.path, found.definition)
+    }
+  }
+
+  claim if succeeds {
+    every path: List<Text> {
+      if box_at(@layouts, root, path) is some(name) { loops.lists_all(@layouts, name, result) }
+    }
+  }
+
+  _ = @layout(root)
+  loops.loops_in(@layouts, root)
 }
 
 // ## Wrapping and flattening
