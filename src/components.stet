@@ -202,7 +202,7 @@ pub proof fn same_label_is_mutual(graph: Graph, components: Components, from: In
   }
 }
 
-proof fn paths_never_climb(graph: Graph, labels: [u32], from: Int, to: Int) {
+pub proof fn paths_never_climb(graph: Graph, labels: [u32], from: Int, to: Int) {
   require never_climbs(graph, labels), 0 <= from < labels.size, leads_to(graph, from, to)
   claim 0 <= to < labels.size and labels[to] <= labels[from]
 

@@ -129,7 +129,7 @@ fn seam(first_seam: Size, interface: Interface, side: Side, port: Str) -> Tip {
 fn Expansion.finish(self, name_for: fn([Text]) -> Text) -> Flattened {
   spliced = splice(@wires, @seam_count, @kept.size)
   var wanted = @kept.map(box => name_for(box.path))
-  wanted.grow_by(spliced.junction_count, "junction")
+  wanted.grow_by(spliced.junctions.count, "junction")
   names = distinct_names(wanted).into_list()
 
   var instances = List<Instance>(), origins = Map<Text, List<Text>>()

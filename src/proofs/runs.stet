@@ -1,0 +1,228 @@
+// Lemmas about runs of wires through seams.
+part of splicing
+
+proof fn runs_on(wires: [(Tip, Tip)], from: Tip, last: Tip, to: Tip) {
+  require from == last or (last is :seam(_) and runs(wires, from, last)), wires.has((last, to))
+  claim runs(wires, from, to)
+
+  if from == last {
+    prove runs_by(wires, from, to, :direct)
+  } else if last is :seam(seam) {
+    prove every seams: Seams {
+      if runs_by(wires, from, last, seams) { runs(wires, from, to) }
+    } by {
+      prove runs_by(wires, from, to, :via(seam, seams))
+    }
+  }
+}
+
+// Whether each wire from `from`, or from a seam that `holds`, ends at a tip that `holds`.
+spec fn is_carried(wires: [(Tip, Tip)], from: Tip, holds: fn(Tip) -> Bool) -> Bool {
+  every (start, end) in wires {
+    if start == from or (start is :seam(_) and holds(start)) { holds(end) }
+  }
+}
+
+proof fn run_spreads(wires: [(Tip, Tip)], from: Tip, to: Tip, holds: fn(Tip) -> Bool) {
+  require runs(wires, from, to), is_carried(wires, from, holds)
+  claim holds(to)
+
+  prove every seams: Seams {
+    if runs_by(wires, from, to, seams) { holds(to) }
+  } by {
+    spreads_by(wires, from, to, holds, seams)
+  }
+}
+
+proof fn spreads_by(wires: [(Tip, Tip)], from: Tip, to: Tip, holds: fn(Tip) -> Bool, seams: Seams) {
+  require runs_by(wires, from, to, seams), is_carried(wires, from, holds)
+  claim holds(to)
+
+  if seams is :via(last, before) { spreads_by(wires, from, :seam(last), holds, before) }
+}
+
+proof fn runs_from_wire(wires: [(Tip, Tip)], from: Tip, next: Tip, to: Tip) {
+  require wires.has((from, next)), goes_on(wires, next, to)
+  claim runs(wires, from, to)
+
+  runs_on(wires, from, from, next)
+  if next != to {
+    prove every (start, end) in wires {
+      if start is :seam(_) and runs(wires, from, start) { runs(wires, from, end) }
+    } by {
+      runs_on(wires, from, start, end)
+    }
+
+    run_spreads(wires, next, to, tip => runs(wires, from, tip))
+  }
+}
+
+spec fn has_first_wire(wires: [(Tip, Tip)], from: Tip, to: Tip) -> Bool {
+  any (start, next) in wires { start == from and goes_on(wires, next, to) }
+}
+
+proof fn run_has_first_wire(wires: [(Tip, Tip)], from: Tip, to: Tip) {
+  require runs(wires, from, to)
+  claim has_first_wire(wires, from, to)
+
+  prove every (start, end) in wires {
+    every (_, next) in wires {
+      if start is :seam(_) and goes_on(wires, next, start) { goes_on(wires, next, end) }
+    }
+  } by {
+    runs_on(wires, next, start, end)
+  }
+
+  run_spreads(wires, from, to, tip => has_first_wire(wires, from, tip))
+}
+
+proof fn found_goes_on(
+  wires: [(Tip, Tip)],
+  onward: [List<Tip>],
+  first: Tip,
+  found: [Tip],
+  at: Int,
+) {
+  require are_onward(wires, onward), 0 <= at < found.size
+  require every later, tip in found {
+    tip == first or any earlier in 0..later {
+      wires.has((found[earlier], tip)) and found[earlier] is :seam(_)
+    }
+  }
+
+  claim goes_on(wires, first, found[at])
+  decreases at
+
+  prove every earlier in 0..at {
+    if wires.has((found[earlier], found[at])) and found[earlier] is :seam(_) {
+      goes_on(wires, first, found[at])
+    }
+  } by {
+    found_goes_on(wires, onward, first, found, earlier)
+    runs_on(wires, first, found[earlier], found[at])
+  }
+}
+
+// ## Loops of seams
+
+// Whether an edge from a node, and any number after it, lead to a seam.
+spec fn leads_onward(seams: Graph, from: Int, to: Tip) -> Bool {
+  to is not :seam(seam)
+    or any next: Int { has_edge(seams, from, next) and leads_to(seams, next, seam) }
+}
+
+proof fn run_is_path(wires: [(Tip, Tip)], seams: Graph, from: Size, to: Size) {
+  require is_seam_graph(wires, seams)
+  claim runs(wires, :seam(from), :seam(to)) == leads_onward(seams, from, :seam(to))
+
+  if runs(wires, :seam(from), :seam(to)) {
+    prove every next: Int {
+      every node: Size {
+        every end: Size {
+          if leads_to(seams, next, node) and has_edge(seams, node, end) {
+            leads_to(seams, next, end)
+          }
+        }
+      }
+    } by {
+      leads_on(seams, next, node, end)
+    }
+
+    prove every end: Size {
+      if has_edge(seams, from, end) { leads_to(seams, end, end) }
+    }
+
+    run_spreads(wires, :seam(from), :seam(to), tip => leads_onward(seams, from, tip))
+  } else {
+    prove every node: Size {
+      every next: Size {
+        if (node == from or runs_to(wires, from, node)) and has_edge(seams, node, next) {
+          runs_to(wires, from, next)
+        }
+      }
+    } by {
+      runs_on(wires, :seam(from), :seam(node), :seam(next))
+    }
+
+    prove every next: Int {
+      if has_edge(seams, from, next) and leads_to(seams, next, to) { runs_to(wires, from, to) }
+    } by {
+      spreads(seams, next, to, node => runs_to(wires, from, node))
+    }
+  }
+}
+
+spec fn runs_to(wires: [(Tip, Tip)], from: Size, node: Int) -> Bool {
+  Size.of(node) is some(seam) and runs(wires, :seam(from), :seam(seam))
+}
+
+proof fn same_ring_is_mutual(
+  wires: [(Tip, Tip)],
+  seams: Graph,
+  components: graph.Components,
+  seam: Size,
+  other: Size,
+) {
+  spec labels = components.labels
+
+  require is_seam_graph(wires, seams),
+    are_components(seams, components),
+    seam < seams.node_count,
+    other < seams.node_count
+
+  claim are_on_one_ring(wires, seam, other)
+    == (labels[seam] == labels[other]
+      and has_edge_within(seams, labels, seam)
+      and has_edge_within(seams, labels, other))
+
+  run_is_path(wires, seams, seam, other)
+  run_is_path(wires, seams, other, seam)
+  if are_on_one_ring(wires, seam, other) {
+    prove every next: Int {
+      if has_edge(seams, seam, next) and leads_to(seams, next, other) {
+        labels[other] <= labels[next] <= labels[seam]
+      }
+    } by {
+      paths_never_climb(seams, labels, next, other)
+    }
+
+    prove every next: Int {
+      if has_edge(seams, other, next) and leads_to(seams, next, seam) {
+        labels[seam] <= labels[next] <= labels[other]
+      }
+    } by {
+      paths_never_climb(seams, labels, next, seam)
+    }
+  }
+}
+
+proof fn junction_has_loop(
+  wires: [(Tip, Tip)],
+  seam_count: Size,
+  box_count: Size,
+  junctions: Junctions,
+  redirected: [(Tip, Tip)],
+  seam: Size,
+) {
+  require are_junctions(wires, seam_count, box_count, junctions),
+    seam < seam_count,
+    runs(wires, :seam(seam), :seam(seam))
+  require redirected.size == wires.size,
+    every at, wire in wires { redirected[at] == junctions.redirect(wire) }
+  claim junctions.boxes[seam] is some(box) and runs(redirected, :on(box, "out"), :on(box, "in"))
+
+  prove are_on_one_ring(wires, seam, seam)
+
+  box = junctions.boxes[seam] else 0
+  run_has_first_wire(wires, :seam(seam), :seam(seam))
+  prove every at, (start, next) in wires {
+    if start == :seam(seam) and goes_on(wires, next, start) {
+      runs(redirected, :on(box, "out"), :on(box, "in"))
+    }
+  } by {
+    runs_on(wires, start, start, next)
+    if next is :seam(other) { prove are_on_one_ring(wires, seam, other) }
+    prove redirected[at] == (:on(box, "out"), :on(box, "in"))
+    runs_on(redirected, :on(box, "out"), :on(box, "out"), :on(box, "in"))
+  }
+}
