@@ -1,9 +1,14 @@
 // Replaces instances with what's inside them.
+part proofs/expansions
+
 import ./definitions { Definition, End, Instance, Link, Patch, Side, Wire }
-import ./layouts { Interface, Layout }
-import ./names { distinct_names }
+import ./layouts { Interface, Layout, port_number }
+import ./libraries { is_current }
+import ./names { distinct_names, is_first }
+import ./places { instances }
 import ./problems { Problem }
-import ./splicing { Tip, splice }
+import ./splicing { Tip, has_short_runs, is_short_run, short_runs, splice }
+import ./wrapping { is_on, keeps }
 
 // The primitive that flattening leaves on a loop that has no other box.
 pub const junction = "(junction)"
@@ -19,11 +24,35 @@ pub data Flattened { definition: Definition, origins: Map<Text, List<Text>> }
 // Flattens one instance by one level. What comes out keeps its name, unless that's taken.
 pub fn flatten_one(layouts: Map<Text, Layout>, root: Layout, instance: Str) -> Flattened
     fails Problem {
+  proved require is_current(layouts) and identical(layouts.get(root.definition.name), root)
+
+  // Every other box stays, under its own name.
+  claim if succeeds {
+    every other in instances(root.definition) {
+      other.name == instance or instances(result.definition).has(other)
+    }
+  }
+
+  claim if succeeds { has_same_ports(root.definition, result.definition) }
+  claim if succeeds
+      and root.placements.get(instance) is some(placement)
+      and layouts.get(placement.definition) is some(inner) {
+    is_unwrapped(root.definition, instance, inner.definition, result.definition)
+  }
+
   _ = root.placement(instance)
   var expansion = Expansion { layouts, frames: [Frame { layout: root, origin: none }] }
-  expansion.unpack(0, (name, _) => name == instance)
-  expansion.unpack(1, (_, _) => false)
-  expansion.finish(path => copy path[path.size - 1])
+  spec empty = expansion
+  outer_fates = expansion.unpack(0, (name, _) => name == instance)
+  spec half = expansion
+  proof first_frame_is_unpacked(empty, half, outer_fates, instance)
+  inner_fates = expansion.unpack(1, (_, _) => false)
+  proof both_frames_are_unpacked(half, expansion, inner_fates, instance)
+  names = expansion.kept.map(box => copy box.path[box.path.size - 1])
+  prove names == last_names(expansion.kept)
+  flattened = expansion.finish(names)
+  proof unwraps(expansion, instance, half.kept.size, flattened.definition)
+  flattened
 }
 
 // Flattens every instance down to primitives, each of which is named after its path.
@@ -41,11 +70,11 @@ pub fn flatten_all(layouts: Map<Text, Layout>, root: Layout, max_instances: Size
       fail :too_many_instances(root.definition.name, max_instances)
     }
 
-    expansion.unpack(frame, (_, inner) => inner.definition.body is :patch(_))
+    _ = expansion.unpack(frame, (_, inner) => inner.definition.body is :patch(_))
     frame += 1
   }
 
-  expansion.finish(path => path.join("/"))
+  expansion.finish(expansion.kept.map(box => box.path.join("/")))
 }
 
 // The root patch, or an instance that's being flattened away.
@@ -68,12 +97,50 @@ type Expansion {
 }
 
 // Collects a frame's wires and the instances that remain, and adds a frame for each of the others.
-fn Expansion.unpack(edit self, frame: Size, should_open: fn(Str, Layout) -> Bool) fails Problem {
+// It returns the fate of each instance.
+fn Expansion.unpack(edit self, frame: Size, should_open: fn(Str, Layout) -> Bool) -> List<Fate>
+    fails Problem {
+  claim if succeeds {
+    is_sorted_out(old self, self, frame, result) and has_wires_of(old self, self, frame, result)
+  }
+
+  claim if succeeds { follows_choice(old self, frame, result, should_open) }
+
   layout = @frames[frame].layout
   patch = layout.patch()
+  fates = @sort_out(frame, should_open)
+  spec sorted = self
+  for done, wire in patch.wires {
+    invariant identical(self, Expansion { ..sorted, wires: @wires })
+    invariant @wires.size == sorted.wires.size + done
+      and every at, earlier in sorted.wires { @wires[at] == earlier }
+    invariant every at in 0..done {
+      are_tips(sorted.frames[frame], fates, patch.wires[at], @wires[sorted.wires.size + at])
+    }
+
+    from = @frames[frame].tip(wire.from, :input, :output, fates)
+    to = @frames[frame].tip(wire.to, :output, :input, fates)
+    @wires.push((from, to))
+  }
+
+  fates
+}
+
+fn Expansion.sort_out(edit self, frame: Size, should_open: fn(Str, Layout) -> Bool) -> List<Fate> {
+  claim is_sorted_out(old self, self, frame, result) and @wires == old @wires
+  claim result.size == (old @frames)[frame].layout.placements.size
+    and follows_choice(old self, frame, result, should_open)
+
+  placements = @frames[frame].layout.placements
   var fates = List<Fate>()
-  for instance, placement in layout.placements {
-    inner = @layouts.get(placement.definition) else panic("a library defines every name it uses")
+  for at in 0..placements.size {
+    invariant fates.size == at and @wires == old @wires
+    invariant is_sorted_out(old self, self, frame, fates)
+      and follows_choice(old self, frame, fates, should_open)
+
+    instance = placements.key_at(at)
+    definition = placements.value_at(at).definition
+    inner = @layouts.get(definition) else panic("a library defines every name it uses")
     if should_open(instance, inner) {
       fates.push(:dissolved(@seam_count))
       origin = Origin { frame, instance, first_seam: @seam_count }
@@ -81,20 +148,20 @@ fn Expansion.unpack(edit self, frame: Size, should_open: fn(Str, Layout) -> Bool
       @seam_count += inner.interface.port_count()
     } else {
       fates.push(:kept(@kept.size))
-      @kept.push(Kept { path: @path_to(frame, instance), definition: placement.definition })
+      @kept.push(Kept { path: @path_to(frame, instance), definition })
     }
   }
 
-  for wire in patch.wires {
-    from = @frames[frame].tip(wire.from, :input, :output, fates)
-    to = @frames[frame].tip(wire.to, :output, :input, fates)
-    @wires.push((from, to))
-  }
+  fates
 }
 
 fn Expansion.path_to(self, frame: Size, instance: Str) -> List<Text> {
+  claim result.last() == instance
+
   var path: List<Text> = [instance], at = frame
   while @frames[at].origin is some(origin) {
+    invariant path.first() == instance
+
     path.push(origin.instance)
     at = origin.frame
   }
@@ -104,6 +171,8 @@ fn Expansion.path_to(self, frame: Size, instance: Str) -> List<Text> {
 }
 
 fn Frame.tip(self, end: End, own_side: Side, instance_side: Side, fates: [Fate]) -> Tip {
+  claim is_tip(self, fates, end, own_side, instance_side, result)
+
   match end {
     :own(port) => {
       origin = @origin else return :own(port)
@@ -125,27 +194,62 @@ fn seam(first_seam: Size, interface: Interface, side: Side, port: Str) -> Tip {
   :seam(first_seam + number)
 }
 
-// Builds the flattened patch. `name_for` suggests a name for the instance that was at a path.
-fn Expansion.finish(self, name_for: fn([Text]) -> Text) -> Flattened {
+// Builds the flattened patch, given a name that each instance that remains would like.
+fn Expansion.finish(self, take wanted: List<Text>) -> Flattened {
+  spec given = old wanted
+
+  require wanted.size == @kept.size
+  claim @frames.size > 0
+    and has_same_ports(@frames[0].layout.definition, result.definition)
+    and result.definition.body is :patch(_)
+  claim every box, kept in @kept {
+    if is_first(given, box) {
+      instances(result.definition).get(box) is some(found)
+        and found.name == given[box]
+        and found.definition == kept.definition
+    }
+  }
+
+  claim if has_short_runs(@wires) and (every box in 0..given.size { is_first(given, box) }) {
+    result.definition.body is :patch(patch)
+      and patch.instances.size == @kept.size
+      and every wire: Wire { patch.wires.has(wire) == is_named_run(@wires, given, wire) }
+  }
+
   spliced = splice(@wires, @seam_count, @kept.size)
-  var wanted = @kept.map(box => name_for(box.path))
   wanted.grow_by(spliced.junctions.count, "junction")
   names = distinct_names(wanted).into_list()
-
-  var instances = List<Instance>(), origins = Map<Text, List<Text>>()
-  for position, box in @kept {
-    instances.push(Instance { name: names[position], definition: box.definition })
-    origins[names[position]] = box.path
+  prove every box in 0..given.size {
+    if is_first(given, box) { is_first(wanted, box) and names[box] == given[box] }
   }
 
-  for name in names[@kept.size..] { instances.push(Instance { name, definition: junction }) }
+  boxes = List.filled_by(names.size, box => Instance {
+    name: names[box],
+    definition: if box < @kept.size { @kept[box].definition } else { junction },
+  })
 
-  wires =
-    spliced.wires.map(((from, to)) => Wire { from: end_of(from, names), to: end_of(to, names) })
+  var origins = Map<Text, List<Text>>()
+  for box, kept in @kept { origins[names[box]] = kept.path }
+
+  wires = named_wires(spliced.wires, names)
+  proof if has_short_runs(@wires) and (every box in 0..given.size { is_first(given, box) }) {
+    short_runs(@wires, @seam_count, @kept.size, spliced)
+    prove names == given
+    names_short_runs(@wires, spliced.wires, given, wires)
+  }
+
   Flattened {
-    definition: @frames[0].layout.definition.with_patch(Patch { instances, wires }),
+    definition: @frames[0].layout.definition.with_patch(Patch { instances: boxes, wires }),
     origins,
   }
+}
+
+fn named_wires(wires: [(Tip, Tip)], names: [Text]) -> List<Wire> {
+  claim result.size == wires.size and every at, (from, to) in wires {
+    is_named(names, from, result[at].from) and is_named(names, to, result[at].to)
+  }
+
+  wires.map(((from, to)) => Wire { from: end_of(from, names), to: end_of(to, names) })
 }
 
 fn end_of(tip: Tip, names: [Text]) -> End {
@@ -154,4 +258,43 @@ fn end_of(tip: Tip, names: [Text]) -> End {
     :on(box, port) => :on(names[box], port)
     :seam(_) => panic("splicing leaves no seam")
   }
+}
+
+// The claims on `flatten_one` are written in these terms.
+
+pub spec fn has_same_ports(before: Definition, after: Definition) -> Bool {
+  after.name == before.name and after.inputs == before.inputs and after.outputs == before.outputs
+}
+
+// If an instance is like those that wrapping makes, flattening it gives just the other boxes and
+// those inside it, with each wire that was whole or in two halves.
+pub spec fn is_unwrapped(
+  outer: Definition,
+  instance: Text,
+  inner: Definition,
+  flattened: Definition,
+) -> Bool {
+  outer.body is :patch(outside)
+    and inner.body is :patch(inside)
+    and flattened.body is :patch(flat)
+    and if is_like_wrapped(outside, instance, inside) {
+      (every box: Instance {
+        flat.instances.has(box)
+          == (inside.instances.has(box) or (outside.instances.has(box) and box.name != instance))
+      })
+        and every wire: Wire {
+          flat.wires.has(wire) == keeps(outside.wires, inside.wires, instance, wire)
+        }
+    }
+}
+
+// No wire runs straight from one of the instance's ports to another, and no two boxes share a name.
+pub spec fn is_like_wrapped(outside: Patch, instance: Text, inside: Patch) -> Bool {
+  (every wire in outside.wires {
+    not (is_on(wire.from, instance) and is_on(wire.to, instance))
+  })
+    and (every wire in inside.wires { not (wire.from is :own(_) and wire.to is :own(_)) })
+    and every box in outside.instances {
+      every other in inside.instances { box.name == instance or box.name != other.name }
+    }
 }

@@ -149,7 +149,7 @@ fn is_selected(end: End, selection: Set<Text>) -> Bool {
   end is :on(instance, _) and selection.has(instance)
 }
 
-fn is_on(end: End, instance: Text) -> Bool { end is :on(name, _) and name == instance }
+pub fn is_on(end: End, instance: Text) -> Bool { end is :on(name, _) and name == instance }
 
 // The claims above are written in these terms.
 
@@ -167,7 +167,7 @@ spec fn keeps_all(outer: [Wire], inner: [Wire], instance: Text, wires: [Wire]) -
 }
 
 // A wire is still there whole, or as two halves that meet at one of the instance's ports.
-spec fn keeps(outer: [Wire], inner: [Wire], instance: Text, wire: Wire) -> Bool {
+pub spec fn keeps(outer: [Wire], inner: [Wire], instance: Text, wire: Wire) -> Bool {
   (outer.has(wire) and is_outside(wire, instance))
     or (inner.has(wire) and is_inside(wire))
     or (any first in outer {

@@ -226,3 +226,56 @@ proof fn junction_has_loop(
     runs_on(redirected, :on(box, "out"), :on(box, "out"), :on(box, "in"))
   }
 }
+
+// ## When no wire joins two seams
+
+pub spec fn has_short_runs(wires: [(Tip, Tip)]) -> Bool {
+  every wire in wires { wire is not (:seam(_), :seam(_)) }
+}
+
+pub spec fn is_short_run(wires: [(Tip, Tip)], from: Tip, to: Tip) -> Bool {
+  wires.has((from, to)) or any (start, middle) in wires {
+    start == from and middle is :seam(_) and wires.has((middle, to))
+  }
+}
+
+proof fn run_is_short(wires: [(Tip, Tip)], from: Tip, to: Tip) {
+  require has_short_runs(wires)
+  claim runs(wires, from, to) == is_short_run(wires, from, to)
+
+  if runs(wires, from, to) {
+    run_spreads(wires, from, to, tip => is_short_run(wires, from, tip))
+  } else if wires.has((from, to)) {
+    runs_on(wires, from, from, to)
+  } else {
+    prove every (start, middle) in wires {
+      if start == from and middle is :seam(_) and wires.has((middle, to)) { runs(wires, from, to) }
+    } by {
+      runs_on(wires, from, from, middle)
+      runs_on(wires, from, middle, to)
+    }
+  }
+}
+
+pub proof fn short_runs(wires: [(Tip, Tip)], seam_count: Size, box_count: Size, spliced: Spliced) {
+  require has_short_runs(wires), are_junctions(wires, seam_count, box_count, spliced.junctions)
+  require are_joined(wires.map(wire => spliced.junctions.redirect(wire)), spliced.wires)
+  claim spliced.junctions.count == 0
+  claim every from: Tip {
+    every to: Tip {
+      spliced.wires.has((from, to))
+        == (from is not :seam(_) and to is not :seam(_) and is_short_run(wires, from, to))
+    }
+  }
+
+  prove every seam, box in spliced.junctions.boxes { box is none } by {
+    run_is_short(wires, :seam(seam), :seam(seam))
+  }
+
+  prove wires.map(wire => spliced.junctions.redirect(wire)) == wires
+  prove every from: Tip {
+    every to: Tip { runs(wires, from, to) == is_short_run(wires, from, to) }
+  } by {
+    run_is_short(wires, from, to)
+  }
+}
