@@ -339,12 +339,36 @@ pub fn Library.loops(self, root: Str) -> List<Loop> fails Problem {
 
 // ## Wrapping and flattening
 
+pub spec fn Library.contents(self, name: Text) -> Patch? {
+  if @get(name)?.body is some(:patch(found)) { found } else { none }
+}
+
+pub spec fn Library.has_same_ports(self, before: Library, name: Text) -> Bool {
+  before.get(name) is some(earlier)
+    and @get(name) is some(later)
+    and flattening.has_same_ports(earlier, later)
+}
+
 // Moves the selected instances of the patch `parent` into a new definition, and puts one instance
 // of that in their place. It gets an input for each port that feeds the selection from outside, and
 // an output for each selected port that feeds something outside.
 pub fn Library.wrap(edit self, parent: Str, selection: [Str], definition: Str, instance: Str)
     fails Problem {
   claim if fails { identical(self, old self) }
+  claim if succeeds {
+    (old self).contents(parent) is some(before)
+      and @contents(parent) is some(outside)
+      and @contents(definition) is some(inside)
+      and wrapping.is_wrapped(
+        before,
+        selection,
+        Instance { name: instance, definition },
+        outside,
+        inside,
+      )
+  }
+
+  claim if succeeds { @has_same_ports(old self, parent) }
 
   layout = @layout(parent)
   contents = layout.patch()
@@ -356,8 +380,18 @@ pub fn Library.wrap(edit self, parent: Str, selection: [Str], definition: Str, i
   }
 
   wrapped = wrapping.wrap(contents, selected, Instance { name: instance, definition })
+  spec before = contents
+  spec made = wrapped
   outer = layout.definition.with_patch(wrapped.outer)
   @store([wrapped.inner, outer])
+  prove made.inner.body is :patch(_)
+    and @contents(parent) is not none
+    and @contents(definition) is not none
+  proof if made.inner.body is :patch(made_inside)
+      and @contents(parent) is some(outside)
+      and @contents(definition) is some(inside) {
+    wrapping.keeps_just(made.outer, made_inside, outside, inside, instance, before.wires)
+  }
 }
 
 // Replaces an instance in the patch `parent` with the instances and wires that are directly inside
@@ -366,6 +400,24 @@ pub fn Library.wrap(edit self, parent: Str, selection: [Str], definition: Str, i
 pub fn Library.flatten(edit self, parent: Str, instance: Str) -> ignorable Map<Text, Text>
     fails Problem {
   claim if fails { identical(self, old self) }
+  claim if succeeds { @has_same_ports(old self, parent) }
+
+  // Every other box stays, under its own name.
+  claim if succeeds {
+    (old self).contents(parent) is some(before)
+      and @contents(parent) is some(after)
+      and every box in before.instances { box.name == instance or after.instances.has(box) }
+  }
+
+  claim if succeeds
+      and (old self).contents(parent) is some(outside)
+      and @contents(parent) is some(after) {
+    every box in outside.instances {
+      if box.name == instance and (old self).contents(box.definition) is some(inside) {
+        flattening.is_unwrapped(outside, instance, inside, after)
+      }
+    }
+  }
 
   flattened = flattening.flatten_one(@layouts, @layout(parent), instance)
   @store([flattened.definition])

@@ -8,7 +8,7 @@ import ./names { distinct_names, is_first }
 import ./places { instances }
 import ./problems { Problem }
 import ./splicing { Tip, has_short_runs, is_short_run, short_runs, splice }
-import ./wrapping { is_on, keeps }
+import ./wrapping { is_like_wrapped, keeps }
 
 // The primitive that flattening leaves on a loop that has no other box.
 pub const junction = "(junction)"
@@ -37,7 +37,7 @@ pub fn flatten_one(layouts: Map<Text, Layout>, root: Layout, instance: Str) -> F
   claim if succeeds
       and root.placements.get(instance) is some(placement)
       and layouts.get(placement.definition) is some(inner) {
-    is_unwrapped(root.definition, instance, inner.definition, result.definition)
+    is_opened_up(root.definition, instance, inner.definition, result.definition)
   }
 
   _ = root.placement(instance)
@@ -268,7 +268,19 @@ pub spec fn has_same_ports(before: Definition, after: Definition) -> Bool {
 
 // If an instance is like those that wrapping makes, flattening it gives just the other boxes and
 // those inside it, with each wire that was whole or in two halves.
-pub spec fn is_unwrapped(
+pub spec fn is_unwrapped(outside: Patch, instance: Text, inside: Patch, flat: Patch) -> Bool {
+  if is_like_wrapped(outside, instance, inside) {
+    (every box: Instance {
+      flat.instances.has(box)
+        == (inside.instances.has(box) or (outside.instances.has(box) and box.name != instance))
+    })
+      and every wire: Wire {
+        flat.wires.has(wire) == keeps(outside.wires, inside.wires, instance, wire)
+      }
+  }
+}
+
+spec fn is_opened_up(
   outer: Definition,
   instance: Text,
   inner: Definition,
@@ -277,24 +289,5 @@ pub spec fn is_unwrapped(
   outer.body is :patch(outside)
     and inner.body is :patch(inside)
     and flattened.body is :patch(flat)
-    and if is_like_wrapped(outside, instance, inside) {
-      (every box: Instance {
-        flat.instances.has(box)
-          == (inside.instances.has(box) or (outside.instances.has(box) and box.name != instance))
-      })
-        and every wire: Wire {
-          flat.wires.has(wire) == keeps(outside.wires, inside.wires, instance, wire)
-        }
-    }
-}
-
-// No wire runs straight from one of the instance's ports to another, and no two boxes share a name.
-pub spec fn is_like_wrapped(outside: Patch, instance: Text, inside: Patch) -> Bool {
-  (every wire in outside.wires {
-    not (is_on(wire.from, instance) and is_on(wire.to, instance))
-  })
-    and (every wire in inside.wires { not (wire.from is :own(_) and wire.to is :own(_)) })
-    and every box in outside.instances {
-      every other in inside.instances { box.name == instance or box.name != other.name }
-    }
+    and is_unwrapped(outside, instance, inside, flat)
 }

@@ -18,6 +18,13 @@ pub fn wrap(patch: Patch, selection: Set<Text>, wrapper: Instance) -> Wrapped {
     and keeps_all(result.outer.wires, inside.wires, wrapper.name, patch.wires)
   claim result.inner.body is :patch(inside)
     and adds_nothing(result.outer.wires, inside.wires, wrapper.name, patch.wires)
+  claim result.inner.name == wrapper.definition
+    and result.inner.body is :patch(inside)
+    and every box: Instance {
+      inside.instances.has(box) == (patch.instances.has(box) and selection.has(box.name))
+        and result.outer.instances.has(box)
+          == (box == wrapper or (patch.instances.has(box) and not selection.has(box.name)))
+    }
 
   inputs = ports_for(patch.wires, selection, :input)
   outputs = ports_for(patch.wires, selection, :output)
@@ -152,6 +159,70 @@ fn is_selected(end: End, selection: Set<Text>) -> Bool {
 pub fn is_on(end: End, instance: Text) -> Bool { end is :on(name, _) and name == instance }
 
 // The claims above are written in these terms.
+
+// The two patches have the boxes and wires of the one before, with the selection inside the
+// wrapper.
+pub spec fn is_wrapped(
+  before: Patch,
+  selection: [Text],
+  wrapper: Instance,
+  outside: Patch,
+  inside: Patch,
+) -> Bool {
+  is_like_wrapped(outside, wrapper.name, inside)
+    and outside.instances.has(wrapper)
+    and (every box: Instance {
+      inside.instances.has(box) == (before.instances.has(box) and selection.has(box.name))
+        and (outside.instances.has(box) and box.name != wrapper.name)
+          == (before.instances.has(box) and not selection.has(box.name))
+    })
+    and every wire: Wire {
+      before.wires.has(wire) == keeps(outside.wires, inside.wires, wrapper.name, wire)
+    }
+}
+
+// No wire runs straight from one of the instance's ports to another, and no two boxes share a name.
+pub spec fn is_like_wrapped(outside: Patch, instance: Text, inside: Patch) -> Bool {
+  (every wire in outside.wires {
+    not (is_on(wire.from, instance) and is_on(wire.to, instance))
+  })
+    and (every wire in inside.wires { not (wire.from is :own(_) and wire.to is :own(_)) })
+    and every box in outside.instances {
+      every other in inside.instances { box.name == instance or box.name != other.name }
+    }
+}
+
+// Wires are kept whatever their order, and however often they're listed.
+pub proof fn keeps_just(
+  made: Patch,
+  made_inside: Patch,
+  outside: Patch,
+  inside: Patch,
+  instance: Text,
+  wires: [Wire],
+) {
+  require keeps_all(made.wires, made_inside.wires, instance, wires),
+    adds_nothing(made.wires, made_inside.wires, instance, wires)
+  require every wire: Wire {
+    outside.wires.has(wire) == made.wires.has(wire)
+      and inside.wires.has(wire) == made_inside.wires.has(wire)
+  }
+
+  claim every wire: Wire {
+    wires.has(wire) == keeps(outside.wires, inside.wires, instance, wire)
+  }
+
+  claim every wire in outside.wires {
+    not (is_on(wire.from, instance) and is_on(wire.to, instance))
+  }
+
+  claim every wire in inside.wires { not (wire.from is :own(_) and wire.to is :own(_)) }
+
+  prove every wire: Wire {
+    keeps(made.wires, made_inside.wires, instance, wire)
+      == keeps(outside.wires, inside.wires, instance, wire)
+  }
+}
 
 // A port that merged two signals would send each to the other's targets.
 spec fn is_one_to_one(ports: Ports) -> Bool {

@@ -328,7 +328,7 @@ proof fn unwraps(expansion: Expansion, instance: Text, count: Int, flattened: De
     other.name == instance or instances(flattened).has(other)
   }
 
-  claim is_unwrapped(
+  claim is_opened_up(
     expansion.frames[0].layout.definition,
     instance,
     expansion.frames[1].layout.definition,
