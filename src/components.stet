@@ -168,11 +168,12 @@ fn check_spanned(graph: Graph, labels: [u32], roots: [u32]) -> Bool {
     done += 1
     if not is_found[from] { return false }
 
+    label = labels[from]
     for to in graph.successors(from) {
       invariant are_spanned(graph, labels, roots, is_found) and is_found[from]
 
-      if not is_found[to] and labels[to] == labels[from] {
-        proof leads_on(graph, roots[labels[from]], from, to)
+      if not is_found[to] and labels[to] == label {
+        proof leads_on(graph, roots[label], from, to)
         is_found[to] = true
         found.push(to)
       }

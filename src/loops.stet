@@ -118,9 +118,15 @@ pub fn loops_in(layouts: Map<Text, Layout>, root: Str) -> List<Loop> {
 
     path = path_to(uses, done)
     spec before = loops
-    loops.append(groups.map(wires => Loop { definition: name, path, wires }))
-    prove every at, wires in groups {
-      loops[before.size + at].definition == name and loops[before.size + at].wires == wires
+    spec listed = groups
+    for count, wires in take groups {
+      invariant loops.size == before.size + count
+      invariant every at, earlier in before { loops[at] == earlier }
+      invariant every at in 0..count {
+        loops[before.size + at] == Loop { definition: name, path, wires: listed[at] }
+      }
+
+      loops.push(Loop { definition: name, path, wires })
     }
   }
 
