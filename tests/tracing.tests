@@ -70,6 +70,16 @@ test "a question about 2^200 boxes is answered without expanding them" {
   expect library.reaches("tower 200", first, last)
   expect not library.reaches("tower 200", last, first)
   expect (try library.trace("tower 200", first, last)).size < 2000
+  expect library.downstream("tower 200", first).size == 4
+  expect library.upstream("tower 200", last, List.filled(199, "a")).size == 6
+  expect library.summary("tower 200").size == 1
+}
+
+test "wrapping and flattening by one level don't expand what's inside either" {
+  var library = towers(200)
+  library.wrap("tower 100", ["a"], "half", "a")
+  library.flatten("tower 200", "b")
+  expect library.reaches("tower 200", input([], "in"), output([], "out"))
 }
 
 fn is_step(flat: Flat, from: Port, to: Port) -> Bool {
