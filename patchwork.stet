@@ -157,9 +157,7 @@ fn Library.store(edit self, batch: [Definition]) fails Problem {
   claim if succeeds { is_stored(old @layouts, batch, @layouts) }
 
   updated = updated_layouts(@layouts, batch)
-  spec changes = updated
   put_all(edit @layouts, updated)
-  prove is_applied(old @layouts, changes, @layouts)
 }
 
 fn put_all(edit layouts: Map<Text, Layout>, take updated: Map<Text, Layout>) {

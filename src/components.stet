@@ -28,7 +28,6 @@ fn check_reverse(forward: Graph, backward: Graph) -> Bool {
     }
 
     for edge in forward.first_edge(from)..forward.first_edge(from + 1) {
-      invariant are_matched(forward, backward, unmatched)
       invariant every earlier in forward.first_edge(from)..edge {
         has_edge(backward, forward.targets[earlier], from)
       }
@@ -137,13 +136,6 @@ fn check_order(components: Components) -> Bool {
       }
     }
 
-    invariant every earlier in 0..at { components.labels[components.order[earlier]] <= highest }
-    invariant every later in 0..at {
-      every earlier in 0..later {
-        components.labels[components.order[earlier]] <= components.labels[components.order[later]]
-      }
-    }
-
     if components.labels[node] < highest { return false }
     highest = components.labels[node]
     is_listed[node] = true
@@ -170,8 +162,6 @@ fn check_spanned(graph: Graph, labels: [u32], roots: [u32]) -> Bool {
 
     label = labels[from]
     for to in graph.successors(from) {
-      invariant are_spanned(graph, labels, roots, is_found) and is_found[from]
-
       if not is_found[to] and labels[to] == label {
         proof leads_on(graph, roots[label], from, to)
         is_found[to] = true
@@ -198,7 +188,10 @@ pub proof fn same_label_is_mutual(graph: Graph, components: Components, from: In
     == (leads_to(graph, from, to) and leads_to(graph, to, from))
 
   if leads_to(graph, from, to) and leads_to(graph, to, from) {
+    // Neither label is above the other.
     paths_never_climb(graph, components.labels, from, to)
+
+    // The same goes for the way back.
     paths_never_climb(graph, components.labels, to, from)
   }
 }

@@ -57,10 +57,7 @@ pub proof fn no_box_beyond(layouts: Map<Text, Layout>, root: Text, path: [Text],
   require 0 <= size <= path.size
   claim if box_at(layouts, root, path[..size]) is none { box_at(layouts, root, path) is none }
 
-  if size < path.size {
-    prove path[..path.size - 1][..size] == path[..size]
-    no_box_beyond(layouts, root, path[..path.size - 1], size)
-  }
+  if size < path.size { no_box_beyond(layouts, root, path[..path.size - 1], size) }
 }
 
 pub proof fn flat_reaches_on(
@@ -191,7 +188,6 @@ pub proof fn flat_reaches_inside(
       }
     }
   } by {
-    edge_by_placements(layouts, root, :inside(instance, place), :inside(instance, next))
     flat_reaches_on(layouts, root, start, :inside(instance, place), :inside(instance, next))
   }
 

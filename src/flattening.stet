@@ -111,7 +111,6 @@ fn Expansion.unpack(edit self, frame: Size, should_open: fn(Str, Layout) -> Bool
   fates = @sort_out(frame, should_open)
   spec sorted = self
   for done, wire in patch.wires {
-    invariant identical(self, Expansion { ..sorted, wires: @wires })
     invariant @wires.size == sorted.wires.size + done
       and every at, earlier in sorted.wires { @wires[at] == earlier }
     invariant every at in 0..done {
@@ -135,8 +134,6 @@ fn Expansion.sort_out(edit self, frame: Size, should_open: fn(Str, Layout) -> Bo
   var fates = List<Fate>()
   for at in 0..placements.size {
     invariant fates.size == at and @wires == old @wires
-    invariant is_sorted_out(old self, self, frame, fates)
-      and follows_choice(old self, frame, fates, should_open)
 
     instance = placements.key_at(at)
     definition = placements.value_at(at).definition
@@ -160,8 +157,6 @@ fn Expansion.path_to(self, frame: Size, instance: Str) -> List<Text> {
 
   var path: List<Text> = [instance], at = frame
   while @frames[at].origin is some(origin) {
-    invariant path.first() == instance
-
     path.push(origin.instance)
     at = origin.frame
   }
@@ -219,9 +214,6 @@ fn Expansion.finish(self, take wanted: List<Text>) -> Flattened {
   spliced = splice(@wires, @seam_count, @kept.size)
   wanted.grow_by(spliced.junctions.count, "junction")
   names = distinct_names(wanted).into_list()
-  prove every box in 0..given.size {
-    if is_first(given, box) { is_first(wanted, box) and names[box] == given[box] }
-  }
 
   boxes = List.filled_by(names.size, box => Instance {
     name: names[box],
@@ -234,7 +226,6 @@ fn Expansion.finish(self, take wanted: List<Text>) -> Flattened {
   wires = named_wires(spliced.wires, names)
   proof if has_short_runs(@wires) and (every box in 0..given.size { is_first(given, box) }) {
     short_runs(@wires, @seam_count, @kept.size, spliced)
-    prove names == given
     names_short_runs(@wires, spliced.wires, given, wires)
   }
 

@@ -135,7 +135,6 @@ pub fn Layout.port_at(self, node: Size) -> Port {
 
   position = @first_nodes.partition_point(first_node => first_node <= node) - 1
   placement = @placements.value_at(position)
-  proof if node < @forward.node_count { place_in_instance(self, position, node) }
   placement.interface.port_at([@placements.key_at(position)], node - placement.first_node)
 }
 
@@ -155,9 +154,6 @@ pub fn Layout.of(take definition: Definition, interface_of: fn(Str) -> Frozen<In
   if definition.body is :patch(patch) {
     for done, instance in patch.instances {
       invariant are_placed(patch.instances[..done], numbering.placements)
-      invariant every _, placement in numbering.placements {
-        identical(interface_of(placement.definition), placement.interface)
-      }
 
       used = interface_of(instance.definition) else fail :unknown_definition(instance.definition)
       numbering.place(instance, used)
@@ -196,9 +192,7 @@ fn distinct_ports(owner: Str, side: Side, names: [Text]) -> Set<Text> fails Prob
   claim if succeeds { result.keys() == names }
 
   var ports = Set<Text>()
-  for done, name in names {
-    invariant ports.keys() == names[..done]
-
+  for name in names {
     if not ports.add(name) { fail :duplicate_port(owner, side, name) }
   }
 
@@ -348,12 +342,6 @@ fn copy_nodes(edit graph: Graph, source: Graph, count: Size) {
   spec before = graph
   for done in 0..count {
     invariant is_ended(graph) and graph.node_count == before.node_count + done
-    invariant every from in 0..graph.node_count {
-      every to: Int {
-        has_edge(graph, from, to)
-          == has_edge(if from < before.node_count { before } else { source }, from, to)
-      }
-    }
 
     add_node(edit graph, 0, source.successors(graph.node_count))
   }
@@ -372,19 +360,8 @@ fn add_crossings(edit graph: Graph, interface: Interface) {
     }
   }
 
-  spec before = graph
   first_output = graph.node_count + interface.inputs.size
-  for done, outputs in interface.summary {
-    invariant is_ended(graph) and graph.node_count == first + done
-    invariant every from in 0..graph.node_count {
-      every to: Int {
-        has_edge(graph, from, to)
-          == (has_edge(before, from, to) or crosses(interface, from - first, to - first))
-      }
-    }
-
-    add_node(edit graph, first_output, outputs)
-  }
+  for outputs in interface.summary { add_node(edit graph, first_output, outputs) }
 }
 
 // Adds a node that has an edge to `base + offset` for each offset.
@@ -401,21 +378,7 @@ inline fn add_node(edit graph: Graph, base: Size, offsets: [u32]) {
     has_edge(graph, node, to) == any offset in offsets { base + offset == to }
   }
 
-  spec before = graph
-  for done, offset in offsets {
-    invariant graph.node_count == node and graph.targets.size == before.targets.size + done
-    invariant every at in 0..=node { graph.first_edge(at) == before.first_edge(at) }
-    invariant every at, target in graph.targets {
-      target
-        == if at < before.targets.size {
-          Int(before.targets[at])
-        } else {
-          base + offsets[at - before.targets.size]
-        }
-    }
-
-    graph.add(base + offset)
-  }
+  for offset in offsets { graph.add(base + offset) }
 
   graph.end_node()
 }

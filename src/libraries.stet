@@ -48,8 +48,6 @@ pub proof fn stays_finite(before: Map<Text, Layout>, after: Map<Text, Layout>, o
     } by {
       nests_after(before, after, order, max(depth.count, 0), name, max(depth.count, 0) + order.size)
     }
-
-    prove all_nest_within(after, Steps { count: max(depth.count, 0) + order.size }.count)
   }
 }
 

@@ -49,12 +49,6 @@ pub fn group_cycles(graph: Graph, components: Components, edges: [(Int, Int)]) -
     same_label_is_mutual(graph, components, from, to)
   }
 
-  prove every (from, to) in edges {
-    if has_edge(graph, from, to) { leads_to(graph, from, to) }
-  } by {
-    leads_on(graph, from, from, to)
-  }
-
   groups.values()
 }
 
@@ -105,11 +99,6 @@ pub fn loops_in(layouts: Map<Text, Layout>, root: Str) -> List<Loop> {
   uses = first_uses(layouts, root)
   var loops = List<Loop>()
   for done in 0..uses.size {
-    invariant every found in loops {
-      is_loop(layouts, found.definition, found.wires)
-        and is_shortest(layouts, root, found.path, found.definition)
-    }
-
     invariant every at in 0..done { lists_all(layouts, uses.key_at(at), loops) }
 
     name = uses.key_at(done)
@@ -236,7 +225,6 @@ proof fn group_is_loop(layouts: Map<Text, Layout>, name: Text, number: Int, grou
   } by {
     feeding_is_leading(layouts, name, at, other)
     feeding_is_leading(layouts, name, other, at)
-    prove layout.edges.has(layout.edges[at]) and layout.edges.has(layout.edges[other])
     in_one_group(layout.forward, layout.edges, layout.loops, number, at, other)
   }
 
@@ -263,12 +251,8 @@ proof fn in_one_group(
   ((start, end), (other_start, other_end)) = (edges[at], edges[other])
   if groups[number].has(other) {
     leads_through(graph, end, start, other_start)
-    leads_through(graph, other_end, other_start, start)
   } else if leads_to(graph, end, other_start) and leads_to(graph, other_end, start) {
     leads_on(graph, start, start, end)
     leads_on(graph, other_start, other_start, other_end)
-    leads_through(graph, start, end, other_start)
-    leads_through(graph, other_start, other_end, start)
-    leads_through(graph, other_end, start, other_start)
   }
 }

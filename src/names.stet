@@ -13,7 +13,6 @@ pub fn distinct_names(wanted: [Text]) -> Set<Text> {
       names.key_at(at) == wanted[at] or not (is_first(wanted, at) or reserved.has(names.key_at(at)))
     }
 
-    prove not (is_first(wanted, done) and names.has(name))
     var candidate = copy name
     while names.has(candidate) or (candidate != name and reserved.has(candidate)) {
       invariant candidate == name or not is_first(wanted, done)

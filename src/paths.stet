@@ -31,8 +31,6 @@ spec fn leads_in(graph: Graph, from: Int, to: Int, count: Int) -> Bool {
 pub proof fn leads_to_itself(graph: Graph, node: Int) {
   about leads_to(graph, node, node)
   claim leads_to(graph, node, node)
-
-  prove leads_in(graph, node, node, Steps { count: 0 }.count)
 }
 
 pub proof fn leads_on(graph: Graph, from: Int, last: Int, to: Int) {

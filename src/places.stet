@@ -14,10 +14,7 @@ pub spec fn under(path: [Text], inner: Place) -> Place {
 pub proof fn under_last(path: [Text], instance: Text, inner: Place) {
   claim under(path + [instance], inner) == under(path, :inside(instance, inner))
 
-  if path.size > 0 {
-    prove (path + [instance])[1..] == path[1..] + [instance]
-    under_last(path[1..], instance, inner)
-  }
+  if path.size > 0 { under_last(path[1..], instance, inner) }
 }
 
 pub proof fn one_path_to_a_port(path: [Text], port: Place, other_path: [Text], other: Place) {
@@ -26,7 +23,6 @@ pub proof fn one_path_to_a_port(path: [Text], port: Place, other_path: [Text], o
 
   if path.size > 0 and other_path.size > 0 {
     one_path_to_a_port(path[1..], port, other_path[1..], other)
-    prove path == [path[0]] + path[1..] and other_path == [other_path[0]] + other_path[1..]
   }
 }
 

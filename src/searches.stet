@@ -44,11 +44,6 @@ pub fn search(view: View, start: Spot, goal: Spot?) -> Map<Spot, Spot> {
     }
 
     if view.is_spot(start) and done >= came_from.size {
-      prove every spot, _ in came_from { has_steps_from(view, spot, came_from) }
-      prove every spot: Spot {
-        if spot == start or came_from.has(spot) { has_steps_from(view, spot, came_from) }
-      }
-
       prove every end: Spot {
         if view.is_spot(end) and view.connects(view.place_at(start), view.place_at(end)) {
           came_from.has(end)
@@ -225,6 +220,7 @@ proof fn found_is_real(view: View, start: Spot, came_from: Map<Spot, Spot>, at: 
     if view.direction == :downstream {
       flat_reaches_through(view.layouts, view.root(), first, middle, last)
     } else {
+      // The signal runs against the search.
       flat_reaches_through(view.layouts, view.root(), last, middle, first)
     }
   }

@@ -57,22 +57,12 @@ fn junctions_of(wires: [(Tip, Tip)], seam_count: Size, box_count: Size) -> Junct
       }
     }
 
-    invariant every label in numbers {
-      any earlier in 0..seam { rings[earlier] == label }
-    }
-
     if ring is some(label) {
       numbers.put(label)
       boxes.push(box_count + (numbers.position(label) else panic("it was just added")))
     } else {
       boxes.push(none)
     }
-  }
-
-  prove every number in 0..numbers.size {
-    any box in boxes { box == box_count + number }
-  } by {
-    prove numbers.has(numbers.key_at(number))
   }
 
   Junctions { boxes, count: numbers.size }
@@ -94,9 +84,6 @@ fn rings_of(wires: [(Tip, Tip)], seam_count: Size) -> List<u32?> {
   })
 
   seams = Graph.from_edges(seam_count, edges) else panic("the seams fit in a graph")
-  prove every from: Size {
-    every to: Size { edges.has((from, to)) == wires.has((:seam(from), :seam(to))) }
-  }
 
   prove is_seam_graph(wires, seams)
 
@@ -198,10 +185,7 @@ fn onward_from_seams(wires: [(Tip, Tip)], seam_count: Size) -> List<List<Tip>> {
   claim are_onward(wires, result)
 
   var onward = List.filled(seam_count, List<Tip>())
-  for done, (start, end) in wires {
-    invariant are_onward(wires[..done], onward)
-
-    prove wires[..done + 1] == wires[..done] + [(start, end)]
+  for (start, end) in wires {
     if end is :seam(seam) and seam >= seam_count { panic("every seam is counted") }
     if start is :seam(seam) { onward[seam].push(end) }
   }

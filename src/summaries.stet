@@ -25,7 +25,6 @@ pub fn summarize(
     width = min(64, output_count - first)
     reached = gather(forward, components, input_count + first, width)
     for input in 0..input_count {
-      invariant summary.size == input_count
       invariant every other, row in summary {
         is_row(forward, other, input_count, if other < input { first + width } else { first }, row)
       }
@@ -102,7 +101,6 @@ fn gather(graph: Graph, components: Components, first: Size, width: Size) -> Lis
 
   // The order puts each component after those that it leads to, whose words are then complete.
   for done, node in components.order {
-    invariant words.size == components.count
     invariant are_true(graph, labels, words, first, width)
       and are_marked(labels, words, first, width)
     invariant every earlier in 0..done {
@@ -124,6 +122,7 @@ fn gather(graph: Graph, components: Components, first: Size, width: Size) -> Lis
       }
     }
 
+    // The word is true of the whole component, since each of its nodes leads to this one.
     prove every other, label in labels {
       every bit: Int {
         if label == labels[node] and has_bit(word, bit) { leads_to(graph, other, first + bit) }

@@ -312,7 +312,6 @@ proof fn stays_sound(
   }
 
   prove is_current(after)
-  prove is_ordered_change(layouts, after, order)
 
   stays_finite(layouts, after, order)
 }

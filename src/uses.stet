@@ -82,7 +82,6 @@ pub fn path_to(uses: Uses, position: Size) -> List<Text> {
   while uses.value_at(at) is some(first_use) {
     invariant path_at(uses, at) + path.reversed() == path_at(uses, position)
 
-    prove (path + [first_use.instance]).reversed() == [first_use.instance] + path.reversed()
     path.push(first_use.instance)
     at = first_use.parent
   }

@@ -70,7 +70,6 @@ pub fn View.open(edit self, path: [Text]) -> Size fails Problem {
   for done, instance in path {
     invariant @extends(old self) and @is_level_at(level, path[..done])
 
-    prove path[..done + 1] == path[..done] + [instance]
     proof no_box_beyond(@layouts, @root(), path, done + 1)
     level = @open_instance(level, instance)
   }
@@ -192,10 +191,6 @@ fn View.add_steps(self, edit steps: List<Spot>, level: Size, node: Size) {
   nodes = match @direction {
     :downstream => layout.forward.successors(node)
     :upstream => layout.backward.successors(node)
-  }
-
-  prove every next: Size {
-    @has_edge_in(level, node, next) == any at in 0..nodes.size { nodes[at] == next }
   }
 
   for done, next in nodes {

@@ -148,22 +148,6 @@ proof fn names_short_runs(
   }
 
   claim every wire: Wire { named.has(wire) == is_named_run(wires, names, wire) }
-
-  prove every at, wire in named {
-    is_short_run(wires, spliced[at].0, spliced[at].1) and is_named_run(wires, names, wire)
-  }
-
-  prove every (from, to) in wires {
-    from is :seam(_) or to is :seam(_) or spliced.has((from, to))
-  }
-
-  prove every (from, seam) in wires {
-    every (same, to) in wires {
-      if seam is :seam(_) and same == seam {
-        from is :seam(_) or to is :seam(_) or spliced.has((from, to))
-      }
-    }
-  }
 }
 
 // ## Flattening one instance
@@ -297,8 +281,6 @@ proof fn both_frames_are_unpacked(
   }
 
   prove are_boxes_of(after.frames[0].layout, instance, after.kept, 0, before.kept.size)
-  prove are_boxes_of(after.frames[1].layout, none, after.kept, before.kept.size, after.kept.size)
-  prove has_outside(after, instance, before.kept.size)
 }
 
 proof fn unwraps(expansion: Expansion, instance: Text, count: Int, flattened: Definition) {
@@ -370,10 +352,6 @@ proof fn holds_boxes(
   }
 
   claim every box in instances(layout.definition) { except == box.name or boxes.has(box) }
-
-  prove every box in instances(layout.definition) {
-    layout.placements.get(box.name)?.definition == box.definition
-  }
 }
 
 proof fn halves_meet(
@@ -403,17 +381,6 @@ proof fn halves_meet(
       and is_inner_tip(expansion, inside.wires[at - size].to, :output, wires[at].1)
   }
 
-  prove every at in 0..wires.size { wires[at] is not (:seam(_), :seam(_)) } by { cases at < size }
-  prove every at, (from, to) in wires {
-    every wire: Wire {
-      if is_named(names, from, wire.from) and is_named(names, to, wire.to) {
-        keeps(outside.wires, inside.wires, instance, wire)
-      }
-    }
-  } by {
-    cases at < size
-  }
-
   prove every at, (from, seam) in wires {
     every next, (same, to) in wires {
       every wire: Wire {
@@ -427,9 +394,5 @@ proof fn halves_meet(
     }
   } by {
     cases at < size, next < size
-  }
-
-  prove every wire: Wire {
-    if keeps(outside.wires, inside.wires, instance, wire) { is_named_run(wires, names, wire) }
   }
 }

@@ -74,8 +74,6 @@ pub proof fn edge_is_real(layouts: Map<Text, Layout>, root: Text, from: Int, to:
   } by {
     edge_is_real_within(layouts, root, from, to, depth.count)
   }
-
-  prove any depth: Steps { all_nest_within(layouts, depth.count) } by { unfold is_finite(layouts) }
 }
 
 proof fn edge_is_real_within(
@@ -213,10 +211,6 @@ pub proof fn connection_is_edge(layout: Layout, from: Place, to: Place) {
   claim layout.node_at(from) is some(start)
     and layout.node_at(to) is some(end)
     and has_edge(layout.forward, start, end)
-
-  if connections(layout.definition).find((from, to)) is some(at) {
-    prove layout.edges.has(layout.edges[at])
-  }
 }
 
 // An instance's port has the same number in the instance as in its definition.
@@ -252,16 +246,10 @@ pub proof fn way_across(
 
   placement = layouts[root].placements[instance]
   used = layouts[placement.definition]
-  port_of_instance(layouts, root, instance, port)
   prove placement.interface.agrees_with(used.interface)
   if used.node_at(port) is some(output) {
     prove used.interface.summary[input].has(u32(output - used.interface.inputs.size))
     prove crosses(placement.interface, input, output)
-    prove is_crossing(
-      layouts[root].placements,
-      placement.first_node + input,
-      placement.first_node + output,
-    )
   }
 }
 
@@ -281,12 +269,10 @@ pub proof fn stays_explained(
   edge_by_placements(layouts, root, from, to)
   if connections(layout.definition).has((from, to)) {
     connection_is_edge(layout, from, to)
-    leads_on(layout.forward, start, layout.node_at(from) else 0, layout.node_at(to) else 0)
   } else if from is :inside(instance, inner_from) and to is :inside(_, inner_to) {
     placement = layout.placements[instance]
     edges_go_inward(layouts, placement.definition, inner_from, inner_to)
     if inner_from is :own(_, _) {
-      port_of_instance(layouts, root, instance, inner_from)
       prove is_explained(
         layouts,
         placement.definition,
@@ -341,7 +327,6 @@ pub proof fn paths_match(
 
     path_of_real_edges(layouts, root, start, end)
   } else if flat_reaches(layouts, root, from, to) {
-    prove is_explained(layouts, root, start, from)
     prove every place: Place {
       every next: Place {
         if is_explained(layouts, root, start, place) and is_flat_edge(layouts, root, place, next) {
@@ -366,22 +351,7 @@ pub proof fn summary_matches(layouts: Map<Text, Layout>, root: Text, input: Text
   (from, to) = (Place.own(:input, input), Place.own(:output, output))
   if layout.node_at(from) is some(start) and layout.node_at(to) is some(end) {
     paths_match(layouts, root, from, to, start, end)
-    prove layout.interface.summary[start].has(u32(end - layout.interface.inputs.size))
-      == leads_to(layout.forward, start, end)
   } else if flat_reaches(layouts, root, from, to) {
-    prove every place: Place {
-      every next: Place {
-        if is_flat_edge(layouts, root, place, next) {
-          (place is :inside(_, _) or layout.node_at(place) is not none)
-            and (next is :inside(_, _) or layout.node_at(next) is not none)
-        }
-      }
-    } by {
-      if connections(layout.definition).has((place, next)) {
-        connection_is_edge(layout, place, next)
-      }
-    }
-
     flat_spreads(
       layouts,
       root,

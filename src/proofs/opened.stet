@@ -165,8 +165,6 @@ proof fn edge_in_level_is_real(view: View, level: Size, from: Spot, node: Size, 
     and view.connects(view.place_at(from), view.place_at(view.spot_for(level, next)))
 
   layout = view.levels[level].layout
-  prove has_edge(layout.forward, node, next) == has_edge(layout.backward, next, node)
-  prove has_edge(layout.forward, next, node) == has_edge(layout.backward, node, next)
   spot_of_node(view, level, next)
   place_of_spot(view, level, from, node)
   place_of_spot(view, level, view.spot_for(level, next), next)
@@ -250,8 +248,6 @@ proof fn covers_along_edge(
   require view.passes_on(start, holds), view.covers_node(level, node, start, holds, true)
   require has_edge(view.levels[level].layout.forward, node, next)
   claim view.covers_node(level, next, start, holds, false)
-
-  prove has_edge(view.levels[level].layout.backward, next, node)
 }
 
 proof fn covers_opened(
@@ -274,9 +270,7 @@ proof fn covers_opened(
       outer = view.levels[origin.level].layout
       port_of_instance(view.layouts, outer.definition.name, origin.instance, place)
       if view.levels[opened].layout.node_at(place) is some(node) {
-        place_of_node(view.levels[opened].layout, place, node)
         place_of_node(outer, :inside(origin.instance, place), origin.first_node + node)
-        prove view.spot_for(opened, node) == view.spot_for(origin.level, origin.first_node + node)
       }
     }
   }
@@ -325,7 +319,6 @@ proof fn stays_covered(
   layout = view.levels[level].layout
   edge_by_placements(view.layouts, layout.definition.name, from, to)
   if connections(layout.definition).has((from, to)) {
-    connection_is_edge(layout, from, to)
     covers_along_edge(
       view,
       level,
@@ -367,12 +360,6 @@ proof fn stays_covered_inside(
   edges_go_inward(view.layouts, placement.definition, from, to)
   if from is :own(_, _) {
     port_of_instance(view.layouts, layout.definition.name, instance, from)
-    prove is_explained(
-      view.layouts,
-      placement.definition,
-      (layout.node_at(:inside(instance, from)) else 0) - placement.first_node,
-      from,
-    )
   }
 
   prove every input in 0..placement.interface.inputs.size {
@@ -453,9 +440,7 @@ pub proof fn nothing_is_missed(view: View, start: Spot, found: Map<Spot, Spot>, 
       }
     }
   } by {
-    prove has_edge(view.levels[level].layout.backward, next, node)
     spot_of_node(view, level, node)
-    spot_of_node(view, level, next)
   }
 
   if view.direction == :downstream {

@@ -46,15 +46,7 @@ proof fn runs_from_wire(wires: [(Tip, Tip)], from: Tip, next: Tip, to: Tip) {
   claim runs(wires, from, to)
 
   runs_on(wires, from, from, next)
-  if next != to {
-    prove every (start, end) in wires {
-      if start is :seam(_) and runs(wires, from, start) { runs(wires, from, end) }
-    } by {
-      runs_on(wires, from, start, end)
-    }
-
-    run_spreads(wires, next, to, tip => runs(wires, from, tip))
-  }
+  if next != to { run_spreads(wires, next, to, tip => runs(wires, from, tip)) }
 }
 
 spec fn has_first_wire(wires: [(Tip, Tip)], from: Tip, to: Tip) -> Bool {
@@ -185,14 +177,6 @@ proof fn same_ring_is_mutual(
     } by {
       paths_never_climb(seams, labels, next, other)
     }
-
-    prove every next: Int {
-      if has_edge(seams, other, next) and leads_to(seams, next, seam) {
-        labels[seam] <= labels[next] <= labels[other]
-      }
-    } by {
-      paths_never_climb(seams, labels, next, seam)
-    }
   }
 }
 
@@ -211,8 +195,6 @@ proof fn junction_has_loop(
     every at, wire in wires { redirected[at] == junctions.redirect(wire) }
   claim junctions.boxes[seam] is some(box) and runs(redirected, :on(box, "out"), :on(box, "in"))
 
-  prove are_on_one_ring(wires, seam, seam)
-
   box = junctions.boxes[seam] else 0
   run_has_first_wire(wires, :seam(seam), :seam(seam))
   prove every at, (start, next) in wires {
@@ -221,7 +203,6 @@ proof fn junction_has_loop(
     }
   } by {
     runs_on(wires, start, start, next)
-    if next is :seam(other) { prove are_on_one_ring(wires, seam, other) }
     prove redirected[at] == (:on(box, "out"), :on(box, "in"))
     runs_on(redirected, :on(box, "out"), :on(box, "out"), :on(box, "in"))
   }
@@ -243,16 +224,11 @@ proof fn run_is_short(wires: [(Tip, Tip)], from: Tip, to: Tip) {
   require has_short_runs(wires)
   claim runs(wires, from, to) == is_short_run(wires, from, to)
 
-  if runs(wires, from, to) {
-    run_spreads(wires, from, to, tip => is_short_run(wires, from, tip))
-  } else if wires.has((from, to)) {
-    runs_on(wires, from, from, to)
-  } else {
+  if runs(wires, from, to) {} else if wires.has((from, to)) {} else {
     prove every (start, middle) in wires {
       if start == from and middle is :seam(_) and wires.has((middle, to)) { runs(wires, from, to) }
     } by {
       runs_on(wires, from, from, middle)
-      runs_on(wires, from, middle, to)
     }
   }
 }
@@ -270,12 +246,5 @@ pub proof fn short_runs(wires: [(Tip, Tip)], seam_count: Size, box_count: Size, 
 
   prove every seam, box in spliced.junctions.boxes { box is none } by {
     run_is_short(wires, :seam(seam), :seam(seam))
-  }
-
-  prove wires.map(wire => spliced.junctions.redirect(wire)) == wires
-  prove every from: Tip {
-    every to: Tip { runs(wires, from, to) == is_short_run(wires, from, to) }
-  } by {
-    run_is_short(wires, from, to)
   }
 }
