@@ -86,6 +86,12 @@ pub fn Library.new() -> Library {
 
 // A library of these definitions, which may come in any order.
 pub fn Library.of(batch: [Definition]) -> Library fails Problem {
+  claim if succeeds {
+    every given in batch {
+      result.get(given.name) is some(stored) and is_stored_as(given, stored)
+    }
+  }
+
   var library = Library.new()
   library.add(batch)
   library
