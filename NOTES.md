@@ -25,10 +25,14 @@
 - Any number of wires may start or end at a port, and a port needn't be wired.
 - A loop is listed under the definition whose wires close it. So a loop inside a box and a larger one
   through that box are two loops, and flattening the box may merge them into one.
+- Loops are listed outermost first, and a loop's path leads to one of its least deeply nested
+  instances.
 - Wrapping makes one port for each source of the wires that cross the selection's edge. It's named
   after a selected port that it's wired to. An empty selection makes an empty box.
 - A flattened instance's contents keep their names, and a full flattening joins each path with "/".
   Where a name for a port or an instance is taken, it gets "_2", "_3" and so on.
+- Flattening never renames a box that stays where it was. A new junction is called "junction", and
+  is the last to choose a name.
 - Wrapping and flattening may change the order of a patch's instances and wires.
 - Flattening leaves the instance's definition in the library, even if nothing else uses it.
 - `max_instances` limits the instances that a full flattening visits, and not the wires that it makes.

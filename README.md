@@ -76,25 +76,56 @@ test/large.stet measured these:
 |-|-|-|
 | One patch of 200,000 boxes | 0.2 s | 0.04 s |
 | 100,000 levels, which would expand to 2^100,000 boxes | 0.6 s | 0.2 s |
-| 2,000 mixers of 64 by 64 ports | 0.15 s | 0.07 s |
+| 2,000 mixers of 64 by 64 ports | 0.25 s | 0.07 s |
 
 The slow case is a huge patch that also has very many outputs. Wrapping every other one of those
-200,000 boxes makes a box with 100,000 outputs, and takes 9 s.
+200,000 boxes makes a box with 100,000 outputs, and takes 4 s.
 
 ## What's proved
+The *flattened graph* has every port of every instance at any depth, joined by the wires and the
+primitives' links. src/flat.stet defines it without summaries. The claims are on the calls in
+patchwork.stet, and in proved.stet. They hold for any library, after any changes.
+
+**Questions.** Each of these is refused only if it names something that isn't there.
+- `summary` and `reaches` give exactly the flattened graph's answers.
+- `trace` finds a way exactly if there is one. It has the right ends, and each port reaches the next.
+- `downstream` and `upstream` list just the connected ports that are on show.
+- `loops` lists a wire exactly if a signal can come back to it inside the wire's own definition. So a
+  wire from a box's output to its own input is listed exactly if that input reaches that output.
+  Each loop has all of that definition's wires that lead to each other, and a shortest path to an
+  instance.
+
+**Changes.**
 - An `add`, `replace`, `remove`, `wrap` or `flatten` that's refused leaves the library as it was.
-- The two patches that wrapping builds have exactly the old wires. Each is whole, or in two halves
-  that meet at a new port, and no other halves meet. Storing them, and flattening, are only tested.
-- The search behind `reaches`, `trace`, `downstream` and `upstream` only finds ports that steps lead
-  to, and unless it stops at its goal, it finds them all. That those steps are the right ones is only
+- No change leaves a stale summary, a dangling wire or a definition inside itself.
+- `add` and `replace` store what they're given, and `remove` drops what it's told to. Every other
+  definition keeps its ports, boxes and wires.
+- `wrap` moves just the selection, and keeps exactly the old wires. Each is whole, or in two halves
+  that meet at a new port.
+- If `wrap` and then `flatten` are both accepted, the patch has its old ports, boxes and wires.
+- `flatten` keeps the patch's ports, and its other boxes under their own names.
+- The step that joins wires up, in both kinds of flattening, makes a wire for each run through the
+  ports that go away, and no other. It gives each loop of bare wires a junction of its own, wired to
+  itself. Except for undoing a `wrap`, what that step is given and how its answer is named are only
   tested.
 
-## What's only tested
-tests/model.tests expands every instance and searches the result, with no summaries. On random nested
-libraries, the tests compare it with:
-- every summary, reachability answer, trace and loop
-- the answers after definitions have been replaced
-- the connections before and after wrapping, flattening and flattening fully
+The proofs are about calls that return, and take the claims of Stet's own packages as given.
 
-They also check that wrapping each possible selection and flattening it restores the same boxes and
-wires. Examples test what's refused. Indexes and lookups that aren't proved are checked at run time.
+## What's checked at run time
+The package `graph` reverses each patch's graph and finds its strongly connected components, and
+doesn't prove either. So both answers are checked on every change and every flattening. The checks
+are proved to pass only a right answer, and a wrong one would panic. Indexes and lookups that aren't
+proved are checked at run time too.
+
+## What's only tested
+tests/model.tests expands every instance and searches the result, with no summaries. It also says
+which definitions make a valid library. The tests compare random libraries and editing sessions
+with it, and have examples. They cover what's proved above, and these, which aren't proved:
+- A change is accepted exactly if it's valid, and a refusal names the fault.
+- Wrapping, flattening any instance and flattening fully keep every connection and each loop.
+- What flattening calls the boxes that it brings out, the names and paths that it returns, and
+  `max_instances`.
+- A loop that runs through several levels is found. Loops are listed once each, outermost first.
+- Each step of a trace is one wire or one way across a box.
+- A summary is in the order of its ports, and `downstream` and `upstream` list no port twice.
+- No question expands instances. The tests ask about as many as 2^200 boxes, or 2^100 for `loops`.
