@@ -109,6 +109,8 @@ pub fn View.locate(edit self, port: Port) -> Spot fails Problem {
 
   spec own = Place.own(port.side, port.name)
   instance = port.path.last() else {
+    // The port exists exactly if it has a node.
+    proof port_has_node(@layouts, @root(), port, @root())
     node = @levels[0].layout.own_node(port.side, port.name)
     proof place_of_node(@levels[0].layout, own, node)
     return Spot { level: 0, node }
@@ -118,7 +120,13 @@ pub fn View.locate(edit self, port: Port) -> Spot fails Problem {
   level = @open(outer_path)
   layout = @levels[level].layout
   placement = layout.placement(instance)
-  proof port_of_instance(@layouts, layout.definition.name, instance, own)
+
+  // The port exists exactly if it has a node in the instance's definition, and so in this one.
+  proof {
+    port_has_node(@layouts, @root(), port, placement.definition)
+    port_of_instance(@layouts, layout.definition.name, instance, own)
+  }
+
   node = placement.node(port.side, port.name)
   proof {
     place_of_node(layout, :inside(instance, own), node)

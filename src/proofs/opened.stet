@@ -3,6 +3,12 @@ part of views
 
 // ## Spots and places
 
+proof fn port_has_node(layouts: Map<Text, Layout>, root: Text, port: Port, name: Text) {
+  require box_at(layouts, root, port.path) == name, layouts.has(name)
+  claim has_port(layouts, root, port)
+    == (layouts[name].node_at(:own(port.side, port.name)) is not none)
+}
+
 proof fn spot_of_node(view: View, level: Size, node: Size) {
   require level < view.levels.size, node < view.levels[level].layout.forward.node_count
   claim view.is_spot(view.spot_for(level, node))
