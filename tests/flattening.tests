@@ -183,6 +183,15 @@ test "a full flattening stops at the caller's limit" {
   expect library.fully_flattened("tower 200", 1000) fails :too_many_instances("tower 200", 1000)
 }
 
+test "boxes can be flattened even if they have over 2^30 unwired ports between them" {
+  var panel = patch("tower 0", ["in"], ["out"], [], [wire(:own("in"), :own("out"))])
+  panel.inputs.append(List.filled_by(1 << 17, n => "spare {n}"))
+  var library = towers(13)
+  library.replace([panel])
+  library.replace([library.fully_flattened("tower 13", 1 << 14).definition])
+  expect wiring(library, "tower 13") == ["in -> out"]
+}
+
 test "a full flattening has every primitive, connected as it was" (seed: u64) {
   var rng = random.new(seed)
   var library = Library.of(any_definitions(edit rng))
