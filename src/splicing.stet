@@ -19,6 +19,8 @@ pub data Junctions { boxes: List<Size?>, count: Size }
 // Seams that form a loop among themselves would vanish, and hide that loop. So each such group
 // becomes a junction, which is a new box. Those are numbered from `box_count`.
 pub fn splice(wires: [(Tip, Tip)], seam_count: Size, box_count: Size) -> Spliced {
+  // Each seam takes memory, so a caller can't count more of them than the wires have ends.
+  proved require seam_count <= 2 * wires.size
   claim are_junctions(wires, seam_count, box_count, result.junctions)
   claim are_joined(wires.map(wire => result.junctions.redirect(wire)), result.wires)
 
