@@ -211,7 +211,10 @@ fn Expansion.finish(self, take wanted: List<Text>) -> Flattened {
       and every wire: Wire { patch.wires.has(wire) == is_named_run(@wires, given, wire) }
   }
 
-  spliced = splice(@wires, @seam_count, @kept.size)
+  // Ports that aren't wired can far outnumber the wires, so only the wired seams are spliced.
+  seams = wired_seams(@wires)
+  pieces = @wires.map(((from, to)) => (renumbered(from, seams), renumbered(to, seams)))
+  spliced = splice(pieces, seams.size, @kept.size)
   wanted.grow_by(spliced.junctions.count, "junction")
   names = distinct_names(wanted).into_list()
 
@@ -225,7 +228,8 @@ fn Expansion.finish(self, take wanted: List<Text>) -> Flattened {
 
   wires = named_wires(spliced.wires, names)
   proof if has_short_runs(@wires) and (every box in 0..given.size { is_first(given, box) }) {
-    short_runs(@wires, @seam_count, @kept.size, spliced)
+    renumbering_keeps_runs(@wires, seams, pieces)
+    short_runs(pieces, seams.size, @kept.size, spliced)
     names_short_runs(@wires, spliced.wires, given, wires)
   }
 
@@ -233,6 +237,28 @@ fn Expansion.finish(self, take wanted: List<Text>) -> Flattened {
     definition: @frames[0].layout.definition.with_patch(Patch { instances: boxes, wires }),
     origins,
   }
+}
+
+fn wired_seams(wires: [(Tip, Tip)]) -> Set<Size> {
+  claim result.size <= 2 * wires.size
+
+  var seams = Set<Size>()
+  for done, (from, to) in wires {
+    invariant seams.size <= 2 * done
+
+    if from is :seam(number) { seams.put(number) }
+    if to is :seam(number) { seams.put(number) }
+  }
+
+  seams
+}
+
+// Numbers a seam by its position among these.
+fn renumbered(tip: Tip, seams: Set<Size>) -> Tip {
+  claim is_renumbered(seams, tip, result)
+
+  :seam(number) = tip else return tip
+  :seam(seams.position(number) else panic("these are all the wired seams"))
 }
 
 fn named_wires(wires: [(Tip, Tip)], names: [Text]) -> List<Wire> {

@@ -105,6 +105,32 @@ spec fn is_seam(first_seam: Size, interface: Interface, side: Side, port: Text, 
     and port_number(interface.inputs, interface.outputs, side, port) == seam - first_seam
 }
 
+// ## Renumbering the seams
+
+spec fn is_renumbered(seams: Set<Size>, before: Tip, after: Tip) -> Bool {
+  if before is :seam(seam) {
+    after is :seam(number) and seams.position(seam) == number
+  } else {
+    after == before
+  }
+}
+
+proof fn renumbering_keeps_runs(before: [(Tip, Tip)], seams: Set<Size>, after: [(Tip, Tip)]) {
+  require has_short_runs(before), after.size == before.size
+  require every at, (from, to) in before {
+    is_renumbered(seams, from, after[at].0) and is_renumbered(seams, to, after[at].1)
+  }
+
+  claim has_short_runs(after)
+  claim every from: Tip {
+    every to: Tip {
+      if from is not :seam(_) and to is not :seam(_) {
+        is_short_run(after, from, to) == is_short_run(before, from, to)
+      }
+    }
+  }
+}
+
 // ## Naming the wires
 
 spec fn is_named(names: [Text], tip: Tip, end: End) -> Bool {
