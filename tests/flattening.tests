@@ -2,13 +2,7 @@ import patchwork { Instance, Library, Port, input, junction, output, patch, prim
 import random
 import ./generated { any_definitions }
 import ./model { expect_same_connections }
-import ./samples { basics, contents, series, towers, wiring }
-
-fn with_cable() -> Library {
-  var library = basics()
-  library.add([patch("cable", ["in"], ["out"], [], [wire(:own("in"), :own("out"))])])
-  library
-}
+import ./samples { basics, contents, series, towers, wiring, with_cable }
 
 test "flattening opens one level, and renames only what clashes" {
   var library = towers(2)

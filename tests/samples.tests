@@ -21,6 +21,13 @@ pub fn basics() -> Library {
   ])
 }
 
+// A cable is a patch with nothing in it but a wire.
+pub fn with_cable() -> Library {
+  var library = basics()
+  library.add([patch("cable", ["in"], ["out"], [], [wire(:own("in"), :own("out"))])])
+  library
+}
+
 // A patch that leads from "in" to "out" through an instance "a" and then an instance "b".
 pub fn series(name: Str, first: Str, second: Str) -> Definition {
   patch(
