@@ -79,16 +79,7 @@ fn rings_of(wires: [(Tip, Tip)], seam_count: Size) -> List<u32?> {
     }
   }
 
-  edges = wires.filter_map(wire => if wire is (:seam(from), :seam(to)) {
-    (Int(from), Int(to))
-  } else {
-    none
-  })
-
-  seams = Graph.from_edges(seam_count, edges) else panic("the seams fit in a graph")
-
-  prove is_seam_graph(wires, seams)
-
+  seams = seam_graph(wires, seam_count)
   components = components_of(seams, reverse_of(seams))
   labels = components.labels
   rings = List.filled_by(seam_count, seam => ring_of(seams, labels, seam))
@@ -101,6 +92,19 @@ fn rings_of(wires: [(Tip, Tip)], seam_count: Size) -> List<u32?> {
   }
 
   rings
+}
+
+fn seam_graph(wires: [(Tip, Tip)], seam_count: Size) -> Graph {
+  claim result.node_count == seam_count and joins_seams_below(wires, seam_count)
+  claim is_seam_graph(wires, result)
+
+  edges = wires.filter_map(wire => if wire is (:seam(from), :seam(to)) {
+    (Int(from), Int(to))
+  } else {
+    none
+  })
+
+  Graph.from_edges(seam_count, edges) else panic("the seams fit in a graph")
 }
 
 fn ring_of(seams: Graph, labels: [u32], seam: Size) -> u32? {
@@ -118,110 +122,152 @@ fn Junctions.tip_for(self, tip: Tip, port: Str) -> Tip {
   if tip is :seam(seam) and @boxes.get(seam) is some(some(box)) { :on(box, port) } else { tip }
 }
 
+// Searches once from each port that remains. No seam may be on a loop of seams.
 fn join(wires: [(Tip, Tip)], seam_count: Size) -> List<(Tip, Tip)> {
   claim are_joined(wires, result)
 
-  onward = onward_from_seams(wires, seam_count)
-  var joined = Set<(Tip, Tip)>()
-  for done, (start, next) in wires {
-    invariant every (from, to) in joined {
-      from is not :seam(_) and to is not :seam(_) and runs(wires, from, to)
-    }
-
-    invariant every at in 0..done {
-      every end: Tip {
-        if wires[at].0 is not :seam(_)
-            and end is not :seam(_)
-            and goes_on(wires, wires[at].1, end) {
-          joined.has((wires[at].0, end))
-        }
+  shortcuts = shortcuts_from_seams(wires, seam_count)
+  sources = onward_from_ports(wires)
+  var joined = List<(Tip, Tip)>()
+  for start, nexts in sources {
+    invariant every from: Tip {
+      every to: Tip {
+        joined.has((from, to))
+          == (sources.has(from)
+            and not _rest.has(from)
+            and to is not :seam(_)
+            and runs(wires, from, to))
       }
     }
 
-    if start is :seam(_) { continue }
-
-    ends = tips_after(proof_only(wires), onward, next)
-    prove every end in ends { runs(wires, start, end) } by {
-      runs_from_wire(wires, start, next, end)
-    }
-
-    add_wires(edit joined, start, ends)
+    ends = ports_after(proof_only(wires), shortcuts, proof_only(start), nexts)
+    joined.append(ends.map(end => (copy start, copy end)))
   }
 
   prove every from: Tip {
     every to: Tip {
-      if from is not :seam(_) and to is not :seam(_) and runs(wires, from, to) {
-        joined.has((from, to))
-      }
+      if from is not :seam(_) and runs(wires, from, to) { sources.has(from) }
     }
   } by {
     run_has_first_wire(wires, from, to)
   }
 
-  joined.into_list()
+  joined
 }
 
-fn add_wires(edit joined: Set<(Tip, Tip)>, start: Tip, ends: Set<Tip>) {
-  claim every wire: (Tip, Tip) {
-    joined.has(wire)
-      == ((old joined).has(wire)
-        or (wire.0 == start and wire.1 is not :seam(_) and ends.has(wire.1)))
+// For each port that remains, the ends of the wires that start at it, if there are any.
+fn onward_from_ports(wires: [(Tip, Tip)]) -> Map<Tip, List<Tip>> {
+  claim every start, ends in result {
+    start is not :seam(_) and every end in ends { wires.has((start, end)) }
   }
 
-  for end in ends {
-    invariant every wire: (Tip, Tip) {
-      joined.has(wire)
-        == ((old joined).has(wire)
-          or (wire.0 == start
-            and wire.1 is not :seam(_)
-            and ends.has(wire.1)
-            and not _rest.has(wire.1)))
-    }
-
-    if end is not :seam(_) { joined.put((start, end)) }
+  claim every (start, end) in wires {
+    start is :seam(_) or (result.get(start) is some(ends) and ends.has(end))
   }
+
+  var onward = Map<Tip, List<Tip>>()
+  for (start, end) in wires {
+    if start is not :seam(_) { onward.get_or_insert(start, []).push(end) }
+  }
+
+  onward
 }
 
 // For each seam, the ends of the wires that start at it.
 fn onward_from_seams(wires: [(Tip, Tip)], seam_count: Size) -> List<List<Tip>> {
-  claim are_onward(wires, result)
+  claim result.size == seam_count and are_onward(wires, result)
 
   var onward = List.filled(seam_count, List<Tip>())
   for (start, end) in wires {
-    if end is :seam(seam) and seam >= seam_count { panic("every seam is counted") }
     if start is :seam(seam) { onward[seam].push(end) }
   }
 
   onward
 }
 
-// A tip, and if it's a seam, all that wires run to from there.
-fn tips_after(wires: ProofOnly<List<(Tip, Tip)>>, onward: [List<Tip>], first: Tip) -> Set<Tip> {
-  proved require are_onward(wires, onward)
-  claim every tip: Tip { result.has(tip) == goes_on(wires, first, tip) }
+// For each seam, the tips that a search goes on to, or none until those have been worked out.
+type Shortcuts = List<List<Tip>?>
 
-  found = graph.reachable([copy first], tip => next_tips(onward, tip))
-  prove every at in 0..found.size { goes_on(wires, first, found.key_at(at)) } by {
-    found_goes_on(wires, onward, first, found.keys(), at)
+// A seam is skipped if it goes on to at most this many tips. Each seam before it then has a copy of
+// them, so without a limit, a bus that many boxes listen to would take quadratic memory.
+const max_shortcut_size = 16
+
+// Many sources may feed one long run of seams, and these spare each from following all of it.
+fn shortcuts_from_seams(wires: [(Tip, Tip)], seam_count: Size) -> Shortcuts {
+  claim are_shortcuts(wires, result) and are_complete(wires, result)
+
+  onward = onward_from_seams(wires, seam_count)
+  last_first = seam_graph(wires, seam_count).reverse_toposort() catch _ {
+    panic("each loop of seams has become a junction")
   }
 
-  prove every seam: Size {
-    every tip: Tip {
-      if found.has(:seam(seam)) and wires.has((:seam(seam), tip)) { found.has(tip) }
+  var shortcuts: Shortcuts = List.filled(seam_count, none)
+  for done, seam in last_first {
+    invariant shortcuts.size == seam_count and are_shortcuts(wires, shortcuts)
+    invariant every at in 0..done { shortcuts[last_first[at]] is not none }
+
+    if shortcuts[seam] is not none { panic("each seam is listed once") }
+    tips = skip_ahead(shortcuts, onward[seam])
+    spec before = shortcuts
+    shortcuts[seam] = tips
+    proof adds_shortcut(wires, before, shortcuts, Int(seam), onward[seam])
+  }
+
+  prove every seam in 0..seam_count { last_first.has(u32(seam)) and shortcuts[seam] is not none }
+  shortcuts
+}
+
+// These tips, each once, with its shortcut in place of any seam that can be skipped.
+fn skip_ahead(shortcuts: Shortcuts, tips: [Tip]) -> List<Tip> {
+  claim skips_ahead(shortcuts, tips, result)
+
+  var ahead = Set<Tip>()
+  for done, tip in tips {
+    invariant skips_ahead(shortcuts, tips[..done], ahead.keys())
+
+    if tip is :seam(seam) and shortcut_of(shortcuts, seam).size <= max_shortcut_size {
+      ahead.extend(shortcut_of(shortcuts, seam))
+    } else {
+      ahead.put(tip)
     }
   }
 
-  prove every tip: Tip {
-    if first is :seam(_) and runs(wires, first, tip) { found.has(tip) }
-  } by {
-    run_spreads(wires, first, tip, other => found.has(other))
-  }
-
-  found
+  ahead.into_list()
 }
 
-fn next_tips(onward: [List<Tip>], tip: Tip) -> List<Tip> {
-  if tip is :seam(seam) and onward.get(seam) is some(ends) { copy ends } else { [] }
+fn shortcut_of(shortcuts: Shortcuts, seam: Size) -> [Tip] {
+  shortcuts[seam] else panic("a seam is worked out before those that lead to it")
+}
+
+// The ports that wires run to from `start`, whose own wires end at `nexts`.
+fn ports_after(
+  wires: ProofOnly<List<(Tip, Tip)>>,
+  shortcuts: Shortcuts,
+  start: ProofOnly<Tip>,
+  nexts: [Tip],
+) -> List<Tip> {
+  proved require are_shortcuts(wires, shortcuts) and are_complete(wires, shortcuts)
+  proved require every tip: Tip { nexts.has(tip) == wires.has((start, tip)) }
+  claim every tip: Tip {
+    result.has(tip) == (tip is not :seam(_) and runs(wires, start, tip))
+  }
+
+  found = graph.reachable(nexts, tip => next_tips(shortcuts, tip)).into_list()
+  prove every at in 0..found.size { runs(wires, start, found[at]) } by {
+    found_is_run(wires, shortcuts, start, found, at)
+  }
+
+  prove every tip: Tip {
+    if tip is not :seam(_) and runs(wires, start, tip) { found.has(tip) }
+  } by {
+    run_is_found(wires, shortcuts, start, found, tip)
+  }
+
+  found.filter(tip => tip is not :seam(_))
+}
+
+fn next_tips(shortcuts: Shortcuts, tip: Tip) -> List<Tip> {
+  if tip is :seam(seam) and shortcuts.get(seam) is some(some(tips)) { copy tips } else { [] }
 }
 
 // The claims above are written in these terms.
@@ -294,6 +340,44 @@ spec fn are_onward(wires: [(Tip, Tip)], onward: [List<Tip>]) -> Bool {
     every end: Tip {
       wires.has((:seam(seam), end)) == (onward.get(seam) is some(ends) and ends.has(end))
     }
+  }
+}
+
+// A seam runs to each tip of its shortcut, and the shortcut covers each of its wires.
+spec fn are_shortcuts(wires: [(Tip, Tip)], shortcuts: Shortcuts) -> Bool {
+  (every seam: Size {
+    every tip: Tip {
+      if has_shortcut(shortcuts, :seam(seam), tip) { runs(wires, :seam(seam), tip) }
+    }
+  })
+    and every (start, end) in wires {
+      if start is :seam(seam) and shortcuts.get(seam) is some(some(tips)) {
+        covers(shortcuts, tips, end)
+      }
+    }
+}
+
+spec fn are_complete(wires: [(Tip, Tip)], shortcuts: Shortcuts) -> Bool {
+  every (start, _) in wires {
+    if start is :seam(seam) { shortcuts.get(seam) is some(some(_)) }
+  }
+}
+
+spec fn has_shortcut(shortcuts: Shortcuts, from: Tip, to: Tip) -> Bool {
+  from is :seam(seam) and shortcuts.get(seam) is some(some(tips)) and tips.has(to)
+}
+
+// The list has the tip, or all of its shortcut.
+spec fn covers(shortcuts: Shortcuts, tips: [Tip], tip: Tip) -> Bool {
+  tips.has(tip)
+    or (tip is :seam(seam)
+      and shortcuts.get(seam) is some(some(ahead))
+      and every next in ahead { tips.has(next) })
+}
+
+spec fn skips_ahead(shortcuts: Shortcuts, tips: [Tip], ahead: [Tip]) -> Bool {
+  (every tip in tips { covers(shortcuts, ahead, tip) }) and every next in ahead {
+    any tip in tips { tip == next or has_shortcut(shortcuts, tip, next) }
   }
 }
 

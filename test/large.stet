@@ -78,6 +78,18 @@ fn deep(depth: Size) {
   })
 }
 
+// Each strip passes a bus on, and has a gain that's wired to it by `tap`.
+fn bus(title: Str, size: Size, tap: Wire) {
+  Console.print("{size.with_commas()} strips that {title}")
+  var library = with_gain()
+  strip = patch("strip", ["in"], ["out"], [("amp", "gain")], [wire(:own("in"), :own("out")), tap])
+  library.add([strip, chain("top", "strip", size)])
+  step("  flatten fully", () => {
+    flattened = library.fully_flattened("top", 2 * size)
+    flattened.definition.body is :patch(flat) and flat.wires.size == size + 1
+  })
+}
+
 fn mixer(width: Size) -> Definition {
   names = List.filled_by(width, n => "{n}")
   ports = names.map(name => name[..])
@@ -127,6 +139,8 @@ fn too_wide() {
 fn main() {
   long(200_000)
   deep(100_000)
+  bus("add to one bus", 100_000, wire(:on("amp", "out"), :own("out")))
+  bus("listen to one bus", 100_000, wire(:own("in"), :on("amp", "in")))
   wide(64, 2000)
   too_wide()
 }

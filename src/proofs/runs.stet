@@ -49,6 +49,19 @@ proof fn runs_from_wire(wires: [(Tip, Tip)], from: Tip, next: Tip, to: Tip) {
   if next != to { run_spreads(wires, next, to, tip => runs(wires, from, tip)) }
 }
 
+proof fn runs_through(wires: [(Tip, Tip)], from: Tip, middle: Tip, to: Tip) {
+  require runs(wires, from, middle), middle is :seam(_), runs(wires, middle, to)
+  claim runs(wires, from, to)
+
+  prove every (start, end) in wires {
+    if start is :seam(_) and runs(wires, from, start) { runs(wires, from, end) }
+  } by {
+    runs_on(wires, from, start, end)
+  }
+
+  run_spreads(wires, middle, to, tip => runs(wires, from, tip))
+}
+
 spec fn has_first_wire(wires: [(Tip, Tip)], from: Tip, to: Tip) -> Bool {
   any (start, next) in wires { start == from and goes_on(wires, next, to) }
 }
@@ -68,31 +81,79 @@ proof fn run_has_first_wire(wires: [(Tip, Tip)], from: Tip, to: Tip) {
   run_spreads(wires, from, to, tip => has_first_wire(wires, from, tip))
 }
 
-proof fn found_goes_on(
+// ## Shortcuts
+
+proof fn adds_shortcut(
   wires: [(Tip, Tip)],
-  onward: [List<Tip>],
-  first: Tip,
+  before: Shortcuts,
+  after: Shortcuts,
+  seam: Size,
+  nexts: [Tip],
+) {
+  require are_shortcuts(wires, before), seam < before.size, before[seam] is none
+  require after.size == before.size,
+    every other in 0..before.size { other == seam or after[other] == before[other] }
+  require every tip: Tip { nexts.has(tip) == wires.has((:seam(seam), tip)) }
+  require after[seam] is some(tips) and skips_ahead(before, nexts, tips)
+  claim are_shortcuts(wires, after)
+
+  prove every next in nexts {
+    every tip: Tip {
+      if next == tip or has_shortcut(before, next, tip) { runs(wires, :seam(seam), tip) }
+    }
+  } by {
+    runs_from_wire(wires, :seam(seam), next, tip)
+  }
+}
+
+proof fn found_is_run(
+  wires: [(Tip, Tip)],
+  shortcuts: Shortcuts,
+  start: Tip,
   found: [Tip],
   at: Int,
 ) {
-  require are_onward(wires, onward), 0 <= at < found.size
+  require are_shortcuts(wires, shortcuts), 0 <= at < found.size
   require every later, tip in found {
-    tip == first or any earlier in 0..later {
-      wires.has((found[earlier], tip)) and found[earlier] is :seam(_)
-    }
+    wires.has((start, tip))
+      or any earlier in 0..later { has_shortcut(shortcuts, found[earlier], tip) }
   }
 
-  claim goes_on(wires, first, found[at])
+  claim runs(wires, start, found[at])
   decreases at
 
   prove every earlier in 0..at {
-    if wires.has((found[earlier], found[at])) and found[earlier] is :seam(_) {
-      goes_on(wires, first, found[at])
-    }
+    if has_shortcut(shortcuts, found[earlier], found[at]) { runs(wires, start, found[at]) }
   } by {
-    found_goes_on(wires, onward, first, found, earlier)
-    runs_on(wires, first, found[earlier], found[at])
+    found_is_run(wires, shortcuts, start, found, earlier)
+    runs_through(wires, start, found[earlier], found[at])
   }
+
+  if wires.has((start, found[at])) { runs_on(wires, start, start, found[at]) }
+}
+
+proof fn run_is_found(
+  wires: [(Tip, Tip)],
+  shortcuts: Shortcuts,
+  start: Tip,
+  found: [Tip],
+  end: Tip,
+) {
+  require are_shortcuts(wires, shortcuts), are_complete(wires, shortcuts)
+  require every (from, next) in wires {
+    if from == start { found.has(next) }
+  }
+
+  require every tip in found {
+    every next: Tip {
+      if has_shortcut(shortcuts, tip, next) { found.has(next) }
+    }
+  }
+
+  require runs(wires, start, end), end is not :seam(_)
+  claim found.has(end)
+
+  run_spreads(wires, start, end, tip => covers(shortcuts, found, tip))
 }
 
 // ## Loops of seams
