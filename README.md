@@ -98,8 +98,9 @@ patchwork.stet, and in proved.stet. They hold for any library, after any changes
 **Changes.**
 - An `add`, `replace`, `remove`, `wrap` or `flatten` that's refused leaves the library as it was.
 - No change leaves a stale summary, a dangling wire or a definition inside itself.
-- `add` and `replace` store what they're given, and `remove` drops what it's told to. Every other
-  definition keeps its ports, boxes and wires.
+- `add` and `replace` store what they're given, and `remove` drops what it's told to.
+- Every definition that a change doesn't name keeps its ports, boxes and wires. `add` never
+  overwrites a definition, and nor does the new one that `wrap` makes.
 - `wrap` moves just the selection, and keeps exactly the old wires. Each is whole, or in two halves
   that meet at a new port.
 - If `wrap` and then `flatten` are both accepted, the patch has its old ports, boxes and wires.

@@ -101,6 +101,9 @@ pub fn Library.of(batch: [Definition]) -> Library fails Problem {
 pub fn Library.add(edit self, batch: [Definition]) fails Problem {
   claim if fails { identical(self, old self) }
   claim if succeeds { is_stored(old @layouts, batch, @layouts) }
+  claim if succeeds {
+    every given in batch { (old self).get(given.name) is none }
+  }
 
   for definition in batch {
     if @layouts.has(definition.name) { fail :duplicate_definition(definition.name) }
@@ -196,13 +199,17 @@ spec fn is_stored(
     after.get(given.name) is some(layout) and is_stored_as(given, layout.definition)
   })
     and every name: Text {
-      (any given in batch { given.name == name })
-        or if before.get(name) is some(earlier) {
-          after.get(name) is some(layout) and is_stored_as(earlier.definition, layout.definition)
-        } else {
-          not after.has(name)
-        }
+      (any given in batch { given.name == name }) or is_kept(before, name, after)
     }
+}
+
+// A name has the same ports, boxes and wires as before, or still isn't defined.
+spec fn is_kept(before: Map<Text, Layout>, name: Text, after: Map<Text, Layout>) -> Bool {
+  if before.get(name) is some(earlier) {
+    after.get(name) is some(layout) and is_stored_as(earlier.definition, layout.definition)
+  } else {
+    not after.has(name)
+  }
 }
 
 fn Library.layout(self, name: Str) -> read Layout fails Problem {
@@ -373,6 +380,12 @@ pub fn Library.wrap(edit self, parent: Str, selection: [Str], definition: Str, i
   }
 
   claim if succeeds { @has_same_ports(old self, parent) }
+  claim if succeeds { (old self).get(definition) is none }
+  claim if succeeds {
+    every other: Text {
+      other == parent or other == definition or is_kept(old @layouts, other, @layouts)
+    }
+  }
 
   layout = @layout(parent)
   contents = layout.patch()
@@ -405,6 +418,9 @@ pub fn Library.flatten(edit self, parent: Str, instance: Str) -> ignorable Map<T
     fails Problem {
   claim if fails { identical(self, old self) }
   claim if succeeds { @has_same_ports(old self, parent) }
+  claim if succeeds {
+    every other: Text { other == parent or is_kept(old @layouts, other, @layouts) }
+  }
 
   // Every other box stays, under its own name.
   claim if succeeds {
