@@ -87,6 +87,7 @@ primitives' links. src/flat.stet defines it without summaries. The claims are on
 patchwork.stet, and in proved.stet. They hold for any library, after any changes.
 
 **Questions.** Each of these is refused only if it names something that isn't there.
+- `definitions` returns just the definitions that `get` does, apart from the built-in `junction`.
 - `summary` and `reaches` give exactly the flattened graph's answers.
 - `trace` finds a way exactly if there is one. It has the right ends, and each port reaches the next.
 - `downstream` and `upstream` list just the connected ports that are on show.

@@ -148,6 +148,10 @@ pub fn Library.get(self, name: Str) -> read Definition? { (try @layouts.get(name
 
 // Copies of the definitions that were added, from which `Library.of` builds the same library again.
 pub fn Library.definitions(self) -> List<Definition> {
+  claim every definition: Definition {
+    result.has(definition) == (definition.name != junction and @get(definition.name) == definition)
+  }
+
   @layouts.filter_map((name, layout) => if name == junction {
     none
   } else {

@@ -1,5 +1,5 @@
-import patchwork { Definition, End, Library, Problem, Wire, patch, primitive, wire }
-import ./samples { basics, series }
+import patchwork { Definition, End, Library, Problem, Wire, input, output, patch, primitive, wire }
+import ./samples { basics, contents, series }
 
 // Why the basic library refuses a batch, which has to leave it as it was.
 fn refusal(batch: [Definition]) -> Problem? {
@@ -66,4 +66,21 @@ test "a refusal says where the fault is" {
   problem = try refusal([wired([wire(:on("g", "in"), :own("out"))])])
   expect "{problem}"
     == "a wire in 'p' starts at 'g.in', which isn't its input or an instance's output"
+}
+
+test "any text is a name, through wrapping, saving and flattening" {
+  name = each("", " ", "(junction) ", "junction", "a/b.c", "é\n")
+  through = [wire(:own(name), :on(name, name)), wire(:on(name, name), :own(name))]
+  var library = Library.of([
+    primitive(name, [name], [name], [(name, name)]),
+    patch("top", [name], [name], [(name, name)], through),
+  ])
+
+  library.wrap("top", [name], "group", name)
+  library = Library.of(library.definitions())
+  expect library.reaches("top", input([name, name], name), output([], name))
+  expect library.fully_flattened("top", 2).origins["{name}/{name}"] == [name, name]
+
+  library.flatten("top", name)
+  expect Set.of(contents(library, "top").wires) == Set.of(through)
 }
