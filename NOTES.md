@@ -12,8 +12,9 @@
 ## Rules that must always hold
 1. Whatever I ask about what reaches what, at any depth, I get the answer that the fully flattened
    graph would give.
-2. A wire is called a loop exactly when a signal can come back to it. One from a box's output to its
-   own input is a loop only if that input really reaches that output.
+2. A wire is called a loop exactly when a signal can come back to it without leaving the wire's own
+   definition. One from a box's output to its own input is a loop only if that input really reaches
+   that output.
 3. If I wrap a selection and flatten it again, I get the same boxes and the same wires back.
 4. Wrapping or flattening never connects or disconnects anything, and never adds or hides a loop.
 5. Asking a question never expands my instances, however many there would be.
@@ -24,7 +25,8 @@
 - Any text is a name. An input and an output of one box may have the same name.
 - Any number of wires may start or end at a port, and a port needn't be wired.
 - A loop is listed under the definition whose wires close it. So a loop inside a box and a larger one
-  through that box are two loops, and flattening the box may merge them into one.
+  through that box are two loops. Flattening the box may merge them into one, and wrapping may
+  split one in two.
 - Loops are listed outermost first, and a loop's path leads to one of its least deeply nested
   instances.
 - Wrapping makes one port for each source of the wires that cross the selection's edge. It's named

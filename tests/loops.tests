@@ -29,6 +29,23 @@ test "separate loops through one box are listed apart, without the wires between
   expect loops_of_box("pair", wires) == [[back("l", "l")], [back("r", "r")]]
 }
 
+test "wrapping part of a loop lists it as two, and flattening joins them again" {
+  var library = basics()
+  detour = [
+    wire(:on("box", "out"), :on("other", "in")),
+    wire(:on("other", "out"), :on("box", "in")),
+  ]
+  boxes = [("box", "gain"), ("other", "gain")]
+  library.add([patch("top", [], [], boxes, [back("out", "in")] + detour)])
+  expect library.loops("top").size == 1
+
+  library.wrap("top", ["box"], "group", "g")
+  expect library.loops("top").map(found => copy found.definition) == ["top", "group"]
+
+  library.flatten("top", "g")
+  expect library.loops("top").size == 1
+}
+
 test "a loop that has 2^100 instances is listed once, with a way to one of them" {
   var library = basics()
   library.add([patch("howl 0", ["in"], ["out"], [("box", "gain")], [back("out", "in")])])
