@@ -8,6 +8,9 @@
 - **Does a port reach itself?** Here it does only if it's on a loop.
 - **Do two wires between the same ports differ from one?** Here they don't. So if two ways through
   an instance join the same ports, flattening leaves one wire, which matters if wires add signals.
+- **Will it be given patches from strangers?** It assumes not. A small library can ask for more
+  memory than the machine has, even within `max_instances` (README.md, "What it costs"). To refuse
+  those, callers would have to give limits for wires, summaries and paths too.
 
 ## Rules that must always hold
 1. Whatever I ask about what reaches what, at any depth, I get the answer that the fully flattened
@@ -37,4 +40,4 @@
   is the last to choose a name.
 - Wrapping and flattening may change the order of a patch's instances and wires.
 - Flattening leaves the instance's definition in the library, even if nothing else uses it.
-- `max_instances` limits the instances that a full flattening visits, and not the wires that it makes.
+- Removing a definition may change the order in which `definitions` lists the others.

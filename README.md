@@ -68,7 +68,8 @@ the built-in `junction` there.
 A question about ports only searches the patches on their paths, and `loops` looks at each definition
 once. A patch's size is its ports, its wires, and each pair in each instance's summary, and can be up
 to 2^30. Summarizing takes one pass over that for every 64 of the patch's outputs. `replace` only
-summarizes a patch again if something in it has different ports or a different summary.
+summarizes a patch again if something in it has different ports or a different summary. But every
+change except `add` looks through all of the library's instances, to find a definition's users.
 
 test/large.stet measured these:
 
@@ -78,8 +79,25 @@ test/large.stet measured these:
 | 100,000 levels, which would expand to 2^100,000 boxes | 0.6 s | 0.2 s |
 | 2,000 mixers of 64 by 64 ports | 0.25 s | 0.07 s |
 
-The slow case is a huge patch that also has very many outputs. Wrapping every other one of those
-200,000 boxes makes a box with 100,000 outputs, and takes 4 s.
+Flattening usually takes time in proportion to the boxes and wires that it opens and makes. A row of
+100,000 patches that each add a signal to one bus takes 0.15 s.
+
+Two cases take quadratic time:
+- Summarizing a patch that has very many outputs. Wrapping every other one of those 200,000 boxes
+  makes a box with 100,000 outputs, and takes 4 s.
+- Flattening a long bus with many sources, if it branches all the way along and reaches more than 16
+  ports. With 4,000 strips that each feed the same 17 meters, it takes 3 s.
+
+Some answers are far larger than the library, and can use up memory before anything refuses them:
+
+| Answer | Its size | For example |
+|-|-|-|
+| Either kind of flattening | A wire for each source and target that met at a port | 1 GB for 2,000 of each |
+| A summary | A pair for each input and output that it reaches | 0.6 GB for 10,000 of each |
+| `trace`, `loops` and `fully_flattened` | A whole path for each port, loop or box | 2.4 GB to trace through 4,000 levels |
+
+`max_instances` only limits the instances that a full flattening visits, and not its wires, paths or
+new junctions.
 
 ## What's proved
 The *flattened graph* has every port of every instance at any depth, joined by the wires and the
@@ -123,7 +141,9 @@ proved are checked at run time too.
 tests/model.tests expands every instance and searches the result, with no summaries. It also says
 which definitions make a valid library. The tests compare random libraries and editing sessions
 with it, and have examples. They cover what's proved above, and these, which aren't proved:
+- `primitive`, `patch`, `wire`, `input` and `output` describe what they're given.
 - A change is accepted exactly if it's valid, and a refusal names the fault.
+- The built-in `junction` can't be changed.
 - Wrapping, flattening any instance and flattening fully keep every connection and each loop.
 - What flattening calls the boxes that it brings out, the names and paths that it returns, and
   `max_instances`.
@@ -131,3 +151,4 @@ with it, and have examples. They cover what's proved above, and these, which are
 - Each step of a trace is one wire or one way across a box.
 - A summary is in the order of its ports, and `downstream` and `upstream` list no port twice.
 - No question expands instances. The tests ask about as many as 2^200 boxes, or 2^100 for `loops`.
+- Flattening a long row of boxes costs about as much for each box and wire as a short one.

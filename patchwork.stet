@@ -456,7 +456,8 @@ pub fn Library.flatten(edit self, parent: Str, instance: Str) -> ignorable Map<T
 
 // Returns `root` with nothing but primitives inside it, named as in "voice/filter", and leaves the
 // library as it is. A few small definitions can expand to more than any memory holds, so the caller
-// says how many instances are too many. That counts the patches at every depth too.
+// says how many instances are too many. That counts the patches at every depth too. It doesn't
+// limit the wires, and n boxes that feed n others through one port need n * n of those.
 pub fn Library.fully_flattened(self, root: Str, max_instances: Size) -> Flattened fails Problem {
   flattening.flatten_all(@layouts, @layout(root), max_instances)
 }
