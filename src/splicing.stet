@@ -203,6 +203,7 @@ fn shortcuts_from_seams(wires: [(Tip, Tip)], seam_count: Size) -> Shortcuts {
 
   var shortcuts: Shortcuts = List.filled(seam_count, none)
   for done, seam in last_first {
+    // A shortcut never changes once it's made, so those that were built from it stay right.
     invariant shortcuts.size == seam_count and are_shortcuts(wires, shortcuts)
     invariant every at in 0..done { shortcuts[last_first[at]] is not none }
 
