@@ -1,16 +1,11 @@
 # Notes
 
 ## Open questions about the spec
-- **What becomes of a loop that's made of wires alone?** A patch may wire an input straight to an
-  output, and that output may be wired back to the input. The spec makes that a loop, but once it's
-  flattened, no box is left to hold it. Flattening leaves one built-in `(junction)` there, wired to
-  itself, so that the answer doesn't change.
-- **Does a port reach itself?** Here it does only if it's on a loop.
-- **Do two wires between the same ports differ from one?** Here they don't. So if two ways through
-  an instance join the same ports, flattening leaves one wire, which matters if wires add signals.
-- **Will it be given patches from strangers?** It assumes not. A small library can ask for more
-  memory than the machine has, even within `max_instances` (README.md, "What it costs"). To refuse
-  those, callers would have to give limits for wires, summaries and paths too.
+- **Must the limit of 2^30 on a patch's size hold in the middle of a list of edits?** A patch's size
+  depends on summaries, and working those out after each edit would take the list's length times
+  what it touches. So that one rule is checked last, on the list's result. A list that goes over the
+  limit and comes back under it is accepted, and any other fault is reported first. Otherwise the
+  refusal names a patch that's too large, and an edit that took it over the limit.
 
 ## Rules that must always hold
 1. Whatever I ask about what reaches what, at any depth, I get the answer that the fully flattened
@@ -23,10 +18,20 @@
 5. Asking a question never expands my instances, however many there would be.
 6. A change that's refused leaves my library as it was, and one that's accepted leaves no stale
    answer, no dangling wire and no definition inside itself.
+7. If I apply edits and undo them, every definition is exactly as it was, with its ports, links,
+   boxes and wires in their old order. A redo gives exactly what the edits gave.
+8. Renaming something, or making an instance unique, never changes what reaches what.
+9. Once I've made an instance unique, no other box in that root, at any depth, has its definition.
 
 ## Other rules
 - Any text is a name. An input and an output of one box may have the same name.
 - Any number of wires may start or end at a port, and a port needn't be wired.
+- Two wires between the same ports are one. So if two ways through an instance join the same ports,
+  flattening leaves one wire.
+- A port reaches itself only if it's on a loop.
+- Flattening a loop of bare wires leaves one built-in `(junction)` there, wired to itself.
+- Patches don't come from strangers, so nothing limits the memory that wires, summaries and paths
+  take.
 - A loop is listed under the definition whose wires close it. So a loop inside a box and a larger one
   through that box are two loops. Flattening the box may merge them into one, and wrapping may
   split one in two.
@@ -40,4 +45,13 @@
   is the last to choose a name.
 - Wrapping and flattening may change the order of a patch's instances and wires.
 - Flattening leaves the instance's definition in the library, even if nothing else uses it.
-- Removing a definition may change the order in which `definitions` lists the others.
+- Removing or renaming a definition, even by an undo, may change the order in which `definitions`
+  lists them.
+- A placed instance or a new wire goes after the others, and a renamed one keeps its position. So
+  disconnecting a wire and connecting it again can leave a patch different.
+- A definition counts as changed if `get` gives something else for its name after the whole list. A
+  patch isn't changed just because something inside it has a new summary or other unwired ports.
+- The names that a flattening or making an instance unique reports are those at that edit's turn. A
+  later edit in the list may rename them.
+- Making an empty path unique changes nothing and reports the root, unless that's a primitive.
+- Any edit to the junction's name or ports is refused, even renaming one to its own name.
