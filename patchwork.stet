@@ -5,6 +5,7 @@
 pub module
 
 import ./src/definitions
+import ./src/edits { drafted }
 import ./src/flat { box_at, flat_reaches, has_port, no_box_beyond }
 import ./src/flattening
 import ./src/layouts { Layout, is_stored_as }
@@ -31,6 +32,8 @@ pub type Port = definitions.Port
 pub type Loop = loops.Loop
 pub type Flattened = flattening.Flattened
 pub type Problem = problems.Problem
+pub type Edit = edits.Edit
+pub type Refusal = edits.Refusal
 
 // The one definition that every library has. Its input "in" reaches its output "out". Flattening
 // leaves one wherever a loop would otherwise have no box on it, and so be lost.
@@ -460,4 +463,21 @@ pub fn Library.flatten(edit self, parent: Str, instance: Str) -> ignorable Map<T
 // limit the wires, and n boxes that feed n others through one port need n * n of those.
 pub fn Library.fully_flattened(self, root: Str, max_instances: Size) -> Flattened fails Problem {
   flattening.flatten_all(@layouts, @layout(root), max_instances)
+}
+
+// ## Editing and undoing
+
+// What a list of edits did. `changed` names the definitions that it added, removed or left
+// different.
+pub data Applied { changed: Set<Text> }
+
+// Makes all of these edits in order, or none of them. Each has to be valid when its turn comes.
+pub fn Library.apply(edit self, steps: [Edit]) -> ignorable Applied fails Refusal {
+  var changes = drafted(@layouts, steps).changes()
+  changes.retain((name, definition) => @get(name) != definition)
+  @store(changes.filter_map((_, definition) => copy definition)) catch problem {
+    fail Refusal { position: steps.size - 1, problem }
+  }
+
+  Applied { changed: Set.of(changes.keys()) }
 }

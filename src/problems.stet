@@ -1,4 +1,4 @@
-import ./definitions { End, Side }
+import ./definitions { End, Side, Wire }
 
 // Why a call was refused. The definition that's at fault comes first, and then a name inside it.
 pub type Problem =
@@ -16,6 +16,7 @@ pub type Problem =
   | bad_wire_end(Text, End)
   | too_large(Text)
   | too_many_instances(Text, Size)
+  | unknown_wire(Text, Wire)
 
 Problem is Shown {
   fn text(self) -> Text {
@@ -37,6 +38,7 @@ Problem is Shown {
       :too_large(name) => "'{name}' has more than 2^30 ports or connections"
       :too_many_instances(name, limit) =>
         "'{name}' expands to more instances than max_instances, which is {limit}"
+      :unknown_wire(patch, wire) => "'{patch}' has no wire '{wire}'"
     }
   }
 }

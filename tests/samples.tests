@@ -21,6 +21,36 @@ pub fn basics() -> Library {
   ])
 }
 
+// The README's library. In "rig", the amp's left output is wired back to its own right input.
+pub fn studio() -> Library {
+  Library.of([
+    primitive("gain", ["in"], ["out"], [("in", "out")]),
+    patch(
+      "stereo",
+      ["l", "r"],
+      ["l", "r"],
+      [("left", "gain"), ("right", "gain")],
+      [
+        wire(:own("l"), :on("left", "in")),
+        wire(:on("left", "out"), :own("l")),
+        wire(:own("r"), :on("right", "in")),
+        wire(:on("right", "out"), :own("r")),
+      ],
+    ),
+    patch(
+      "rig",
+      ["mic"],
+      ["speaker"],
+      [("amp", "stereo")],
+      [
+        wire(:own("mic"), :on("amp", "l")),
+        wire(:on("amp", "l"), :on("amp", "r")),
+        wire(:on("amp", "r"), :own("speaker")),
+      ],
+    ),
+  ])
+}
+
 // A cable is a patch with nothing in it but a wire.
 pub fn with_cable() -> Library {
   var library = basics()

@@ -1,0 +1,203 @@
+// A library in the middle of a list of edits, kept as changes on top of the real one.
+//
+// A definition is opened when an edit first needs it. From then on, its boxes and wires refer to
+// things by number and not by name. So an edit never has to look for wires: they follow a rename by
+// themselves, and one that has lost an end is left out when the definition is written back.
+import ./definitions { Body, Definition, End, Instance, Link, Patch, Side, Wire }
+import ./layouts { Layout }
+import ./problems { Problem }
+import ./rosters { Roster }
+
+pub type Draft {
+  layouts: read Map<Text, Layout>,
+  names: Roster<Text>,                 // A stored definition's number is its position in `layouts`.
+  insides: Map<Size, Inside> = Map(),  // Those of the open definitions.
+  ports: Map<Size, Ports> = Map(),     // Those of the open definitions, and of all that they use.
+}
+
+type Ports { inputs: Roster<Text>, outputs: Roster<Text> }
+
+type Inside = links(List<(Size, Size)>) | board(Board)
+
+// The inside of a patch. `used` has the number of each box's definition.
+type Board { boxes: Roster<Text>, used: List<Size>, wires: Roster<(Pin, Pin)> }
+
+// An End, by its numbers.
+type Pin = own(Size) | on(Size, Size)
+
+pub fn Draft.new(layouts: Map<Text, Layout>) -> Draft {
+  Draft { layouts, names: Roster<Text>.of(layouts.keys()) }
+}
+
+// What each name that the edits have touched now stands for, if anything.
+pub fn Draft.changes(self) -> Map<Text, Definition?> {
+  var changes = Map<Text, Definition?>()
+  for number, _ in @insides { changes[@name(number)] = @written(number) }
+  changes
+}
+
+// ## Edits in a patch
+
+pub fn Draft.delete(edit self, name: Str, instance: Str) fails Problem {
+  patch = @open_patch(name)
+  box = @box(patch, instance)
+  @board(patch).boxes.remove(box)
+}
+
+pub fn Draft.rename_instance(edit self, name: Str, instance: Str, new_name: Str) fails Problem {
+  patch = @open_patch(name)
+  box = @box(patch, instance)
+  if not @board(patch).boxes.rename(box, new_name) { fail :duplicate_instance(name, new_name) }
+}
+
+pub fn Draft.connect(edit self, name: Str, wire: Wire) fails Problem {
+  @add_wire(@open_patch(name), wire)
+}
+
+pub fn Draft.disconnect(edit self, name: Str, wire: Wire) fails Problem {
+  patch = @open_patch(name)
+  number = @wire_number(patch, wire) else fail :unknown_wire(name, wire)
+  @board(patch).wires.remove(number)
+}
+
+fn Draft.add_wire(edit self, patch: Size, wire: Wire) fails Problem {
+  from = @pin(patch, wire.from, :input, :output) else fail :bad_wire_start(@name(patch), wire.from)
+  to = @pin(patch, wire.to, :output, :input) else fail :bad_wire_end(@name(patch), wire.to)
+  @board(patch).wires.add((from, to))
+}
+
+// ## From names to numbers
+
+fn Draft.find(self, name: Str) -> Size fails Problem {
+  @names.number_of(name) else fail :unknown_definition(name)
+}
+
+fn Draft.box(self, patch: Size, instance: Str) -> Size fails Problem {
+  @board(patch).boxes.number_of(instance) else fail :unknown_instance(@name(patch), instance)
+}
+
+fn Draft.wire_number(self, patch: Size, wire: Wire) -> Size? {
+  from = try @pin(patch, wire.from, :input, :output)
+  to = try @pin(patch, wire.to, :output, :input)
+  @board(patch).wires.number_of((from, to))
+}
+
+fn Draft.pin(self, patch: Size, end: End, own_side: Side, instance_side: Side) -> Pin? {
+  match end {
+    :own(port) => :own(try @ports[patch].on(own_side).number_of(port))
+    :on(instance, port) => {
+      board = @board(patch)
+      box = try board.boxes.number_of(instance)
+      :on(box, try @ports[board.used[box]].on(instance_side).number_of(port))
+    }
+  }
+}
+
+fn Draft.board(self, patch: Size) -> edit Board {
+  if edit @insides[patch] is :board(board) { board } else { panic("it was opened as a patch") }
+}
+
+fn Ports.on(self, side: Side) -> edit Roster<Text> {
+  if side == :input { @inputs } else { @outputs }
+}
+
+// ## Opening definitions
+
+fn Draft.open_patch(edit self, name: Str) -> Size fails Problem {
+  number = @find(name)
+  @open(number)
+  if @insides[number] is :links(_) { fail :not_a_patch(name) }
+  number
+}
+
+fn Draft.open(edit self, number: Size) {
+  if @insides.has(number) { return }
+
+  @open_ports(number)
+  layouts = @layouts
+  @load(number, layouts.value_at(number).definition.body) catch _ {
+    panic("a definition is opened before anything that it names is changed")
+  }
+}
+
+fn Draft.open_ports(edit self, number: Size) {
+  if @ports.has(number) { return }
+
+  stored = @layouts.value_at(number).definition
+  @ports[number] = Ports {
+    inputs: Roster<Text>.of(stored.inputs),
+    outputs: Roster<Text>.of(stored.outputs),
+  }
+}
+
+// Gives a definition a body that has already been checked.
+fn Draft.load(edit self, number: Size, body: Body) fails Problem {
+  match body {
+    :primitive(links) => {
+      numbered =
+        links.map(link => (@port(number, :input, link.input), @port(number, :output, link.output)))
+      @insides[number] = :links(numbered)
+    }
+    :patch(patch) => {
+      boxes = Roster<Text>.of(patch.instances.map(instance => copy instance.name))
+      used = patch.instances.map(instance => @find(instance.definition))
+      for each in used { @open_ports(each) }
+      @insides[number] = :board(Board { boxes, used, wires: Roster<(Pin, Pin)>.of([]) })
+      for wire in patch.wires { @add_wire(number, wire) }
+    }
+  }
+}
+
+fn Draft.port(self, owner: Size, side: Side, port: Str) -> Size fails Problem {
+  @ports[owner].on(side).number_of(port) else fail :unknown_port(@name(owner), side, port)
+}
+
+// ## From numbers back to names
+
+fn Draft.name(self, number: Size) -> Text {
+  @names.item(number) else panic("nothing refers to a removed definition")
+}
+
+// An open definition as plain data.
+fn Draft.written(self, number: Size) -> Definition {
+  ports = @ports[number]
+  body: Body = match @insides[number] {
+    :links(links) => :primitive(links.filter_map(((input, output)) => Link {
+      input: try ports.inputs.item(input),
+      output: try ports.outputs.item(output),
+    }))
+    :board(board) => :patch(Patch {
+      instances: board.boxes.entries()
+        .map(((box, name)) => Instance { name, definition: @name(board.used[box]) }),
+      wires: board.wires.list().filter_map(((from, to)) => Wire {
+        from: try @end(ports, board, from, :input, :output),
+        to: try @end(ports, board, to, :output, :input),
+      }),
+    })
+  }
+
+  Definition {
+    name: @name(number),
+    inputs: ports.inputs.list(),
+    outputs: ports.outputs.list(),
+    body,
+  }
+}
+
+// It's none if the pin's box or port has gone.
+fn Draft.end(
+  self,
+  own: Ports,
+  board: Board,
+  pin: Pin,
+  own_side: Side,
+  instance_side: Side,
+) -> End? {
+  match pin {
+    :own(port) => :own(try own.on(own_side).item(port))
+    :on(box, port) => {
+      instance = try board.boxes.item(box)
+      :on(instance, try @ports[board.used[box]].on(instance_side).item(port))
+    }
+  }
+}

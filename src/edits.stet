@@ -1,0 +1,39 @@
+// Works out what a list of edits does to a library, without changing it.
+import ./definitions { Wire }
+import ./drafts { Draft }
+import ./layouts { Layout }
+import ./problems { Problem }
+
+// One step of editing. The definition that it's about comes first.
+pub type Edit =
+  | delete(Text, Text)                 // An instance, with its wires.
+  | rename_instance(Text, Text, Text)  // The instance, and its new name.
+  | connect(Text, Wire)
+  | disconnect(Text, Wire)
+
+// The first edit that isn't valid. Positions count from 0.
+pub data Refusal { position: Size, problem: Problem }
+
+Refusal is Shown {
+  fn text(self) -> Text { "the edit at position {@position} was refused: {@problem}" }
+}
+
+pub fn drafted(layouts: Map<Text, Layout>, edits: [Edit]) -> Draft fails Refusal {
+  from layouts
+
+  var draft = Draft.new(layouts)
+  for position, step in edits {
+    make(edit draft, step) catch problem { fail Refusal { position, problem } }
+  }
+
+  draft
+}
+
+fn make(edit draft: Draft, step: Edit) fails Problem {
+  match step {
+    :delete(patch, instance) => draft.delete(patch, instance)
+    :rename_instance(patch, instance, name) => draft.rename_instance(patch, instance, name)
+    :connect(patch, wire) => draft.connect(patch, wire)
+    :disconnect(patch, wire) => draft.disconnect(patch, wire)
+  }
+}

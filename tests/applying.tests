@@ -1,0 +1,91 @@
+// Lists of edits, each applied to the README's library.
+import patchwork { Applied, Edit, Library, Problem, Refusal, input, output, wire }
+import ./samples { contents, studio }
+
+fn names(applied: Applied) -> List<Text> { applied.changed.keys().sorted() }
+
+// A patch's boxes and wires as text, in the patch's own order.
+fn boxes(library: Library, name: Str) -> List<Text> {
+  contents(library, name).instances.map(box => "{box.name}: {box.definition}")
+}
+
+fn wires(library: Library, name: Str) -> List<Text> {
+  contents(library, name).wires.map(each => "{each}")
+}
+
+// Why the last of these edits is refused, which has to leave the library as it was.
+fn fault(edits: [Edit]) -> Problem? {
+  var library = studio()
+  _ = library.apply(edits) catch refusal {
+    expect refusal.position == edits.size - 1
+    expect library.definitions() == studio().definitions()
+    return refusal.problem
+  }
+
+  none
+}
+
+const mic = wire(:own("mic"), :on("amp", "l"))
+
+test "deleting an instance takes its wires, and leaves its definition" {
+  var library = studio()
+  expect names(library.apply([:delete("stereo", "left")])) == ["stereo"]
+  expect boxes(library, "stereo") == ["right: gain"]
+  expect wires(library, "stereo") == ["r -> right.in", "right.out -> r"]
+  expect not library.reaches("rig", input([], "mic"), output([], "speaker"))
+
+  library.apply([:delete("rig", "amp")])
+  expect wires(library, "rig").is_empty() and library.get("stereo") is not none
+}
+
+test "a renamed instance keeps its position, and its wires follow" {
+  var library = studio()
+  library.apply([
+    :rename_instance("stereo", "left", "a"),
+    :rename_instance("stereo", "right", "left"),
+  ])
+  expect boxes(library, "stereo") == ["a: gain", "left: gain"]
+  expect wires(library, "stereo") == ["l -> a.in", "a.out -> l", "r -> left.in", "left.out -> r"]
+}
+
+test "a wire can close a loop, and disconnecting it opens the loop again" {
+  var library = studio()
+  feedback = wire(:on("amp", "r"), :on("amp", "l"))
+  library.apply([:connect("rig", feedback)])
+  expect library.loops("rig").size == 1
+
+  library.apply([:disconnect("rig", feedback)])
+  expect library.definitions() == studio().definitions() and library.loops("rig").is_empty()
+}
+
+test "edits that leave everything as it was name nothing" {
+  var library = studio()
+  expect names(library.apply([])).is_empty()
+  expect names(library.apply([:connect("rig", mic), :rename_instance("rig", "amp", "amp")]))
+    .is_empty()
+  expect names(library.apply([
+    :rename_instance("rig", "amp", "x"),
+    :rename_instance("rig", "x", "amp"),
+  ])).is_empty()
+
+  // This puts the wires in another order.
+  expect names(library.apply([:disconnect("rig", mic), :connect("rig", mic)])) == ["rig"]
+}
+
+test "an edit in a patch is checked when its turn comes" {
+  expect fault([:delete("hall", "amp")]) == :unknown_definition("hall")
+  expect fault([:delete("gain", "amp")]) == :not_a_patch("gain")
+  expect fault([:delete("rig", "amp"), :delete("rig", "amp")]) == :unknown_instance("rig", "amp")
+  expect fault([:rename_instance("stereo", "left", "right")])
+    == :duplicate_instance("stereo", "right")
+  expect fault([:delete("rig", "amp"), :connect("rig", mic)]) == :bad_wire_end("rig", mic.to)
+  expect fault([:connect("rig", wire(:own("speaker"), mic.to))])
+    == :bad_wire_start("rig", :own("speaker"))
+  expect fault([:disconnect("rig", mic), :disconnect("rig", mic)]) == :unknown_wire("rig", mic)
+  expect fault([:delete("rig", "amp"), :disconnect("rig", mic)]) == :unknown_wire("rig", mic)
+}
+
+test "a refusal says which edit is at fault, and why" {
+  refusal = Refusal { position: 2, problem: :unknown_wire("rig", mic) }
+  expect "{refusal}" == "the edit at position 2 was refused: 'rig' has no wire 'mic -> amp.l'"
+}
