@@ -5,6 +5,7 @@
 // themselves, and one that has lost an end is left out when the definition is written back.
 import ./definitions { Body, Definition, End, Instance, Link, Patch, Side, Wire }
 import ./layouts { Layout }
+import ./nesting { Nesting }
 import ./problems { Problem }
 import ./rosters { Roster }
 
@@ -13,6 +14,7 @@ pub type Draft {
   names: Roster<Text>,                 // A stored definition's number is its position in `layouts`.
   insides: Map<Size, Inside> = Map(),  // Those of the open definitions.
   ports: Map<Size, Ports> = Map(),     // Those of the open definitions, and of all that they use.
+  nesting: Nesting,
 }
 
 type Ports { inputs: Roster<Text>, outputs: Roster<Text> }
@@ -26,7 +28,7 @@ type Board { boxes: Roster<Text>, used: List<Size>, wires: Roster<(Pin, Pin)> }
 type Pin = own(Size) | on(Size, Size)
 
 pub fn Draft.new(layouts: Map<Text, Layout>) -> Draft {
-  Draft { layouts, names: Roster<Text>.of(layouts.keys()) }
+  Draft { layouts, names: Roster<Text>.of(layouts.keys()), nesting: Nesting.of(layouts) }
 }
 
 // What each name that the edits have touched now stands for, if anything.
@@ -38,10 +40,20 @@ pub fn Draft.changes(self) -> Map<Text, Definition?> {
 
 // ## Edits in a patch
 
+pub fn Draft.place(edit self, name: Str, instance: Str, definition: Str) fails Problem {
+  patch = @open_patch(name)
+  used = @find(definition)
+  if @board(patch).boxes.add(instance) is none { fail :duplicate_instance(name, instance) }
+  @board(patch).used.push(used)
+  @open_ports(used)
+  @nest(patch, used)
+}
+
 pub fn Draft.delete(edit self, name: Str, instance: Str) fails Problem {
   patch = @open_patch(name)
   box = @box(patch, instance)
   @board(patch).boxes.remove(box)
+  @nesting.remove(patch, @board(patch).used[box])
 }
 
 pub fn Draft.rename_instance(edit self, name: Str, instance: Str, new_name: Str) fails Problem {
@@ -64,6 +76,12 @@ fn Draft.add_wire(edit self, patch: Size, wire: Wire) fails Problem {
   from = @pin(patch, wire.from, :input, :output) else fail :bad_wire_start(@name(patch), wire.from)
   to = @pin(patch, wire.to, :output, :input) else fail :bad_wire_end(@name(patch), wire.to)
   @board(patch).wires.add((from, to))
+}
+
+fn Draft.nest(edit self, patch: Size, used: Size) fails Problem {
+  @nesting.add(patch, used) catch ring {
+    fail :contains_itself(ring.definitions.map(number => @name(number)))
+  }
 }
 
 // ## From names to numbers

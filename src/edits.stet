@@ -6,6 +6,7 @@ import ./problems { Problem }
 
 // One step of editing. The definition that it's about comes first.
 pub type Edit =
+  | place(Text, Text, Text)            // A new instance, and its definition.
   | delete(Text, Text)                 // An instance, with its wires.
   | rename_instance(Text, Text, Text)  // The instance, and its new name.
   | connect(Text, Wire)
@@ -31,6 +32,7 @@ pub fn drafted(layouts: Map<Text, Layout>, edits: [Edit]) -> Draft fails Refusal
 
 fn make(edit draft: Draft, step: Edit) fails Problem {
   match step {
+    :place(patch, instance, definition) => draft.place(patch, instance, definition)
     :delete(patch, instance) => draft.delete(patch, instance)
     :rename_instance(patch, instance, name) => draft.rename_instance(patch, instance, name)
     :connect(patch, wire) => draft.connect(patch, wire)

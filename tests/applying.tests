@@ -1,6 +1,6 @@
 // Lists of edits, each applied to the README's library.
-import patchwork { Applied, Edit, Library, Problem, Refusal, input, output, wire }
-import ./samples { contents, studio }
+import patchwork { Applied, Edit, Library, Problem, Refusal, input, junction, output, wire }
+import ./samples { contents, studio, towers }
 
 fn names(applied: Applied) -> List<Text> { applied.changed.keys().sorted() }
 
@@ -88,4 +88,54 @@ test "an edit in a patch is checked when its turn comes" {
 test "a refusal says which edit is at fault, and why" {
   refusal = Refusal { position: 2, problem: :unknown_wire("rig", mic) }
   expect "{refusal}" == "the edit at position 2 was refused: 'rig' has no wire 'mic -> amp.l'"
+}
+
+test "a placed instance has none of the wires of one that had its name" {
+  var library = studio()
+  library.apply([
+    :delete("rig", "amp"),
+    :place("rig", "amp", "stereo"),
+    :place("rig", "j", junction),
+  ])
+  expect boxes(library, "rig") == ["amp: stereo", "j: (junction)"]
+  expect wires(library, "rig").is_empty()
+  expect fault([:place("rig", "amp", "gain")]) == :duplicate_instance("rig", "amp")
+  expect fault([:place("rig", "x", "reverb")]) == :unknown_definition("reverb")
+}
+
+test "a definition can't contain itself, even for a moment" {
+  var library = studio()
+  edits: List<Edit> = [
+    :delete("rig", "amp"),
+    :place("stereo", "x", "rig"),
+    :place("rig", "y", "stereo"),
+    :delete("rig", "y"),
+  ]
+
+  expect library.apply(edits) fails Refusal {
+    position: 2,
+    problem: :contains_itself(["rig", "stereo"]),
+  }
+
+  expect library.definitions() == studio().definitions()
+
+  library.apply(edits[..2])
+  expect boxes(library, "rig").is_empty() and wires(library, "rig").is_empty()
+}
+
+test "a refusal lists the ring of definitions, which lasts until its last instance goes" {
+  expect fault([:place("rig", "x", "rig")]) == :contains_itself(["rig"])
+
+  var library = towers(3)
+  (first, second, closing) = (
+    Edit.delete("tower 2", "a"),
+    Edit.delete("tower 2", "b"),
+    Edit.place("tower 1", "x", "tower 3"),
+  )
+  expect library.apply([first, closing]) fails Refusal {
+    position: 1,
+    problem: :contains_itself(["tower 1", "tower 3", "tower 2"]),
+  }
+
+  expect library.apply([first, second, closing]) succeeds
 }
