@@ -4,6 +4,7 @@
 
 pub module
 
+import ./src/changes { Changes, batch_for, removed_names }
 import ./src/definitions
 import ./src/edits { drafted }
 import ./src/flat { box_at, flat_reaches, has_port, no_box_beyond }
@@ -475,9 +476,13 @@ pub data Applied { changed: Set<Text> }
 pub fn Library.apply(edit self, steps: [Edit]) -> ignorable Applied fails Refusal {
   var changes = drafted(@layouts, steps).changes()
   changes.retain((name, definition) => @get(name) != definition)
-  @store(changes.filter_map((_, definition) => copy definition)) catch problem {
-    fail Refusal { position: steps.size - 1, problem }
-  }
+  @store_changes(changes) catch problem { fail Refusal { position: steps.size - 1, problem } }
 
   Applied { changed: Set.of(changes.keys()) }
+}
+
+fn Library.store_changes(edit self, changes: Changes) fails Problem {
+  removed = removed_names(@layouts, changes)
+  @store(batch_for(changes))
+  for name in removed { @layouts.swap_remove(name) }
 }

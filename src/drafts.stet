@@ -3,7 +3,9 @@
 // A definition is opened when an edit first needs it. From then on, its boxes and wires refer to
 // things by number and not by name. So an edit never has to look for wires: they follow a rename by
 // themselves, and one that has lost an end is left out when the definition is written back.
+import ./changes { Changes }
 import ./definitions { Body, Definition, End, Instance, Link, Patch, Side, Wire }
+import ./flattening { junction }
 import ./layouts { Layout }
 import ./nesting { Nesting }
 import ./problems { Problem }
@@ -14,6 +16,7 @@ pub type Draft {
   names: Roster<Text>,                 // A stored definition's number is its position in `layouts`.
   insides: Map<Size, Inside> = Map(),  // Those of the open definitions.
   ports: Map<Size, Ports> = Map(),     // Those of the open definitions, and of all that they use.
+  with_open_users: Set<Size> = Set(),
   nesting: Nesting,
 }
 
@@ -32,9 +35,16 @@ pub fn Draft.new(layouts: Map<Text, Layout>) -> Draft {
 }
 
 // What each name that the edits have touched now stands for, if anything.
-pub fn Draft.changes(self) -> Map<Text, Definition?> {
-  var changes = Map<Text, Definition?>()
-  for number, _ in @insides { changes[@name(number)] = @written(number) }
+pub fn Draft.changes(self) -> Changes {
+  var changes = Changes()
+  for number, _ in @insides {
+    if number < @layouts.size { changes[@layouts.key_at(number)] = none }
+  }
+
+  for number, _ in @insides {
+    if @names.item(number) is some(name) { changes[name] = @written(number) }
+  }
+
   changes
 }
 
@@ -84,6 +94,35 @@ fn Draft.nest(edit self, patch: Size, used: Size) fails Problem {
   }
 }
 
+// ## Edits to a definition's ports and name
+
+pub fn Draft.add_port(edit self, name: Str, side: Side, port: Str) fails Problem {
+  owner = @open_changeable(name)
+  if @ports[owner].on(side).add(port) is none { fail :duplicate_port(name, side, port) }
+}
+
+pub fn Draft.rename_port(edit self, name: Str, side: Side, port: Str, new_name: Str) fails Problem {
+  owner = @open_changeable(name)
+  number = @port(owner, side, port)
+  @open_users(owner)
+  if not @ports[owner].on(side).rename(number, new_name) {
+    fail :duplicate_port(name, side, new_name)
+  }
+}
+
+pub fn Draft.remove_port(edit self, name: Str, side: Side, port: Str) fails Problem {
+  owner = @open_changeable(name)
+  number = @port(owner, side, port)
+  @open_users(owner)
+  @ports[owner].on(side).remove(number)
+}
+
+pub fn Draft.rename_definition(edit self, name: Str, new_name: Str) fails Problem {
+  number = @open_changeable(name)
+  @open_users(number)
+  if not @names.rename(number, new_name) { fail :duplicate_definition(new_name) }
+}
+
 // ## From names to numbers
 
 fn Draft.find(self, name: Str) -> Size fails Problem {
@@ -126,6 +165,21 @@ fn Draft.open_patch(edit self, name: Str) -> Size fails Problem {
   @open(number)
   if @insides[number] is :links(_) { fail :not_a_patch(name) }
   number
+}
+
+fn Draft.open_changeable(edit self, name: Str) -> Size fails Problem {
+  number = @find(name)
+  if name == junction { fail :built_in(name) }
+  @open(number)
+  number
+}
+
+// A stored patch can only be read while the names in it still hold, so this comes before any change
+// to them. Once is enough, since a patch has to be open to become a user.
+fn Draft.open_users(edit self, number: Size) {
+  if not @with_open_users.add(number) { return }
+
+  for user in @nesting.users[number].keys() { @open(user) }
 }
 
 fn Draft.open(edit self, number: Size) {

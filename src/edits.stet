@@ -1,5 +1,5 @@
 // Works out what a list of edits does to a library, without changing it.
-import ./definitions { Wire }
+import ./definitions { Side, Wire }
 import ./drafts { Draft }
 import ./layouts { Layout }
 import ./problems { Problem }
@@ -11,6 +11,10 @@ pub type Edit =
   | rename_instance(Text, Text, Text)  // The instance, and its new name.
   | connect(Text, Wire)
   | disconnect(Text, Wire)
+  | add_port(Text, Side, Text)
+  | rename_port(Text, Side, Text, Text)  // The port, and its new name.
+  | remove_port(Text, Side, Text)        // A port, with its links and wires.
+  | rename_definition(Text, Text)
 
 // The first edit that isn't valid. Positions count from 0.
 pub data Refusal { position: Size, problem: Problem }
@@ -37,5 +41,9 @@ fn make(edit draft: Draft, step: Edit) fails Problem {
     :rename_instance(patch, instance, name) => draft.rename_instance(patch, instance, name)
     :connect(patch, wire) => draft.connect(patch, wire)
     :disconnect(patch, wire) => draft.disconnect(patch, wire)
+    :add_port(owner, side, port) => draft.add_port(owner, side, port)
+    :rename_port(owner, side, port, name) => draft.rename_port(owner, side, port, name)
+    :remove_port(owner, side, port) => draft.remove_port(owner, side, port)
+    :rename_definition(definition, name) => draft.rename_definition(definition, name)
   }
 }

@@ -4,7 +4,7 @@ import ./layouts { Layout }
 
 pub type Nesting {
   // For each definition, how many instances of it each patch has.
-  users: List<Map<Size, Int>>,
+  pub readonly users: List<Map<Size, Int>>,
 
   // Some of the definitions, each after all of its users. This is what earlier searches for a ring
   // have found out, and it saves a long paste from searching the same definitions for every box.

@@ -1,5 +1,7 @@
 // Lists of edits, each applied to the README's library.
-import patchwork { Applied, Edit, Library, Problem, Refusal, input, junction, output, wire }
+import patchwork {
+  Applied, Edit, Library, Link, Problem, Refusal, input, junction, output, primitive, wire,
+}
 import ./samples { contents, studio, towers }
 
 fn names(applied: Applied) -> List<Text> { applied.changed.keys().sorted() }
@@ -138,4 +140,73 @@ test "a refusal lists the ring of definitions, which lasts until its last instan
   }
 
   expect library.apply([first, second, closing]) succeeds
+}
+
+test "a renamed port keeps its position, and only the wires on its side follow" {
+  var library = studio()
+  expect names(library.apply([:rename_port("stereo", :input, "l", "a")])) == ["rig", "stereo"]
+  stereo = try library.get("stereo")
+  expect stereo.inputs == ["a", "r"] and stereo.outputs == ["l", "r"]
+  expect library.summary("stereo")
+    == [Link { input: "a", output: "l" }, Link { input: "r", output: "r" }]
+  expect wires(library, "rig") == ["mic -> amp.a", "amp.l -> amp.r", "amp.r -> speaker"]
+  expect library.apply([:rename_port("stereo", :input, "a", "r")]) fails Refusal {
+    position: 0,
+    problem: :duplicate_port("stereo", :input, "r"),
+  }
+}
+
+test "a removed port takes its wires, inside and at every instance" {
+  var library = studio()
+  library.apply([:remove_port("stereo", :output, "l")])
+  expect wires(library, "stereo") == ["l -> left.in", "r -> right.in", "right.out -> r"]
+  expect wires(library, "rig") == ["mic -> amp.l", "amp.r -> speaker"]
+  expect not library.reaches("rig", input([], "mic"), output([], "speaker"))
+}
+
+test "a primitive's links follow its ports, and a new port has none of an old one's" {
+  var library = studio()
+  library.apply([:add_port("gain", :input, "side"), :rename_port("gain", :output, "out", "in")])
+  expect library.get("gain") == primitive("gain", ["in", "side"], ["in"], [("in", "in")])
+
+  library.apply([:remove_port("gain", :input, "in"), :add_port("gain", :input, "in")])
+  expect library.get("gain") == primitive("gain", ["side", "in"], ["in"], [])
+  expect wires(library, "stereo") == ["left.in -> l", "right.in -> r"]
+}
+
+test "changing a port that isn't wired doesn't change the patches that use it" {
+  var library = studio()
+  expect names(library.apply([:add_port("stereo", :input, "side")])) == ["stereo"]
+  expect names(library.apply([:rename_port("stereo", :input, "side", "aux")])) == ["stereo"]
+  expect not library.reaches("rig", input([], "mic"), input(["amp"], "aux"))
+}
+
+test "instances follow a renamed definition, even if another takes its old name" {
+  var library = studio()
+  expect names(library.apply([:rename_definition("gain", "gain")])).is_empty()
+  expect names(library.apply([:rename_definition("gain", "volume")]))
+    == ["gain", "stereo", "volume"]
+  expect library.get("gain") is none
+
+  library.apply([:rename_definition("stereo", "pair"), :rename_definition("volume", "stereo")])
+  expect boxes(library, "pair") == ["left: stereo", "right: stereo"]
+  expect boxes(library, "rig") == ["amp: pair"]
+  expect library.reaches("rig", input([], "mic"), output([], "speaker"))
+}
+
+test "an edit to a port or a name is checked when its turn comes" {
+  expect fault([:add_port("gain", :output, "out")]) == :duplicate_port("gain", :output, "out")
+  expect fault([:remove_port("gain", :output, "in")]) == :unknown_port("gain", :output, "in")
+  expect fault([:rename_port("gain", :input, "x", "x")]) == :unknown_port("gain", :input, "x")
+  expect fault([:rename_definition("gain", junction)]) == :duplicate_definition(junction)
+  expect fault([:rename_definition("gain", "x"), :place("rig", "g", "gain")])
+    == :unknown_definition("gain")
+}
+
+test "the junction can't be changed" {
+  expect fault([:add_port(junction, :input, "x")]) == :built_in(junction)
+  expect fault([:rename_port(junction, :input, "in", "x")]) == :built_in(junction)
+  expect fault([:remove_port(junction, :input, "in")]) == :built_in(junction)
+  expect fault([:rename_definition(junction, "x")]) == :built_in(junction)
+  expect fault([:place(junction, "g", "gain")]) == :not_a_patch(junction)
 }
