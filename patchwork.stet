@@ -468,17 +468,48 @@ pub fn Library.fully_flattened(self, root: Str, max_instances: Size) -> Flattene
 
 // ## Editing and undoing
 
-// What a list of edits did. `changed` names the definitions that it added, removed or left
-// different.
-pub data Applied { changed: Set<Text> }
+// What a list of edits did.
+pub data Applied {
+  changed: Set<Text>,  // The definitions that it added, removed or left different.
+  undo: Undo,
+}
+
+pub data Undone { changed: Set<Text>, redo: Undo }
+
+// The definitions that a call changed, as they were before it and as it left them.
+pub type Undo { before: Changes, after: Changes }
 
 // Makes all of these edits in order, or none of them. Each has to be valid when its turn comes.
 pub fn Library.apply(edit self, steps: [Edit]) -> ignorable Applied fails Refusal {
   var changes = drafted(@layouts, steps).changes()
   changes.retain((name, definition) => @get(name) != definition)
-  @store_changes(changes) catch problem { fail Refusal { position: steps.size - 1, problem } }
+  undo = @change(changes) catch problem { fail Refusal { position: steps.size - 1, problem } }
+  Applied { changed: Set.of(undo.before.keys()), undo }
+}
 
-  Applied { changed: Set.of(changes.keys()) }
+// Puts back the definitions that a call changed, and keeps later changes to any others. It's
+// refused if one of them isn't as that call left it, or if the library wouldn't be valid
+// afterwards.
+pub fn Library.undo(edit self, undo: Undo) -> ignorable Undone fails Problem {
+  for name, left in undo.after {
+    if @get(name) != left { fail :changed_since(name) }
+  }
+
+  redo = @change(undo.before)
+  Undone { changed: Set.of(redo.before.keys()), redo }
+}
+
+fn Library.change(edit self, changes: Changes) -> Undo fails Problem {
+  before = @versions(changes)
+  @store_changes(changes)
+  Undo { before, after: @versions(changes) }
+}
+
+// What the names in these changes stand for now.
+fn Library.versions(self, changes: Changes) -> Changes {
+  var versions = Changes()
+  for name, _ in changes { versions[name] = @get(name) }
+  versions
 }
 
 fn Library.store_changes(edit self, changes: Changes) fails Problem {

@@ -17,6 +17,7 @@ pub type Problem =
   | too_large(Text)
   | too_many_instances(Text, Size)
   | unknown_wire(Text, Wire)
+  | changed_since(Text)  // It isn't as the edits that are being undone left it.
 
 Problem is Shown {
   fn text(self) -> Text {
@@ -39,6 +40,7 @@ Problem is Shown {
       :too_many_instances(name, limit) =>
         "'{name}' expands to more instances than max_instances, which is {limit}"
       :unknown_wire(patch, wire) => "'{patch}' has no wire '{wire}'"
+      :changed_since(name) => "'{name}' has changed since those edits"
     }
   }
 }

@@ -1,19 +1,6 @@
 // Lists of edits, each applied to the README's library.
-import patchwork {
-  Applied, Edit, Library, Link, Problem, Refusal, input, junction, output, primitive, wire,
-}
-import ./samples { contents, studio, towers }
-
-fn names(applied: Applied) -> List<Text> { applied.changed.keys().sorted() }
-
-// A patch's boxes and wires as text, in the patch's own order.
-fn boxes(library: Library, name: Str) -> List<Text> {
-  contents(library, name).instances.map(box => "{box.name}: {box.definition}")
-}
-
-fn wires(library: Library, name: Str) -> List<Text> {
-  contents(library, name).wires.map(each => "{each}")
-}
+import patchwork { Edit, Library, Link, Problem, Refusal, input, junction, output, primitive, wire }
+import ./samples { boxes, names, studio, towers, wires }
 
 // Why the last of these edits is refused, which has to leave the library as it was.
 fn fault(edits: [Edit]) -> Problem? {

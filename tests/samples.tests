@@ -1,5 +1,5 @@
 // Small definitions that several tests share.
-import patchwork { Definition, Library, Patch, patch, primitive, wire }
+import patchwork { Applied, Definition, Library, Patch, patch, primitive, wire }
 
 // A gain passes its input on, and a delay doesn't. `pair` has two gains that never meet.
 pub fn basics() -> Library {
@@ -94,4 +94,20 @@ pub fn contents(library: Library, name: Str) -> Patch {
 // A patch's wires as text, in order, so that tests can spell them out.
 pub fn wiring(library: Library, name: Str) -> List<Text> {
   contents(library, name).wires.map(each => "{each}").sorted()
+}
+
+// A patch's boxes and wires as text, in the patch's own order.
+pub fn boxes(library: Library, name: Str) -> List<Text> {
+  contents(library, name).instances.map(box => "{box.name}: {box.definition}")
+}
+
+pub fn wires(library: Library, name: Str) -> List<Text> {
+  contents(library, name).wires.map(each => "{each}")
+}
+
+pub fn names(applied: Applied) -> List<Text> { applied.changed.keys().sorted() }
+
+// A library's definitions, whatever order it lists them in.
+pub fn by_name(library: Library) -> List<Definition> {
+  library.definitions().sorted_by(definition => definition.name[..])
 }
