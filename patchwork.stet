@@ -6,7 +6,7 @@ pub module
 
 import ./src/changes { Changes, batch_for, removed_names }
 import ./src/definitions
-import ./src/edits { drafted }
+import ./src/edits { Drafted, drafted }
 import ./src/flat { box_at, flat_reaches, has_port, no_box_beyond }
 import ./src/flattening
 import ./src/layouts { Layout, is_stored_as }
@@ -471,6 +471,8 @@ pub fn Library.fully_flattened(self, root: Str, max_instances: Size) -> Flattene
 // What a list of edits did.
 pub data Applied {
   changed: Set<Text>,  // The definitions that it added, removed or left different.
+  // What each `flatten` returns, by its position in the list.
+  new_names: Map<Size, Map<Text, Text>>,
   undo: Undo,
 }
 
@@ -481,10 +483,11 @@ pub type Undo { before: Changes, after: Changes }
 
 // Makes all of these edits in order, or none of them. Each has to be valid when its turn comes.
 pub fn Library.apply(edit self, steps: [Edit]) -> ignorable Applied fails Refusal {
-  var changes = drafted(@layouts, steps).changes()
+  Drafted { draft, new_names } = drafted(@layouts, steps)
+  var changes = draft.changes()
   changes.retain((name, definition) => @get(name) != definition)
   undo = @change(changes) catch problem { fail Refusal { position: steps.size - 1, problem } }
-  Applied { changed: Set.of(undo.before.keys()), undo }
+  Applied { changed: Set.of(undo.before.keys()), new_names, undo }
 }
 
 // Puts back the definitions that a call changed, and keeps later changes to any others. It's

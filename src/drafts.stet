@@ -10,6 +10,7 @@ import ./layouts { Layout }
 import ./nesting { Nesting }
 import ./problems { Problem }
 import ./rosters { Roster }
+import ./updates { inner_to_outer }
 
 pub type Draft {
   layouts: read Map<Text, Layout>,
@@ -121,6 +122,81 @@ pub fn Draft.rename_definition(edit self, name: Str, new_name: Str) fails Proble
   number = @open_changeable(name)
   @open_users(number)
   if not @names.rename(number, new_name) { fail :duplicate_definition(new_name) }
+}
+
+// ## Whole definitions
+
+pub fn Draft.get(edit self, name: Str) -> Definition? {
+  number = try @names.number_of(name)
+  @open(number)
+  @written(number)
+}
+
+// A definition's name and ports, as a primitive with no links.
+pub fn Draft.outline(edit self, name: Str) -> Definition? {
+  number = try @names.number_of(name)
+  @open_ports(number)
+  @with_body(number, :primitive([]))
+}
+
+// The patches whose wires could dangle if this replaced the definition of its name.
+pub fn Draft.endangered_by(edit self, replacement: Definition) -> List<Text> {
+  number = @names.number_of(replacement.name) else return []
+  @open_ports(number)
+  present = @ports[number]
+  if Set.of(replacement.inputs).has_all(Set.of(present.inputs.list()))
+      and Set.of(replacement.outputs).has_all(Set.of(present.outputs.list())) {
+    return []
+  }
+
+  @nesting.users[number].map((user, _) => @name(user))
+}
+
+// Adds or replaces definitions. The caller has checked all but whether one would contain itself.
+pub fn Draft.put(edit self, batch: [Definition]) fails Problem {
+  // All of the old instances go first, since a batch can turn a nesting inside out.
+  for definition in batch {
+    number = @names.number_of(definition.name) else @define(definition.name)
+    @open(number)
+    @unnest_boxes(number)
+  }
+
+  // In this order, the search for a ring never passes through the rest of the batch.
+  for definition in inner_to_outer(batch) {
+    number = @find(definition.name)
+    @ports[number].inputs.arrange(definition.inputs)
+    @ports[number].outputs.arrange(definition.outputs)
+    @load(number, definition.body)
+    for used in @used_by(number) { @nest(number, used) }
+  }
+}
+
+pub fn Draft.remove(edit self, name: Str) fails Problem {
+  number = @open_changeable(name)
+  users = @nesting.users[number]
+  if not users.is_empty() { fail :in_use(name, @name(users.key_at(0))) }
+
+  @unnest_boxes(number)
+  @names.remove(number)
+}
+
+// Adds an empty definition, under a name that's free.
+fn Draft.define(edit self, name: Str) -> Size {
+  number = @names.add(name) else panic("the name is free")
+  @nesting.add_definition()
+  @ports[number] = Ports { inputs: Roster<Text>.of([]), outputs: Roster<Text>.of([]) }
+  @insides[number] = :links([])
+  number
+}
+
+fn Draft.unnest_boxes(edit self, number: Size) {
+  for used in @used_by(number) { @nesting.remove(number, used) }
+}
+
+// The definition of each box in an open one.
+fn Draft.used_by(self, number: Size) -> List<Size> {
+  :board(board) = @insides[number] else return []
+  board.boxes.entries().map(((box, _)) => board.used[box])
 }
 
 // ## From names to numbers
@@ -248,6 +324,11 @@ fn Draft.written(self, number: Size) -> Definition {
     })
   }
 
+  @with_body(number, body)
+}
+
+fn Draft.with_body(self, number: Size, take body: Body) -> Definition {
+  ports = @ports[number]
   Definition {
     name: @name(number),
     inputs: ports.inputs.list(),

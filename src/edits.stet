@@ -1,8 +1,9 @@
 // Works out what a list of edits does to a library, without changing it.
-import ./definitions { Side, Wire }
+import ./definitions { Definition, Side, Wire }
 import ./drafts { Draft }
 import ./layouts { Layout }
 import ./problems { Problem }
+import ./trials
 
 // One step of editing. The definition that it's about comes first.
 pub type Edit =
@@ -15,6 +16,11 @@ pub type Edit =
   | rename_port(Text, Side, Text, Text)  // The port, and its new name.
   | remove_port(Text, Side, Text)        // A port, with its links and wires.
   | rename_definition(Text, Text)
+  | add(List<Definition>)  // These five take what the calls of the same names do.
+  | replace(List<Definition>)
+  | remove(Text)
+  | wrap(Text, List<Text>, Text, Text)
+  | flatten(Text, Text)
 
 // The first edit that isn't valid. Positions count from 0.
 pub data Refusal { position: Size, problem: Problem }
@@ -23,18 +29,22 @@ Refusal is Shown {
   fn text(self) -> Text { "the edit at position {@position} was refused: {@problem}" }
 }
 
-pub fn drafted(layouts: Map<Text, Layout>, edits: [Edit]) -> Draft fails Refusal {
+// A draft with the edits made, and what they report, by their positions.
+pub data Drafted { draft: Draft, new_names: Map<Size, Map<Text, Text>> = Map() }
+
+pub fn drafted(layouts: Map<Text, Layout>, edits: [Edit]) -> Drafted fails Refusal {
   from layouts
 
-  var draft = Draft.new(layouts)
+  var made = Drafted { draft: Draft.new(layouts) }
   for position, step in edits {
-    make(edit draft, step) catch problem { fail Refusal { position, problem } }
+    made.make(position, step) catch problem { fail Refusal { position, problem } }
   }
 
-  draft
+  made
 }
 
-fn make(edit draft: Draft, step: Edit) fails Problem {
+fn Drafted.make(edit self, position: Size, step: Edit) fails Problem {
+  edit draft = @draft
   match step {
     :place(patch, instance, definition) => draft.place(patch, instance, definition)
     :delete(patch, instance) => draft.delete(patch, instance)
@@ -45,5 +55,14 @@ fn make(edit draft: Draft, step: Edit) fails Problem {
     :rename_port(owner, side, port, name) => draft.rename_port(owner, side, port, name)
     :remove_port(owner, side, port) => draft.remove_port(owner, side, port)
     :rename_definition(definition, name) => draft.rename_definition(definition, name)
+    :add(batch) => trials.add(edit draft, batch)
+    :replace(batch) => trials.replace(edit draft, batch)
+    :remove(name) => draft.remove(name)
+    :wrap(parent, selection, definition, instance) =>
+      trials.wrap(edit draft, parent, selection, definition, instance)
+    :flatten(parent, instance) => {
+      names = trials.flatten(edit draft, parent, instance)
+      @new_names[position] = names
+    }
   }
 }

@@ -27,6 +27,8 @@ pub fn Nesting.of(layouts: Map<Text, Layout>) -> Nesting {
   Nesting { users }
 }
 
+pub fn Nesting.add_definition(edit self) { @users.push(Map()) }
+
 // Counts a new instance of `used` in `patch`, unless `patch` is inside `used`.
 pub fn Nesting.add(edit self, patch: Size, used: Size) fails Ring {
   // `used` is about to have a new user, so it can only stay in the order if that comes before it.

@@ -3,6 +3,7 @@
 pub type Roster<Item: Key + Copy + Owned> {
   numbers: Map<Item, Size> = Map(),
   items: List<Item?> = [],
+  order: List<Size> = [],
 }
 
 // Each item's number is its position.
@@ -20,12 +21,7 @@ pub fn Roster.item(self, number: Size) -> read Item? {
 
 // The items that remain, in order, with their numbers.
 pub fn Roster.entries(self) -> List<(Size, Item)> {
-  var entries = List<(Size, Item)>()
-  for number, slot in @items {
-    if slot is some(item) { entries.push((number, item)) }
-  }
-
-  entries
+  @order.filter_map(number => (number, copy try @item(number)))
 }
 
 pub fn Roster.list(self) -> List<Item> { @entries().map(((_, item)) => copy item) }
@@ -37,6 +33,7 @@ pub fn Roster.add(edit self, item: Item) -> ignorable Size? {
   number = @items.size
   @numbers[item] = number
   @items.push(item)
+  @order.push(number)
   number
 }
 
@@ -53,4 +50,15 @@ pub fn Roster.rename(edit self, number: Size, item: Item) -> Bool {
 pub fn Roster.remove(edit self, number: Size) {
   item = @items[number].take() else panic("only an item that's there is removed")
   @numbers.swap_remove(item)
+}
+
+// Leaves just these items, in this order. Those that were already there keep their numbers.
+pub fn Roster.arrange(edit self, items: [Item]) {
+  wanted = Set.of(items)
+  for (number, item) in @entries() {
+    if not wanted.has(item) { @remove(number) }
+  }
+
+  for item in items { @add(item) }
+  @order = items.map(item => @numbers[item])
 }

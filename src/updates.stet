@@ -86,6 +86,12 @@ pub fn updated_layouts(layouts: Map<Text, Layout>, batch: [Definition]) -> Map<T
   updated
 }
 
+// The definitions of a batch, each after those that it uses.
+pub fn inner_to_outer(batch: [Definition]) -> List<read Definition> fails Problem {
+  given = by_name(batch)
+  innermost_first(given).map(name => given[name])
+}
+
 // The definitions that have to be looked at, by their names.
 type Affected = Map<Text, read Definition>
 

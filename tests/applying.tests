@@ -1,6 +1,8 @@
 // Lists of edits, each applied to the README's library.
-import patchwork { Edit, Library, Link, Problem, Refusal, input, junction, output, primitive, wire }
-import ./samples { boxes, names, studio, towers, wires }
+import patchwork {
+  Edit, Library, Link, Problem, Refusal, input, junction, output, patch, primitive, wire,
+}
+import ./samples { boxes, by_name, names, series, studio, towers, wires, wiring }
 
 // Why the last of these edits is refused, which has to leave the library as it was.
 fn fault(edits: [Edit]) -> Problem? {
@@ -196,4 +198,67 @@ test "the junction can't be changed" {
   expect fault([:remove_port(junction, :input, "in")]) == :built_in(junction)
   expect fault([:rename_definition(junction, "x")]) == :built_in(junction)
   expect fault([:place(junction, "g", "gain")]) == :not_a_patch(junction)
+}
+
+test "one list can wrap, rename and flatten, and one undo takes it all back" {
+  var library = studio()
+  applied = library.apply([
+    :wrap("stereo", ["left"], "channel", "first"),
+    :rename_definition("gain", "volume"),
+    :flatten("rig", "amp"),
+  ])
+
+  expect boxes(library, "rig").sorted() == ["first: channel", "right: volume"]
+  expect wiring(library, "rig")
+    == ["first.out -> right.in", "mic -> first.in", "right.out -> speaker"]
+  expect names(applied) == ["channel", "gain", "rig", "stereo", "volume"]
+  expect applied.new_names.keys() == [2]
+  expect applied.new_names[2] == Map<Text, Text>.of_pairs([("first", "first"), ("right", "right")])
+
+  library.undo(applied.undo)
+  expect by_name(library) == by_name(studio())
+}
+
+test "a definition that a list adds and removes again isn't named" {
+  var library = studio()
+  applied = library.apply([
+    :add([series("two", "gain", "gain")]),
+    :place("rig", "x", "two"),
+    :delete("rig", "x"),
+    :remove("two"),
+  ])
+  expect names(applied).is_empty() and library.get("two") is none
+}
+
+test "a list can remove a definition, and the port that it was wired to" {
+  var library = studio()
+  applied =
+    library.apply([:remove("rig"), :replace([primitive("stereo", [], [], [])]), :remove("gain")])
+  expect by_name(library) == [primitive("stereo", [], [], [])]
+  library.undo(applied.undo)
+  expect by_name(library) == by_name(studio())
+}
+
+test "a replacement keeps the wires at its instances, whatever order its ports are in" {
+  var library = studio()
+  library.apply([
+    :connect("rig", mic),
+    :replace([primitive("stereo", ["x", "r", "l"], ["r", "l"], [])]),
+  ])
+  expect library.get("stereo")?.inputs == ["x", "r", "l"]
+  expect library.get("rig") == studio().get("rig")
+}
+
+test "adding, replacing, removing, wrapping and flattening are checked when their turns come" {
+  gain = primitive("gain", [], ["out"], [])
+  expect fault([:add([gain])]) == :duplicate_definition("gain")
+  expect fault([:remove("rig"), :add([series("x", "gain", "rig")])]) == :unknown_definition("rig")
+  expect fault([:replace([gain])]) == :bad_wire_end("stereo", :on("left", "in"))
+  expect fault([:delete("stereo", "left"), :delete("stereo", "right"), :replace([gain])]) is none
+  expect fault([:replace([patch("gain", ["in"], ["out"], [("x", "rig")], [])])])
+    == :contains_itself(["gain", "rig", "stereo"])
+  expect fault([:remove("stereo")]) == :in_use("stereo", "rig")
+  expect fault([:remove(junction)]) == :built_in(junction)
+  expect fault([:wrap("stereo", ["left"], "rig", "x")]) == :duplicate_definition("rig")
+  expect fault([:flatten("rig", "amp"), :flatten("rig", "left")]) == :not_a_patch("gain")
 }
