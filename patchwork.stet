@@ -468,11 +468,11 @@ pub fn Library.fully_flattened(self, root: Str, max_instances: Size) -> Flattene
 
 // ## Editing and undoing
 
-// What a list of edits did.
+// What a list of edits did. The two maps go by an edit's position in the list.
 pub data Applied {
   changed: Set<Text>,  // The definitions that it added, removed or left different.
-  // What each `flatten` returns, by its position in the list.
-  new_names: Map<Size, Map<Text, Text>>,
+  new_names: Map<Size, Map<Text, Text>>,  // What each `flatten` returns.
+  unique_definitions: Map<Size, Text>,  // What each `make_unique` left its instance with.
   undo: Undo,
 }
 
@@ -483,11 +483,11 @@ pub type Undo { before: Changes, after: Changes }
 
 // Makes all of these edits in order, or none of them. Each has to be valid when its turn comes.
 pub fn Library.apply(edit self, steps: [Edit]) -> ignorable Applied fails Refusal {
-  Drafted { draft, new_names } = drafted(@layouts, steps)
+  Drafted { draft, new_names, unique_definitions } = drafted(@layouts, steps)
   var changes = draft.changes()
   changes.retain((name, definition) => @get(name) != definition)
   undo = @change(changes) catch problem { fail Refusal { position: steps.size - 1, problem } }
-  Applied { changed: Set.of(undo.before.keys()), new_names, undo }
+  Applied { changed: Set.of(undo.before.keys()), new_names, unique_definitions, undo }
 }
 
 // Puts back the definitions that a call changed, and keeps later changes to any others. It's

@@ -19,6 +19,9 @@ pub type Draft {
   ports: Map<Size, Ports> = Map(),     // Those of the open definitions, and of all that they use.
   with_open_users: Set<Size> = Set(),
   nesting: Nesting,
+
+  // For a name that has been copied, a suffix that's taken, along with all those before it.
+  last_suffixes: Map<Text, Int> = Map(),
 }
 
 type Ports { inputs: Roster<Text>, outputs: Roster<Text> }
@@ -122,6 +125,7 @@ pub fn Draft.rename_definition(edit self, name: Str, new_name: Str) fails Proble
   number = @open_changeable(name)
   @open_users(number)
   if not @names.rename(number, new_name) { fail :duplicate_definition(new_name) }
+  @note_freed(name)
 }
 
 // ## Whole definitions
@@ -178,6 +182,7 @@ pub fn Draft.remove(edit self, name: Str) fails Problem {
 
   @unnest_boxes(number)
   @names.remove(number)
+  @note_freed(name)
 }
 
 // Adds an empty definition, under a name that's free.
@@ -197,6 +202,55 @@ fn Draft.unnest_boxes(edit self, number: Size) {
 fn Draft.used_by(self, number: Size) -> List<Size> {
   :board(board) = @insides[number] else return []
   board.boxes.entries().map(((box, _)) => board.used[box])
+}
+
+// ## Making an instance unique
+
+// Returns the definition that the instance ends up with.
+pub fn Draft.make_unique(edit self, root: Str, path: [Text]) -> Text fails Problem {
+  // The path is checked first, so that a refusal doesn't name a copy. Copies have the same numbers.
+  var patch = @open_patch(root), boxes = List<Size>()
+  for instance in path {
+    box = @box(patch, instance)
+    boxes.push(box)
+    patch = @open_patch(@name(@board(patch).used[box]))
+  }
+
+  patch = @find(root)
+  for box in boxes {
+    original = @board(patch).used[box]
+    if @nesting.is_shared(original) {
+      own = @duplicate(original)
+      @board(patch).used[box] = own
+      @nesting.remove(patch, original)
+      @nest(patch, own)
+    }
+
+    patch = @board(patch).used[box]
+  }
+
+  @name(patch)
+}
+
+fn Draft.duplicate(edit self, original: Size) -> Size fails Problem {
+  number = @define(@name_for_copy(@name(original)))
+  @ports[number] = @ports[original]
+  @insides[number] = @insides[original]
+  for used in @used_by(number) { @nest(number, used) }
+  number
+}
+
+fn Draft.name_for_copy(edit self, name: Str) -> Text {
+  var suffix = (@last_suffixes.get(name) else 1) + 1
+  while @names.number_of("{name}_{suffix}") is not none { suffix += 1 }
+  @last_suffixes[name] = suffix
+  "{name}_{suffix}"
+}
+
+// A definition's old name may now be the first that's free for a copy.
+fn Draft.note_freed(edit self, name: Str) {
+  (stem, _) = name.cut_last('_')
+  @last_suffixes.swap_remove(stem)
 }
 
 // ## From names to numbers

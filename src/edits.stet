@@ -16,7 +16,8 @@ pub type Edit =
   | rename_port(Text, Side, Text, Text)  // The port, and its new name.
   | remove_port(Text, Side, Text)        // A port, with its links and wires.
   | rename_definition(Text, Text)
-  | add(List<Definition>)  // These five take what the calls of the same names do.
+  | make_unique(Text, List<Text>)  // A root, and the path to an instance.
+  | add(List<Definition>)          // These five take what the calls of the same names do.
   | replace(List<Definition>)
   | remove(Text)
   | wrap(Text, List<Text>, Text, Text)
@@ -30,7 +31,11 @@ Refusal is Shown {
 }
 
 // A draft with the edits made, and what they report, by their positions.
-pub data Drafted { draft: Draft, new_names: Map<Size, Map<Text, Text>> = Map() }
+pub data Drafted {
+  draft: Draft,
+  new_names: Map<Size, Map<Text, Text>> = Map(),
+  unique_definitions: Map<Size, Text> = Map(),
+}
 
 pub fn drafted(layouts: Map<Text, Layout>, edits: [Edit]) -> Drafted fails Refusal {
   from layouts
@@ -55,6 +60,10 @@ fn Drafted.make(edit self, position: Size, step: Edit) fails Problem {
     :rename_port(owner, side, port, name) => draft.rename_port(owner, side, port, name)
     :remove_port(owner, side, port) => draft.remove_port(owner, side, port)
     :rename_definition(definition, name) => draft.rename_definition(definition, name)
+    :make_unique(root, path) => {
+      definition = draft.make_unique(root, path)
+      @unique_definitions[position] = definition
+    }
     :add(batch) => trials.add(edit draft, batch)
     :replace(batch) => trials.replace(edit draft, batch)
     :remove(name) => draft.remove(name)

@@ -65,3 +65,8 @@ pub fn Nesting.remove(edit self, patch: Size, used: Size) {
   @users[used][patch] -= 1
   if @users[used][patch] == 0 { @users[used].swap_remove(patch) }
 }
+
+// Whether a definition has more than one instance in the library.
+pub fn Nesting.is_shared(self, used: Size) -> Bool {
+  @users[used].size > 1 or @users[used].any((_, count) => count > 1)
+}
