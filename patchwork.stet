@@ -6,7 +6,7 @@ pub module
 
 import ./src/changes { Changes, batch_for, removed_names }
 import ./src/definitions
-import ./src/edits { Drafted, drafted }
+import ./src/edits { Drafted, drafted, oversize_refusal }
 import ./src/flat { box_at, flat_reaches, has_port, no_box_beyond }
 import ./src/flattening
 import ./src/layouts { Layout, is_stored_as }
@@ -486,7 +486,7 @@ pub fn Library.apply(edit self, steps: [Edit]) -> ignorable Applied fails Refusa
   Drafted { draft, new_names, unique_definitions } = drafted(@layouts, steps)
   var changes = draft.changes()
   changes.retain((name, definition) => @get(name) != definition)
-  undo = @change(changes) catch problem { fail Refusal { position: steps.size - 1, problem } }
+  undo = @change(changes) catch problem { fail oversize_refusal(@layouts, steps, problem) }
   Applied { changed: Set.of(undo.before.keys()), new_names, unique_definitions, undo }
 }
 

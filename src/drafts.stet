@@ -3,6 +3,7 @@
 // A definition is opened when an edit first needs it. From then on, its boxes and wires refer to
 // things by number and not by name. So an edit never has to look for wires: they follow a rename by
 // themselves, and one that has lost an end is left out when the definition is written back.
+import graph
 import ./changes { Changes }
 import ./definitions { Body, Definition, End, Instance, Link, Patch, Side, Wire }
 import ./flattening { junction }
@@ -185,6 +186,18 @@ pub fn Draft.remove(edit self, name: Str) fails Problem {
   @note_freed(name)
 }
 
+// The definition with this number, if there is one, and then all that are inside it at any depth.
+pub fn Draft.with_all_inside(edit self, number: Size) -> List<Definition> {
+  if number >= @nesting.users.size { return [] }
+
+  numbers = graph.reachable([number], each => {
+    @open(each)
+    @used_by(each)
+  })
+
+  numbers.map(each => @written(each))
+}
+
 // Adds an empty definition, under a name that's free.
 fn Draft.define(edit self, name: Str) -> Size {
   number = @names.add(name) else panic("the name is free")
@@ -255,7 +268,7 @@ fn Draft.note_freed(edit self, name: Str) {
 
 // ## From names to numbers
 
-fn Draft.find(self, name: Str) -> Size fails Problem {
+pub fn Draft.find(self, name: Str) -> Size fails Problem {
   @names.number_of(name) else fail :unknown_definition(name)
 }
 

@@ -1,9 +1,10 @@
 // Works out what a list of edits does to a library, without changing it.
 import ./definitions { Definition, Side, Wire }
 import ./drafts { Draft }
-import ./layouts { Layout }
+import ./layouts { Layout, fits }
 import ./problems { Problem }
 import ./trials
+import ./updates { updated_layouts }
 
 // One step of editing. The definition that it's about comes first.
 pub type Edit =
@@ -74,4 +75,33 @@ fn Drafted.make(edit self, position: Size, step: Edit) fails Problem {
       @new_names[position] = names
     }
   }
+}
+
+// A patch's size depends on summaries, which are only worked out after the last edit. So if one
+// turns out too large, this goes back to find the edit that took it over the limit.
+pub fn oversize_refusal(layouts: Map<Text, Layout>, edits: [Edit], take problem: Problem) -> Refusal
+    fails Refusal {
+  :too_large(name) = problem else panic("each edit has been checked for all else")
+  patch = drafted(layouts, edits).draft.find(name) catch _ { panic("it's in the outcome") }
+
+  // The edits before `low` leave it within the limit, and those up to the refused one don't.
+  var low = 0, refusal = Refusal { position: edits.size - 1, problem }
+  while low < refusal.position {
+    position = (low + refusal.position) / 2
+    var draft = drafted(layouts, edits[..position + 1]).draft
+    if size_problem(draft.with_all_inside(patch)) is some(found) {
+      refusal = Refusal { position, problem: found }
+    } else {
+      low = position + 1
+    }
+  }
+
+  refusal
+}
+
+// The first definition is only measured, since just under the limit its graph would take gigabytes.
+fn size_problem(definitions: [Definition]) -> Problem? {
+  outer = try definitions.first()
+  inner = updated_layouts(Map(), definitions[1..]) catch problem { return problem }
+  if fits(outer, name => inner.get(name)?.interface) { none } else { :too_large(outer.name) }
 }

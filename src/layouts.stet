@@ -188,6 +188,19 @@ fn Layout.numbered(take definition: Definition, take numbering: Numbering) -> La
   }
 }
 
+// Whether a patch is within the size that `Layout.of` allows, without building its graph.
+pub fn fits(definition: Definition, interface_of: fn(Str) -> Frozen<Interface>?) -> Bool {
+  :patch(patch) = definition.body else return true
+  var nodes = definition.inputs.size + definition.outputs.size, edges = patch.wires.size
+  for instance in patch.instances {
+    used = interface_of(instance.definition) else panic("the patch has been checked")
+    nodes += used.port_count()
+    edges += used.summary.sum(row => row.size)
+  }
+
+  nodes <= max_graph_size and edges <= max_graph_size
+}
+
 fn distinct_ports(owner: Str, side: Side, names: [Text]) -> Set<Text> fails Problem {
   claim if succeeds { result.keys() == names }
 

@@ -1,12 +1,13 @@
 // Runs each call on libraries that are very long, deep or wide, checks the answers and prints the
 // times. Deep nesting would overflow the stack if anything recursed.
 import patchwork {
-  Definition, End, Instance, Library, Patch, Port, Wire, input, output, patch, primitive, wire,
+  Definition, Edit, End, Instance, Library, Patch, Port, Refusal, Wire, input, output, patch,
+  primitive, wire,
 }
 
 data WrongAnswer { step: Text }
 
-fn step(name: Str, is_right: fn() -> Bool fails patchwork.Problem) {
+fn step(name: Str, is_right: fn() -> Bool fails patchwork.Problem | Refusal) {
   started = Clock.monotonic()
   if not is_right() { fail WrongAnswer { step: name } }
   Console.print("{name}: {(Clock.monotonic() - started).ms()} ms")
@@ -132,6 +133,17 @@ fn too_wide() {
 
   step("  refuse", () => {
     library.add([top]) catch problem { return problem == :too_large("top") }
+    false
+  })
+
+  var edits: List<Edit> = [:add([patch("top", [], [], [], [])])]
+  for n in 0..1100 { edits.push(:place("top", "{n}", "mixer")) }
+  edits.push(:rename_definition("top", "desk"))
+  step("  refuse the edit that goes over", () => {
+    _ = library.apply(edits) catch refusal {
+      return refusal == Refusal { position: 1025, problem: :too_large("top") }
+    }
+
     false
   })
 }

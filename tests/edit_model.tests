@@ -50,7 +50,8 @@ fn box_in(patch: Patch, instance: Str) -> Size fails Invalid {
 
 fn World.make(edit self, step: Edit) {
   match step {
-    :place(name, instance, definition) => @edit_patch(name, patch => patch.instances.push(Instance { name: instance, definition }))
+    :place(name, instance, definition) =>
+      @edit_patch(name, patch => patch.instances.push(Instance { name: instance, definition }))
     :delete(name, instance) => @edit_patch(name, patch => {
       patch.instances.remove(box_in(patch, instance))
       patch.wires.retain(wire => not is_on(wire.from, instance) and not is_on(wire.to, instance))
@@ -70,7 +71,11 @@ fn World.make(edit self, step: Edit) {
     })
     :add_port(name, side, port) => {
       at = @position(name)
-      if side == :input { @definitions[at].inputs.push(port) } else { @definitions[at].outputs.push(port) }
+      if side == :input {
+        @definitions[at].inputs.push(port)
+      } else {
+        @definitions[at].outputs.push(port)
+      }
     }
     :rename_port(name, side, port, new_name) => @change_port(name, side, port, new_name)
     :remove_port(name, side, port) => @change_port(name, side, port, none)
@@ -89,7 +94,8 @@ fn World.make(edit self, step: Edit) {
     :add(batch) => @call(library => library.add(batch))
     :replace(batch) => @call(library => library.replace(batch))
     :remove(name) => @call(library => library.remove(name))
-    :wrap(parent, selection, definition, instance) => @call(library => library.wrap(parent, selection.map(box => box[..]), definition, instance))
+    :wrap(parent, selection, definition, instance) =>
+      @call(library => library.wrap(parent, selection.map(box => box[..]), definition, instance))
     :flatten(parent, instance) => {
       var library = @library()
       @new_names = library.flatten(parent, instance)
@@ -115,7 +121,8 @@ fn World.change_port(edit self, owner: Str, side: Side, port: Str, new_name: Tex
   for edit definition in @definitions {
     name = copy definition.name
     definition.inputs = definition.inputs.filter_map(each => change.port_after(name, :input, each))
-    definition.outputs = definition.outputs.filter_map(each => change.port_after(name, :output, each))
+    definition.outputs =
+      definition.outputs.filter_map(each => change.port_after(name, :output, each))
     definition.body = match definition.body {
       :primitive(links) => :primitive(links.filter_map(link => Link {
         input: try change.port_after(name, :input, link.input),
@@ -138,7 +145,14 @@ fn PortChange.port_after(self, owner: Str, side: Side, port: Str) -> Text? {
   if owner == @owner and side == @side and port == @port { @new_name } else { port }
 }
 
-fn PortChange.end_after(self, name: Str, patch: Patch, end: End, own_side: Side, box_side: Side) -> End? {
+fn PortChange.end_after(
+  self,
+  name: Str,
+  patch: Patch,
+  end: End,
+  own_side: Side,
+  box_side: Side,
+) -> End? {
   match end {
     :own(port) => :own(try @port_after(name, own_side, port))
     :on(instance, port) => {
