@@ -1,0 +1,134 @@
+// Applies very long lists of edits, checks what they did and prints the times.
+import patchwork { Applied, Edit, End, Library, Patch, input, output, patch, primitive, wire }
+
+data WrongAnswer { step: Text }
+data TooSlow { step: Text, took: Duration }
+
+fn check(step: Str, is_right: Bool) {
+  if not is_right { fail WrongAnswer { step } }
+}
+
+fn timed(step: Str, edit library: Library, edits: [Edit], limit: Duration) -> ignorable Applied {
+  started = Clock.monotonic()
+  applied = library.apply(edits)
+  took = Clock.monotonic() - started
+  Console.print("  {step}: {took.ms()} ms")
+  if took >= limit { fail TooSlow { step, took } }
+  applied
+}
+
+fn studio() -> Library {
+  Library.of([
+    primitive("gain", ["in"], ["out"], [("in", "out")]),
+    patch(
+      "stereo",
+      ["l", "r"],
+      ["l", "r"],
+      [("left", "gain"), ("right", "gain")],
+      [
+        wire(:own("l"), :on("left", "in")),
+        wire(:on("left", "out"), :own("l")),
+        wire(:own("r"), :on("right", "in")),
+        wire(:on("right", "out"), :own("r")),
+      ],
+    ),
+    patch(
+      "rig",
+      ["mic"],
+      ["speaker"],
+      [("amp", "stereo")],
+      [
+        wire(:own("mic"), :on("amp", "l")),
+        wire(:on("amp", "l"), :on("amp", "r")),
+        wire(:on("amp", "r"), :own("speaker")),
+      ],
+    ),
+  ])
+}
+
+// Each level holds two instances of the next, and the last holds a gain.
+fn deep(depth: Size, limit: Duration) {
+  Console.print("{depth.with_commas()} levels")
+  var library = studio()
+  levels = List.filled_by(
+    depth,
+    n => patch("level {n}", [], [], [("a", "level {n + 1}"), ("b", "level {n + 1}")], []),
+  )
+  last = patch("level {depth}", [], [], [("g", "gain")], [])
+  timed("add them", edit library, [:add(levels + [last])], limit)
+  timed(
+    "connect one wire elsewhere",
+    edit library,
+    [:connect("rig", wire(:own("mic"), :own("speaker")))],
+    limit,
+  )
+
+  count = library.definitions().size
+  applied = timed(
+    "make the innermost unique",
+    edit library,
+    [:make_unique("level 0", List.filled(depth, "a"))],
+    limit,
+  )
+  check(
+    "copies",
+    library.definitions().size == count + depth
+      and applied.unique_definitions[0] == "level {depth}_2",
+  )
+
+  library.undo(applied.undo)
+  check("undo", library.definitions().size == count)
+
+  pasted = List.filled_by(depth, n => [
+    Edit.add([primitive("new {n}", [], [], [])]),
+    Edit.place(last.name, "{n}", "new {n}"),
+  ])
+  timed(
+    "paste as many new definitions in the innermost",
+    edit library,
+    pasted.flat_map(pair => copy pair[..]),
+    limit,
+  )
+}
+
+fn long(size: Size, limit: Duration) {
+  Console.print("A chain of {size.with_commas()} gains")
+  var library = studio(), paste = List<Edit>(), last = End.own("mic")
+  for n in 0..size {
+    paste.push(:place("rig", "{n}", "gain"))
+    paste.push(:connect("rig", wire(last, :on("{n}", "in"))))
+    last = :on("{n}", "out")
+  }
+
+  timed("paste", edit library, paste, limit)
+  check("chain", library.reaches("rig", input([], "mic"), output(["{size - 1}"], "out")))
+
+  renamed =
+    timed("rename their input", edit library, [:rename_port("gain", :input, "in", "x")], limit)
+  library.undo(renamed.undo)
+  timed("delete", edit library, List.filled_by(size, n => :delete("rig", "{n}")), limit)
+  check("rig is as it was", library.get("rig") == studio().get("rig"))
+
+  timed(
+    "paste as many stereos",
+    edit library,
+    List.filled_by(size, n => :place("rig", "{n}", "stereo")),
+    limit,
+  )
+  unique = timed(
+    "make each unique",
+    edit library,
+    List.filled_by(size, n => :make_unique("rig", ["{n}"])),
+    limit,
+  )
+  check("names", unique.unique_definitions[size - 1] == "stereo_{size + 1}")
+}
+
+fn main() {
+  deep(100, 2s)
+  long(20_000, 2s)
+
+  // Anything quadratic would take many minutes at these sizes.
+  deep(100_000, 30s)
+  long(200_000, 30s)
+}
