@@ -4,7 +4,7 @@
 
 pub module
 
-import ./src/changes { Changes, batch_for, removed_names }
+import ./src/changes { Changes, are_storable, batch_for, removed_names, uses_none_of }
 import ./src/definitions
 import ./src/edits { Drafted, drafted, oversize_refusal }
 import ./src/flat { box_at, flat_reaches, has_port, no_box_beyond }
@@ -480,9 +480,22 @@ pub data Undone { changed: Set<Text>, redo: Undo }
 
 // The definitions that a call changed, as they were before it and as it left them.
 pub type Undo { before: Changes, after: Changes }
+  claim are_storable(@before) and are_storable(@after)
+  claim every name: Text {
+    @before.has(name) == @after.has(name)
+      and if @before.has(name) { @before.get(name) != @after.get(name) }
+  }
 
 // Makes all of these edits in order, or none of them. Each has to be valid when its turn comes.
 pub fn Library.apply(edit self, steps: [Edit]) -> ignorable Applied fails Refusal {
+  claim if fails { identical(self, old self) }
+  claim if succeeds { result.undo.records(old self, self) }
+  claim if succeeds {
+    every name: Text {
+      result.changed.has(name) == (@get(name) != (old self).get(name))
+    }
+  }
+
   Drafted { draft, new_names, unique_definitions } = drafted(@layouts, steps)
   var changes = draft.changes()
   changes.retain((name, definition) => @get(name) != definition)
@@ -494,6 +507,17 @@ pub fn Library.apply(edit self, steps: [Edit]) -> ignorable Applied fails Refusa
 // refused if one of them isn't as that call left it, or if the library wouldn't be valid
 // afterwards.
 pub fn Library.undo(edit self, undo: Undo) -> ignorable Undone fails Problem {
+  claim if fails { identical(self, old self) }
+  claim if succeeds {
+    undo.records(self, old self) and result.redo.records(old self, self)
+  }
+
+  claim if succeeds {
+    every name: Text {
+      result.changed.has(name) == (@get(name) != (old self).get(name))
+    }
+  }
+
   for name, left in undo.after {
     if @get(name) != left { fail :changed_since(name) }
   }
@@ -502,21 +526,86 @@ pub fn Library.undo(edit self, undo: Undo) -> ignorable Undone fails Problem {
   Undone { changed: Set.of(redo.before.keys()), redo }
 }
 
+// An undo holds just the definitions that differ between two libraries, as each has them.
+pub spec fn Undo.records(self, before: Library, after: Library) -> Bool {
+  every name: Text {
+    if @before.get(name) is some(earlier) and @after.get(name) is some(later) {
+      before.get(name) == earlier and after.get(name) == later and earlier != later
+    } else {
+      before.get(name) == after.get(name)
+    }
+  }
+}
+
 fn Library.change(edit self, changes: Changes) -> Undo fails Problem {
-  before = @versions(changes)
+  claim if fails { identical(self, old self) }
+  claim if succeeds { result.records(old self, self) }
+  claim if succeeds and are_storable(changes) {
+    every name: Text { @get(name) == (changes.get(name) else (old self).get(name)) }
+  }
+
+  var before = @versions(changes)
   @store_changes(changes)
-  Undo { before, after: @versions(changes) }
+  before.retain((name, definition) => @get(name) != definition)
+  Undo { after: @versions(before), before }
 }
 
 // What the names in these changes stand for now.
 fn Library.versions(self, changes: Changes) -> Changes {
+  claim are_storable(result)
+  claim every name: Text {
+    result.has(name) == changes.has(name)
+      and if result.get(name) is some(found) { found == @get(name) }
+  }
+
   var versions = Changes()
   for name, _ in changes { versions[name] = @get(name) }
   versions
 }
 
 fn Library.store_changes(edit self, changes: Changes) fails Problem {
+  claim if fails { identical(self, old self) }
+  claim if succeeds {
+    every name: Text { changes.has(name) or @get(name) == (old self).get(name) }
+  }
+
+  claim if succeeds and are_storable(changes) {
+    every name, definition in changes { @get(name) == definition }
+  }
+
   removed = removed_names(@layouts, changes)
   @store(batch_for(changes))
-  for name in removed { @layouts.swap_remove(name) }
+  prove every name, layout in @layouts { uses_none_of(removed, layout.definition) } by {
+    cases changes.has(name)
+  }
+
+  drop_all(edit @layouts, removed)
+}
+
+fn drop_all(edit layouts: Map<Text, Layout>, names: Set<Text>) {
+  proved require is_sound(layouts)
+  proved require every _, layout in layouts { uses_none_of(names, layout.definition) }
+  claim is_sound(layouts)
+  claim every name: Text {
+    identical(layouts.get(name), if names.has(name) { none } else { (old layouts).get(name) })
+  }
+
+  spec before = layouts
+  for done in 0..names.size {
+    invariant every name: Text {
+      identical(
+        layouts.get(name),
+        if names.position(name) is some(at) and at < done { none } else { before.get(name) },
+      )
+    }
+
+    layouts.swap_remove(names.key_at(done))
+  }
+
+  prove every name, layout in layouts { identical(before.get(name), layout) }
+  prove every _, layout in before {
+    every _, placement in layout.placements { not names.has(placement.definition) }
+  }
+
+  proof stays_finite(before, layouts, Set())
 }

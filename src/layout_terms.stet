@@ -18,10 +18,15 @@ pub spec fn is_stored_as(given: Definition, stored: Definition) -> Bool {
       and stored.outputs == given.outputs
       and after.instances == before.instances
       and (every wire in before.wires { after.wires.has(wire) })
-      and every wire in after.wires { before.wires.has(wire) }
+      and (every wire in after.wires { before.wires.has(wire) })
+      and if has_distinct_wires(given) { after.wires == before.wires }
   } else {
     stored == given
   }
+}
+
+pub spec fn has_distinct_wires(definition: Definition) -> Bool {
+  if definition.body is :patch(patch) { patch.wires.all_distinct(wire => wire) }
 }
 
 pub spec fn are_placed(instances: [Instance], placements: Map<Text, Placement>) -> Bool {

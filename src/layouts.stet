@@ -44,7 +44,7 @@ pub type Layout {
 }
   claim @interface.inputs.keys() == @definition.inputs
     and @interface.outputs.keys() == @definition.outputs
-  claim are_placed(instances(@definition), @placements)
+  claim are_placed(instances(@definition), @placements) and has_distinct_wires(@definition)
   claim are_numbered(
     @interface.inputs.size + @interface.outputs.size,
     @placements,
@@ -167,6 +167,7 @@ fn Layout.numbered(take definition: Definition, take numbering: Numbering) -> La
   proved require numbering.interface.inputs.keys() == definition.inputs
     and numbering.interface.outputs.keys() == definition.outputs
   proved require are_placed(instances(definition), numbering.placements)
+  proved require has_distinct_wires(definition)
   claim if succeeds {
     result.definition == definition and identical(result.placements, numbering.placements)
   }
