@@ -128,7 +128,7 @@ fn gather(graph: Graph, components: Components, first: Size, width: Size) -> Lis
         if label == labels[node] and has_bit(word, bit) { leads_to(graph, other, first + bit) }
       }
     } by {
-      leads_through(graph, other, node, first + bit)
+      leads_through(graph, other, node, first + bit)  // It gets there by way of this node.
     }
 
     words[labels[node]] = word
