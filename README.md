@@ -2,7 +2,8 @@
 Nested graphs with named ports, for node editors. You define boxes, and patches of boxes and wires
 that can be used as boxes themselves. Each definition is summarized once, as which inputs reach which
 outputs. Questions about connections and feedback loops use those summaries, so they work at any
-depth without expanding anything. You can also wrap a selection into a new box, and flatten one.
+depth without expanding anything. You can also edit step by step and undo it, wrap a selection into
+a new box, and flatten one.
 
 Add it with `stet add DIR local/patchwork`, where DIR is this folder.
 
@@ -43,13 +44,65 @@ fn main() {
 ```
 demo/main.stet is a longer example.
 
+## Editing and undoing
+`apply` makes a list of edits in order, all or none. With the library above:
+
+```stet
+applied = library.apply([
+  :place("rig", "echo", "gain"),
+  :connect("rig", wire(:on("amp", "r"), :on("echo", "in"))),
+  :connect("rig", wire(:on("echo", "out"), :on("amp", "l"))),
+  :rename_port("stereo", :input, "l", "a"),  // Its wires follow, in "stereo" and in "rig".
+])
+
+Console.print("{applied.changed.keys().sorted().join(", ")}")  // rig, stereo
+Console.print("{library.loops("rig").size} loop")  // 1 loop
+
+undone = library.undo(applied.undo)  // Both are exactly as they were.
+library.undo(undone.redo)            // The loop is back.
+
+// Each edit has to be valid when its turn comes. This changes nothing.
+_ = library.apply([:delete("rig", "echo"), :place("stereo", "x", "rig")]) catch refusal {
+  Console.print("{refusal.position}: {refusal.problem}")  // 1: a definition would contain itself…
+}
+```
+
+| Edit | What it does |
+|-|-|
+| `:place(patch, instance, definition)` | Adds an instance. |
+| `:delete(patch, instance)` | Drops an instance and its wires. Its definition stays. |
+| `:rename_instance(patch, instance, name)` | Renames an instance. Its wires follow. |
+| `:connect(patch, wire)` | Adds a wire, unless it's already there. It may close a loop. |
+| `:disconnect(patch, wire)` | Drops a wire, which has to be there. |
+| `:add_port(definition, side, port)` | Adds an `:input` or an `:output`, after the others. |
+| `:rename_port(definition, side, port, name)` | Renames a port in its position. Its links and wires follow, inside and at every instance. |
+| `:remove_port(definition, side, port)` | Drops a port, with those same links and wires. |
+| `:rename_definition(definition, name)` | Renames a definition. Its instances follow. |
+| `:make_unique(root, path)` | Lets one instance of a patch be edited alone. Each instance on the path whose definition has another instance anywhere gets a copy, such as "stereo_2". |
+| `:add(batch)`, `:replace(batch)`, `:remove(name)`, `:wrap(parent, selection, definition, instance)`, `:flatten(parent, instance)` | Does what the call of that name does. |
+
+A name that's taken is refused, but renaming something to its own name changes nothing. A `Refusal`
+has the first bad edit's `position`, counted from 0, and its `problem`. An accepted list returns:
+
+| Field | What it holds |
+|-|-|
+| `changed` | The names of the definitions that were added, removed or left different. |
+| `new_names` | For the position of each `:flatten`, the new names of what it brought out. |
+| `unique_definitions` | For the position of each `:make_unique`, the definition that its instance got. |
+| `undo` | Just the changed definitions, as they were before and after. |
+
+`undo` puts those definitions back, and keeps later changes to any others. It's refused if one of
+them isn't as the list left it, or if the library wouldn't be valid afterwards.
+
 ## Calls
-These are methods of `Library`. A call that's refused fails with a `Problem` that names the fault.
+These are methods of `Library`. A call that's refused fails with a `Problem` that names the fault,
+which `apply` puts in a `Refusal`.
 
 | Call | What it does |
 |-|-|
 | `of(batch)`, `add(batch)` | Checks and summarizes definitions, which may come in any order. |
 | `replace(batch)`, `remove(name)` | Changes definitions, or drops one that isn't used. |
+| `apply(edits)`, `undo(undo)` | Makes a list of edits, or takes one back. |
 | `get(name)`, `definitions()` | Returns definitions as plain data. |
 | `summary(name)` | Lists which inputs reach which outputs. |
 | `reaches(root, from, to)` | Says whether one port reaches another, at any depths. |
@@ -82,7 +135,20 @@ test/large.stet measured these:
 Flattening usually takes time in proportion to the boxes and wires that it opens and makes. A row of
 100,000 patches that each add a signal to one bus takes 0.15 s.
 
-Two cases take quadratic time:
+A list of edits is one change, and takes time in proportion to its length plus the definitions that
+it touches. test/large_edits.stet measured these:
+
+| One list that | Takes |
+|-|-|
+| Pastes a chain of 200,000 boxes | 0.2 s |
+| Deletes them one by one | 0.1 s |
+| Makes an instance unique, 100,000 levels down | 0.5 s |
+| Connects one wire, in a library of 100,000 definitions | 0.04 s |
+
+Three cases take quadratic time:
+- A list with many edits that each rework a whole patch. `:wrap` and `:flatten` do that to their
+  parent, and a `:replace` that drops a port does it to each user. Flattening each of a patch's 2,000
+  boxes takes 3.5 s, which is twice as long as 2,000 calls of `flatten`.
 - Summarizing a patch that has very many outputs. Wrapping every other one of those 200,000 boxes
   makes a box with 100,000 outputs, and takes 4 s.
 - Flattening a long bus with many sources, if it branches all the way along and reaches more than 16
@@ -115,7 +181,8 @@ patchwork.stet, and in proved.stet. They hold for any library, after any changes
   instance.
 
 **Changes.**
-- An `add`, `replace`, `remove`, `wrap` or `flatten` that's refused leaves the library as it was.
+- An `add`, `replace`, `remove`, `wrap`, `flatten`, `apply` or `undo` that's refused leaves the
+  library as it was.
 - No change leaves a stale summary, a dangling wire or a definition inside itself.
 - `add` and `replace` store what they're given, and `remove` drops what it's told to.
 - Every definition that a change doesn't name keeps its ports, boxes and wires. `add` never
@@ -129,20 +196,35 @@ patchwork.stet, and in proved.stet. They hold for any library, after any changes
   itself. Except for undoing a `wrap`, what that step is given and how its answer is named are only
   tested.
 
+**Editing and undoing.** What each edit does is only tested.
+- `apply` and `undo` name exactly the definitions that they added, removed or left different. The
+  undo that each returns holds just those.
+- An undo is only accepted if those definitions are as they were left. It then puts them back exactly
+  as they were, with their ports, links, boxes and wires in their old order, and changes no other.
+- So if a list and its undo are accepted, every definition is as it was. If the redo is accepted too,
+  every definition is as the list left it.
+
 The proofs are about calls that return, and take the claims of Stet's own packages as given.
 
 ## What's checked at run time
 The package `graph` reverses each patch's graph and finds its strongly connected components, and
 doesn't prove either. So both answers are checked on every change and every flattening. The checks
 are proved to pass only a right answer, and a wrong one would panic. Indexes and lookups that aren't
-proved are checked at run time too.
+proved are checked at run time too. So is the outcome of a list of edits: if they were to let an
+invalid library through, `apply` would panic before it stored anything.
 
 ## What's only tested
 tests/model.tests expands every instance and searches the result, with no summaries. It also says
 which definitions make a valid library. The tests compare random libraries and editing sessions
-with it, and have examples. They cover what's proved above, and these, which aren't proved:
+with it, and with tests/edit_model.tests, which makes each edit the slow way. They also have
+examples. They cover what's proved above, and these, which aren't proved:
 - `primitive`, `patch`, `wire`, `input` and `output` describe what they're given.
 - A change is accepted exactly if it's valid, and a refusal names the fault.
+- Each edit does what its table says, and `new_names` and `unique_definitions` are right. A list is
+  refused at its first bad edit, except that the limit of 2^30 is checked last (NOTES.md).
+- An undo or a redo is accepted whenever nothing is in its way.
+- Renaming, or making an instance unique, never changes what reaches what. Once an instance is
+  unique, no other box in that root has its definition.
 - The built-in `junction` can't be changed.
 - Wrapping, flattening any instance and flattening fully keep every connection and each loop.
 - What flattening calls the boxes that it brings out, the names and paths that it returns, and
@@ -152,3 +234,4 @@ with it, and have examples. They cover what's proved above, and these, which are
 - A summary is in the order of its ports, and `downstream` and `upstream` list no port twice.
 - No question expands instances. The tests ask about as many as 2^200 boxes, or 2^100 for `loops`.
 - Flattening a long row of boxes costs about as much for each box and wire as a short one.
+- A long list of edits costs about as much for each edit as a short one, apart from the cases above.

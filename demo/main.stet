@@ -68,6 +68,14 @@ fn main() {
   library.flatten("synth", "main")
   print_wires(library, "synth")
 
+  Console.print("With the volume fed back to the echo:")
+  applied = library.apply([:connect("synth", wire(:on("volume", "out"), :on("echo", "in")))])
+  print_loops(library)
+
+  Console.print("With that undone:")
+  library.undo(applied.undo)
+  print_loops(library)
+
   Console.print("With a delay that lets its input straight through:")
   library.replace([primitive("delay", ["in"], ["out"], [("in", "out")])])
   print_loops(library)
