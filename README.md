@@ -147,8 +147,8 @@ it touches. test/large_edits.stet measured these:
 
 Three cases take quadratic time:
 - A list with many edits that each rework a whole patch. `:wrap` and `:flatten` do that to their
-  parent, and a `:replace` that drops a port does it to each user. Flattening each of a patch's 2,000
-  boxes takes 3.5 s, which is twice as long as 2,000 calls of `flatten`.
+  parent, and a `:replace` that drops a port does it to each user. Flattening each of a patch's
+  2,000 boxes takes 3.5 s, which is twice as long as 2,000 calls of `flatten`.
 - Summarizing a patch that has very many outputs. Wrapping every other one of those 200,000 boxes
   makes a box with 100,000 outputs, and takes 4 s.
 - Flattening a long bus with many sources, if it branches all the way along and reaches more than 16
@@ -185,8 +185,9 @@ patchwork.stet, and in proved.stet. They hold for any library, after any changes
   library as it was.
 - No change leaves a stale summary, a dangling wire or a definition inside itself.
 - `add` and `replace` store what they're given, and `remove` drops what it's told to.
-- Every definition that a change doesn't name keeps its ports, boxes and wires. `add` never
-  overwrites a definition, and nor does the new one that `wrap` makes.
+- Every definition that a call of `add`, `replace`, `remove`, `wrap` or `flatten` doesn't name keeps
+  its ports, boxes and wires. `add` never overwrites a definition, and nor does the new one that
+  `wrap` makes.
 - `wrap` moves just the selection, and keeps exactly the old wires. Each is whole, or in two halves
   that meet at a new port.
 - If `wrap` and then `flatten` are both accepted, the patch has its old ports, boxes and wires.
@@ -199,10 +200,11 @@ patchwork.stet, and in proved.stet. They hold for any library, after any changes
 **Editing and undoing.** What each edit does is only tested.
 - `apply` and `undo` name exactly the definitions that they added, removed or left different. The
   undo that each returns holds just those.
-- An undo is only accepted if those definitions are as they were left. It then puts them back exactly
-  as they were, with their ports, links, boxes and wires in their old order, and changes no other.
-- So if a list and its undo are accepted, every definition is as it was. If the redo is accepted too,
-  every definition is as the list left it.
+- An undo is only accepted if those definitions are as they were left. It then puts them back
+  exactly as they were, with their ports, links, boxes and wires in their old order, and changes no
+  other.
+- So if a list and its undo are accepted, every definition is as it was. If the redo is accepted
+  too, every definition is as the list left it.
 
 The proofs are about calls that return, and take the claims of Stet's own packages as given.
 
