@@ -1,11 +1,11 @@
 # Notes
 
 ## Open questions about the spec
-- **Must the limit of 2^30 on a patch's size hold in the middle of a list of edits?** A patch's size
-  depends on summaries, and working those out after each edit would take the list's length times
-  what it touches. So that one rule is checked last, on the list's result. A list that goes over the
-  limit and comes back under it is accepted, and any other fault is reported first. Otherwise the
-  refusal names a patch that's too large, and an edit that took it over the limit.
+- **May a wrap's new ports change whether it's too large?** The same wraps are to be refused as
+  before, but the pairs in the new box's summary count toward the limit of 2^30 on its parent's size.
+  Rules 3 and 10 leave no way to make fewer ports, so the limit applies to the ports that a wrap makes
+  now. That only matters for a box with tens of thousands of inputs and outputs that reach each
+  other, or a parent that's already near the limit.
 
 ## Rules that must always hold
 1. Whatever I ask about what reaches what, at any depth, I get the answer that the fully flattened
@@ -22,6 +22,9 @@
    boxes and wires in their old order. A redo gives exactly what the edits gave.
 8. Renaming something, or making an instance unique, never changes what reaches what.
 9. Once I've made an instance unique, no other box in that root, at any depth, has its definition.
+10. After a wrap, all the wires that crossed the selection's edge to one port go through a single new
+    port.
+11. Every port that a wrap makes is wired both inside the new box and outside it.
 
 ## Other rules
 - Any text is a name. An input and an output of one box may have the same name.
@@ -37,8 +40,11 @@
   split one in two.
 - Loops are listed outermost first, and a loop's path leads to one of its least deeply nested
   instances.
-- Wrapping makes one port for each source of the wires that cross the selection's edge. It's named
-  after a selected port that it's wired to. An empty selection makes an empty box.
+- Wrapping makes as few ports as rules 3 and 10 allow. Two ports that wires cross the selection's edge
+  to share a new port exactly if those wires come from the same sources. If only some sources are the
+  same, sharing would add a connection, so each gets its own.
+- A wrap's ports come in the order of the first wire through each, and are named after the selected
+  port on that wire. An empty selection makes an empty box.
 - A flattened instance's contents keep their names, and a full flattening joins each path with "/".
   Where a name for a port or an instance is taken, it gets "_2", "_3" and so on.
 - Flattening never renames a box that stays where it was. A new junction is called "junction", and
@@ -49,6 +55,9 @@
   lists them.
 - A placed instance or a new wire goes after the others, and a renamed one keeps its position. So
   disconnecting a wire and connecting it again can leave a patch different.
+- The limit of 2^30 on a patch's size is checked last, on the result of a list of edits. A list that
+  goes over it and comes back under is accepted, and any other fault is reported first. Otherwise the
+  refusal names a patch that's too large, and an edit that took it over the limit.
 - A definition counts as changed if `get` gives something else for its name after the whole list. A
   patch isn't changed just because something inside it has a new summary or other unwired ports.
 - The names that a flattening or making an instance unique reports are those at that edit's turn. A
