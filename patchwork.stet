@@ -369,8 +369,8 @@ pub spec fn Library.has_same_ports(self, before: Library, name: Text) -> Bool {
 }
 
 // Moves the selected instances of the patch `parent` into a new definition, and puts one instance
-// of that in their place. It gets an input for each port that feeds the selection from outside, and
-// an output for each selected port that feeds something outside.
+// of that in their place. The wires that cross the selection's edge to one port all go through one
+// new input or output. Two such ports share it exactly if those wires come from the same sources.
 pub fn Library.wrap(edit self, parent: Str, selection: [Str], definition: Str, instance: Str)
     fails Problem {
   claim if fails { identical(self, old self) }

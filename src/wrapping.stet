@@ -1,6 +1,8 @@
 // Turns a selection of a patch's instances into a definition of its own.
 //
-// A wire that crosses the selection's edge is cut into two halves, which meet at a new port.
+// A wire that crosses the selection's edge is cut into two halves, which meet at a new port. A
+// port sends everything that feeds it to everything that it feeds. So two targets can share one
+// only if the same sources cross the edge to both, and then they do.
 import ./definitions { Definition, End, Instance, Patch, Side, Wire }
 import ./names { distinct_names }
 
@@ -41,18 +43,21 @@ pub fn wrap(patch: Patch, selection: Set<Text>, wrapper: Instance) -> Wrapped {
 
   inner = Definition {
     name: wrapper.definition,
-    inputs: inputs.values(),
-    outputs: outputs.values(),
+    inputs: names_of(inputs),
+    outputs: names_of(outputs),
     body: :patch(contents),
   }
 
   Wrapped { outer, inner }
 }
 
-// The new port for each place where a wire that crosses the selection's edge starts.
+// The new port for each target, which is where a wire that crosses the selection's edge ends.
 type Ports = Map<End, Text>
 
-// The wires that end outside the selection, and one to each of the new inputs.
+fn names_of(ports: Ports) -> List<Text> { Set.of(ports.values()).into_list() }
+
+// The first half of each wire that enters the selection, and the wires that end outside it. Halves
+// may repeat, and the library keeps the first of each.
 fn outer_wires(
   wires: [Wire],
   selection: Set<Text>,
@@ -60,90 +65,54 @@ fn outer_wires(
   inputs: Ports,
   outputs: Ports,
 ) -> List<Wire> {
-  claim every start, port in inputs { result.has(Wire { from: start, to: :on(instance, port) }) }
-  claim every wire in wires {
-    is_selected(wire.to, selection) or result.has(outer_half(wire, instance, outputs))
-  }
-
-  claim every half in result {
-    (half.to is :on(name, port) and name == instance and inputs.get(half.from) == port)
-      or any wire in wires {
-        not is_selected(wire.to, selection) and half == outer_half(wire, instance, outputs)
-      }
-  }
-
-  feeds = inputs.map((start, port) => Wire { from: start, to: :on(instance, port) })
+  entering = wires.filter(wire => crosses(wire, selection, :input))
   ending_outside = wires.filter(wire => not is_selected(wire.to, selection))
-  feeds + ending_outside.map(wire => outer_half(wire, instance, outputs))
+  entering.map(wire => Wire { from: wire.from, to: :on(instance, inputs[wire.to]) })
+    + ending_outside.map(wire => if is_selected(wire.from, selection) {
+      Wire { from: :on(instance, outputs[wire.to]), to: wire.to }
+    } else {
+      wire
+    })
 }
 
-fn outer_half(wire: Wire, instance: Text, outputs: Ports) -> Wire {
-  port = outputs.get(wire.from) else return wire
-  Wire { from: :on(instance, port), to: wire.to }
-}
-
-// The wires that end inside the selection, and one to each of the new outputs.
+// The wires that end inside the selection, and the first half of each that leaves it.
 fn inner_wires(wires: [Wire], selection: Set<Text>, inputs: Ports, outputs: Ports) -> List<Wire> {
-  claim every start, port in outputs { result.has(Wire { from: start, to: :own(port) }) }
-  claim every wire in wires {
-    not is_selected(wire.to, selection) or result.has(inner_half(wire, inputs))
-  }
-
-  claim every half in result {
-    (half.to is :own(port) and outputs.get(half.from) == port) or any wire in wires {
-      is_selected(wire.to, selection) and half == inner_half(wire, inputs)
-    }
-  }
-
   ending_inside = wires.filter(wire => is_selected(wire.to, selection))
-  drains = outputs.map((start, port) => Wire { from: start, to: :own(port) })
-  ending_inside.map(wire => inner_half(wire, inputs)) + drains
+  leaving = wires.filter(wire => crosses(wire, selection, :output))
+  ending_inside.map(wire => if is_selected(wire.from, selection) {
+    wire
+  } else {
+    Wire { from: :own(inputs[wire.to]), to: wire.to }
+  }) + leaving.map(wire => Wire { from: wire.from, to: :own(outputs[wire.to]) })
 }
 
-fn inner_half(wire: Wire, inputs: Ports) -> Wire {
-  port = inputs.get(wire.from) else return wire
-  Wire { from: :own(port), to: wire.to }
-}
-
-// The new instance's ports on one side, each named after a selected port that it's wired to.
+// The new instance's ports on one side, in the order of the first wire through each. Each is named
+// after the selected port on that wire.
 fn ports_for(wires: [Wire], selection: Set<Text>, side: Side) -> Ports {
-  claim every wire in wires {
-    if crosses(wire, selection, side) { result.has(wire.from) }
+  crossing = wires.filter(wire => crosses(wire, selection, side))
+  sources = sources_by_target(crossing)
+  var wanted = Map<Sources, Text>(), positions = Map<End, Int>()
+  for wire in crossing {
+    if positions.has(wire.to) { continue }
+
+    name = if side == :input { wire.to.port() } else { wire.from.port() }
+    positions[wire.to] = wanted.position_or_insert(sources[wire.to], name)
   }
 
-  claim every start, _ in result { is_selected(start, selection) == (side == :output) }
-  claim every start, _ in result {
-    any wire in wires { wire.from == start }
-  }
-
-  claim is_one_to_one(result)
-
-  var wanted = Ports()
-  for wire in wires {
-    if crosses(wire, selection, side) and not wanted.has(wire.from) {
-      wanted[wire.from] = if side == :input { wire.to.port() } else { wire.from.port() }
-    }
-  }
-
-  with_distinct_names(wanted)
+  names = distinct_names(wanted.values())
+  Map.of_pairs(positions.map((target, position) => (copy target, copy names.key_at(position))))
 }
 
-fn with_distinct_names(ports: Ports) -> Ports {
-  claim every start: End { result.has(start) == ports.has(start) }
-  claim is_one_to_one(result)
+// A set of sources in a form that can be a key: their numbers, in ascending order.
+type Sources = List<Int>
 
-  names = distinct_names(ports.values())
-  var renamed = Ports()
-  for position in 0..ports.size {
-    invariant renamed.size == position
-    invariant every at in 0..position {
-      renamed.key_at(at) == ports.key_at(at) and renamed.value_at(at) == names.key_at(at)
-    }
-
-    renamed[ports.key_at(position)] = names.key_at(position)
+fn sources_by_target(wires: [Wire]) -> Map<End, Sources> {
+  var sources = Map<End, Sources>()
+  for number, fan in wires.group_by(wire => copy wire.from).values() {
+    for wire in fan { sources.get_or_insert(wire.to, []).push(number) }
   }
 
-  renamed
+  sources
 }
 
 // Whether a wire enters the selection, for the input side, or leaves it, for the output side.

@@ -25,7 +25,7 @@ fn chain() -> Library {
   library
 }
 
-test "wires from one source share one new port" {
+test "ports that have the same one source share one new port" {
   var library = chain()
   library.wrap("top", ["a", "b", "c"], "group", "g")
   expect wiring(library, "top") == ["g.out -> out", "in -> g.in"]
@@ -37,7 +37,7 @@ test "wrapping both ends of a chain feeds the new box from itself, and makes no 
   var library = chain()
   library.wrap("top", ["a", "c"], "ends", "g")
   expect wiring(library, "top")
-    == ["b.out -> g.in_2", "g.out -> b.in", "g.out_2 -> out", "in -> g.in"]
+    == ["b.out -> g.in_2", "g.out -> b.in", "g.out_2 -> out", "in -> g.in", "in -> g.in_2"]
   expect library.loops("top").is_empty()
 }
 
