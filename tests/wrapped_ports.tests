@@ -1,6 +1,8 @@
 // Which ports a wrap makes.
-import patchwork { End, Library, Wire, input, output, patch, primitive, wire }
-import ./samples { by_name, names, wires, wiring }
+import patchwork { End, Library, Side, Wire, input, output, patch, primitive, wire }
+import random
+import ./generated { any_definitions, some_names }
+import ./samples { by_name, contents, names, wires, wiring }
 
 // A patch "desk" of these mics and gains, which has an input "aux" and an output "main".
 fn desk(mics: [Str], gains: [Str], cables: [Wire]) -> Library {
@@ -117,4 +119,88 @@ test "the patch's own output is like any target, and only crossing wires decide 
   expect ports(library) == ([], ["out"])
   expect wires(library, "group") == ["m1.out -> out", "m2.out -> out"]
   expect wires(library, "desk") == ["g.out -> main", "g.out -> a.in", "m3.out -> a.in"]
+}
+
+fn is_selected(end: End, selection: [Text]) -> Bool { end is :on(box, _) and selection.has(box) }
+
+// A new port, and the ends of the wires that go through it.
+data Passage { name: Text, sources: Set<End>, targets: Set<End> }
+
+// The ports on one side, found the slow way. A wire goes through the first port whose sources are
+// just those that cross to its target, or else through a new one.
+fn passages(cables: [Wire], selection: [Text], side: Side) -> List<Passage> {
+  entering =
+    cables.filter(it => not is_selected(it.from, selection) and is_selected(it.to, selection))
+  leaving =
+    cables.filter(it => is_selected(it.from, selection) and not is_selected(it.to, selection))
+  crossing = if side == :input { entering } else { leaving }
+
+  var found = List<Passage>()
+  for cable in crossing {
+    sources = Set.of(crossing.filter(it => it.to == cable.to).map(it => copy it.from))
+    if found.find_where(passage => passage.sources == sources) is some(at) {
+      found[at].targets.add(cable.to)
+    } else {
+      selected = if is_selected(cable.to, selection) { cable.to } else { cable.from }
+      found.push(Passage { name: selected.port(), sources, targets: Set.of([cable.to]) })
+    }
+  }
+
+  wanted = found.map(passage => copy passage.name)
+  for at, name in wanted {
+    if not wanted[..at].has(name) { continue }
+
+    var suffix = 2
+    while found.any(passage => passage.name == "{name}_{suffix}") { suffix += 1 }
+    found[at].name = "{name}_{suffix}"
+  }
+
+  found
+}
+
+// Wraps a selection, and compares the new ports and all the wires with the slow way's.
+fn expect_right_ports(take library: Library, parent: Str, selection: [Text]) {
+  before = copy contents(library, parent).wires
+  inputs = passages(before, selection, :input)
+  outputs = passages(before, selection, :output)
+  var inside =
+    before.filter(it => is_selected(it.from, selection) and is_selected(it.to, selection))
+  var outside =
+    before.filter(it => not is_selected(it.from, selection) and not is_selected(it.to, selection))
+  for port in inputs {
+    outside.append(port.sources.map(source => wire(source, :on("g", port.name))))
+    inside.append(port.targets.map(target => wire(:own(port.name), target)))
+  }
+
+  for port in outputs {
+    inside.append(port.sources.map(source => wire(source, :own(port.name))))
+    outside.append(port.targets.map(target => wire(:on("g", port.name), target)))
+  }
+
+  library.wrap(parent, selection.map(name => name[..]), "group", "g")
+  expect ports(library) == (inputs.map(port => copy port.name), outputs.map(port => copy port.name))
+  expect wiring(library, parent) == outside.map(it => "{it}").sorted()
+  expect wiring(library, "group") == inside.map(it => "{it}").sorted()
+}
+
+test "any wrap makes the ports and wires that a slow model does" (seed: u64) {
+  var rng = random.new(seed)
+  library = Library.of(any_definitions(edit rng))
+  for parent in ["low", "middle", "top"] {
+    boxes = contents(library, parent).instances.map(box => copy box.name)
+    expect_right_ports(library, parent, some_names(edit rng, boxes))
+  }
+}
+
+// Those libraries are thinly wired, so their targets seldom have several sources in common.
+test "so does a wrap in a desk that has about half of all possible wires" (seed: u64) {
+  var rng = random.new(seed)
+  gains: List<Text> = ["a", "b", "c", "d", "e"]
+  starts = gains.map(gain => End.on(gain, "out")) + [End.own("aux")]
+  ends = gains.map(gain => End.on(gain, "in")) + [End.own("main")]
+  var cables =
+    starts.flat_map(from => ends.map(to => wire(from, to))).filter(_ => rng.below(2) == 0)
+  rng.shuffle(edit cables)
+  library = desk([], gains.map(gain => gain[..]), cables)
+  expect_right_ports(library, "desk", some_names(edit rng, gains))
 }
