@@ -28,8 +28,10 @@ pub fn wrap(patch: Patch, selection: Set<Text>, wrapper: Instance) -> Wrapped {
           == (box == wrapper or (patch.instances.has(box) and not selection.has(box.name)))
     }
 
-  inputs = ports_for(patch.wires, selection, :input)
-  outputs = ports_for(patch.wires, selection, :output)
+  entering = patch.wires.filter(wire => crosses(wire, selection, :input))
+  leaving = patch.wires.filter(wire => crosses(wire, selection, :output))
+  inputs = ports_for(entering, :input)
+  outputs = ports_for(leaving, :output)
   var outer = Patch {
     instances: patch.instances.filter(instance => not selection.has(instance.name)),
     wires: outer_wires(patch.wires, selection, wrapper.name, inputs, outputs),
@@ -39,6 +41,13 @@ pub fn wrap(patch: Patch, selection: Set<Text>, wrapper: Instance) -> Wrapped {
   contents = Patch {
     instances: patch.instances.filter(instance => selection.has(instance.name)),
     wires: inner_wires(patch.wires, selection, inputs, outputs),
+  }
+
+  prove is_cut(entering, inputs, :input, wrapper.name, outer.wires, contents.wires)
+  prove is_cut(leaving, outputs, :output, wrapper.name, contents.wires, outer.wires)
+  proof {
+    halves_meet(entering, inputs, :input, wrapper.name, outer.wires, contents.wires)
+    halves_meet(leaving, outputs, :output, wrapper.name, contents.wires, outer.wires)
   }
 
   inner = Definition {
@@ -65,54 +74,130 @@ fn outer_wires(
   inputs: Ports,
   outputs: Ports,
 ) -> List<Wire> {
+  claim every wire in wires {
+    (is_selected(wire.from, selection) and is_selected(wire.to, selection))
+      or result.has(outer_half(wire, selection, instance, inputs, outputs))
+  }
+
+  claim every half in result {
+    any wire in wires {
+      not (is_selected(wire.from, selection) and is_selected(wire.to, selection))
+        and half == outer_half(wire, selection, instance, inputs, outputs)
+    }
+  }
+
   entering = wires.filter(wire => crosses(wire, selection, :input))
   ending_outside = wires.filter(wire => not is_selected(wire.to, selection))
-  entering.map(wire => Wire { from: wire.from, to: :on(instance, inputs[wire.to]) })
-    + ending_outside.map(wire => if is_selected(wire.from, selection) {
-      Wire { from: :on(instance, outputs[wire.to]), to: wire.to }
-    } else {
-      wire
-    })
+  (entering + ending_outside).map(wire => outer_half(wire, selection, instance, inputs, outputs))
+}
+
+fn outer_half(
+  wire: Wire,
+  selection: Set<Text>,
+  instance: Text,
+  inputs: Ports,
+  outputs: Ports,
+) -> Wire {
+  if inputs.get(wire.to) is some(port) { return Wire { from: wire.from, to: :on(instance, port) } }
+  if is_selected(wire.from, selection) and outputs.get(wire.to) is some(port) {
+    return Wire { from: :on(instance, port), to: wire.to }
+  }
+
+  wire
 }
 
 // The wires that end inside the selection, and the first half of each that leaves it.
 fn inner_wires(wires: [Wire], selection: Set<Text>, inputs: Ports, outputs: Ports) -> List<Wire> {
+  claim every wire in wires {
+    if is_selected(wire.from, selection) or is_selected(wire.to, selection) {
+      result.has(inner_half(wire, selection, inputs, outputs))
+    }
+  }
+
+  claim every half in result {
+    any wire in wires {
+      (is_selected(wire.from, selection) or is_selected(wire.to, selection))
+        and half == inner_half(wire, selection, inputs, outputs)
+    }
+  }
+
   ending_inside = wires.filter(wire => is_selected(wire.to, selection))
   leaving = wires.filter(wire => crosses(wire, selection, :output))
-  ending_inside.map(wire => if is_selected(wire.from, selection) {
-    wire
-  } else {
-    Wire { from: :own(inputs[wire.to]), to: wire.to }
-  }) + leaving.map(wire => Wire { from: wire.from, to: :own(outputs[wire.to]) })
+  (ending_inside + leaving).map(wire => inner_half(wire, selection, inputs, outputs))
+}
+
+fn inner_half(wire: Wire, selection: Set<Text>, inputs: Ports, outputs: Ports) -> Wire {
+  if outputs.get(wire.to) is some(port) { return Wire { from: wire.from, to: :own(port) } }
+  if not is_selected(wire.from, selection) and inputs.get(wire.to) is some(port) {
+    return Wire { from: :own(port), to: wire.to }
+  }
+
+  wire
 }
 
 // The new instance's ports on one side, in the order of the first wire through each. Each is named
 // after the selected port on that wire.
-fn ports_for(wires: [Wire], selection: Set<Text>, side: Side) -> Ports {
-  crossing = wires.filter(wire => crosses(wire, selection, side))
-  sources = sources_by_target(crossing)
-  var wanted = Map<Sources, Text>(), positions = Map<End, Int>()
-  for wire in crossing {
-    if positions.has(wire.to) { continue }
+fn ports_for(crossing: [Wire], side: Side) -> Ports {
+  claim are_ports_for(crossing, result)
 
-    name = if side == :input { wire.to.port() } else { wire.from.port() }
-    positions[wire.to] = wanted.position_or_insert(sources[wire.to], name)
+  starts = Set.of(crossing.map(wire => copy wire.from))
+  fans = crossing.group_by(wire => copy wire.to)
+  var wanted = Map<Sources, Text>(), positions = Map<End, Int>()
+  for target, fan in fans {
+    invariant every other: End {
+      positions.has(other) == (fans.has(other) and not _rest.has(other))
+    }
+
+    invariant every other, position in positions {
+      0 <= position < wanted.size
+        and are_sources_of(crossing, starts, other, wanted.key_at(position))
+    }
+
+    prove every wire: Wire { fan.has(wire) == (crossing.has(wire) and wire.to == target) }
+    name = if side == :input { target.port() } else { fan[0].from.port() }
+    positions[target] = wanted.position_or_insert(sources_of(fan, starts), name)
   }
 
-  names = distinct_names(wanted.values())
-  Map.of_pairs(positions.map((target, position) => (copy target, copy names.key_at(position))))
+  prove every target, position in positions {
+    every other, other_position in positions {
+      (position == other_position) == have_same_sources(crossing, target, other)
+    }
+  } by {
+    one_form(
+      crossing,
+      starts,
+      target,
+      other,
+      wanted.key_at(position),
+      wanted.key_at(other_position),
+    )
+  }
+
+  named(positions, distinct_names(wanted.values()))
+}
+
+fn named(positions: Map<End, Int>, names: Set<Text>) -> Ports {
+  claim every target: End { result.has(target) == positions.has(target) }
+  claim every target, name in result { names.position(name) == positions.get(target) }
+
+  var ports = Ports()
+  for target, position in positions { ports[target] = names.key_at(position) }
+  ports
 }
 
 // A set of sources in a form that can be a key: their numbers, in ascending order.
 type Sources = List<Int>
 
-fn sources_by_target(wires: [Wire]) -> Map<End, Sources> {
-  var sources = Map<End, Sources>()
-  for number, fan in wires.group_by(wire => copy wire.from).values() {
-    for wire in fan { sources.get_or_insert(wire.to, []).push(number) }
+fn sources_of(wires: [Wire], starts: Set<End>) -> Sources {
+  claim result.strictly_sorted((a, b) => a < b)
+  claim every number: Int {
+    result.has(number) == any wire in wires { starts.position(wire.from) == number }
   }
 
-  sources
+  var numbers = wires.map(wire => starts.position(wire.from) else panic("these are all the starts"))
+  numbers.sort()
+  numbers.dedup()
+  numbers
 }
 
 // Whether a wire enters the selection, for the input side, or leaves it, for the output side.
@@ -193,12 +278,136 @@ pub proof fn keeps_just(
   }
 }
 
-// A port that merged two signals would send each to the other's targets.
-spec fn is_one_to_one(ports: Ports) -> Bool {
-  every start, port in ports {
-    every other_start, other_port in ports {
-      if port == other_port { start == other_start }
+spec fn are_sources_of(wires: [Wire], starts: Set<End>, target: End, sources: [Int]) -> Bool {
+  sources.strictly_sorted((a, b) => a < b) and every number: Int {
+    sources.has(number)
+      == any wire in wires { wire.to == target and starts.position(wire.from) == number }
+  }
+}
+
+// Whatever feeds the target feeds the other too.
+spec fn covers(wires: [Wire], target: End, other: End) -> Bool {
+  every wire in wires {
+    if wire.to == target {
+      any twin in wires { twin.from == wire.from and twin.to == other }
     }
+  }
+}
+
+spec fn have_same_sources(wires: [Wire], target: End, other: End) -> Bool {
+  opaque
+
+  covers(wires, target, other) and covers(wires, other, target)
+}
+
+// A set of sources has just one form as a key.
+proof fn one_form(
+  wires: [Wire],
+  starts: Set<End>,
+  target: End,
+  other: End,
+  sources: [Int],
+  other_sources: [Int],
+) {
+  require every wire in wires { starts.has(wire.from) }
+  require are_sources_of(wires, starts, target, sources),
+    are_sources_of(wires, starts, other, other_sources)
+  claim (sources == other_sources) == have_same_sources(wires, target, other)
+
+  prove have_same_sources(wires, target, other)
+      == (covers(wires, target, other) and covers(wires, other, target)) by {
+    unfold have_same_sources(wires, target, other)
+  }
+
+  prove every wire in wires {
+    starts.position(wire.from) is some(number)
+      and starts.key_at(number) == wire.from
+      and (wire.to != target or sources.has(number))
+      and (wire.to != other or other_sources.has(number))
+  }
+
+  if have_same_sources(wires, target, other) {
+    prove every number: Int { sources.has(number) == other_sources.has(number) }
+    same_members_sorted(sources, other_sources, (a, b) => a < b)
+  }
+}
+
+// Just the targets of these wires have ports, and two share one exactly if they have the same
+// sources.
+spec fn are_ports_for(crossing: [Wire], ports: Ports) -> Bool {
+  (every target: End {
+    ports.has(target) == any wire in crossing { wire.to == target }
+  })
+    and every target, port in ports {
+      every other, other_port in ports {
+        (port == other_port) == have_same_sources(crossing, target, other)
+      }
+    }
+}
+
+// The halves of the wires that cross the edge one way are among `firsts` and `seconds`, and nothing
+// else there is wired to a port on that side.
+spec fn is_cut(
+  crossing: [Wire],
+  ports: Ports,
+  side: Side,
+  instance: Text,
+  firsts: [Wire],
+  seconds: [Wire],
+) -> Bool {
+  (every wire in crossing {
+    ports.get(wire.to) is some(port)
+      and firsts.has(Wire { from: wire.from, to: way_in(side, instance, port) })
+      and seconds.has(Wire { from: way_out(side, instance, port), to: wire.to })
+  })
+    and (every first in firsts {
+      if first.to == way_in(side, instance, first.to.port()) {
+        any wire in crossing {
+          wire.from == first.from and ports.get(wire.to) == first.to.port()
+        }
+      }
+    })
+    and every second in seconds {
+      if second.from == way_out(side, instance, second.from.port()) {
+        ports.get(second.to) == second.from.port()
+      }
+    }
+}
+
+// Where a wire's first half ends at a new port, and where its second half starts.
+spec fn way_in(side: Side, instance: Text, port: Text) -> End {
+  if side == :input { :on(instance, port) } else { :own(port) }
+}
+
+spec fn way_out(side: Side, instance: Text, port: Text) -> End {
+  if side == :input { :own(port) } else { :on(instance, port) }
+}
+
+// Any two halves that meet at a port were one wire, even if they were cut from different ones.
+proof fn halves_meet(
+  crossing: [Wire],
+  ports: Ports,
+  side: Side,
+  instance: Text,
+  firsts: [Wire],
+  seconds: [Wire],
+) {
+  require are_ports_for(crossing, ports), is_cut(crossing, ports, side, instance, firsts, seconds)
+  claim every first in firsts {
+    every second in seconds {
+      if first.to == way_in(side, instance, first.to.port())
+          and second.from == way_out(side, instance, first.to.port()) {
+        crossing.has(joined(first, second))
+      }
+    }
+  }
+
+  prove every target, port in ports {
+    every other, other_port in ports {
+      if port == other_port { covers(crossing, target, other) }
+    }
+  } by {
+    unfold have_same_sources(crossing, target, other)
   }
 }
 
