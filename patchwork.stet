@@ -387,6 +387,13 @@ pub fn Library.wrap(edit self, parent: Str, selection: [Str], definition: Str, i
       )
   }
 
+  claim if succeeds {
+    @get(definition) is some(added)
+      and @contents(parent) is some(outside)
+      and @contents(definition) is some(inside)
+      and wrapping.has_right_ports(added, instance, outside.wires, inside.wires)
+  }
+
   claim if succeeds { @has_same_ports(old self, parent) }
   claim if succeeds { (old self).get(definition) is none }
   claim if succeeds {
@@ -416,6 +423,9 @@ pub fn Library.wrap(edit self, parent: Str, selection: [Str], definition: Str, i
       and @contents(parent) is some(outside)
       and @contents(definition) is some(inside) {
     wrapping.keeps_just(made.outer, made_inside, outside, inside, instance, before.wires)
+    wrapping.ports_stay_right(
+      made.inner, instance, made.outer.wires, made_inside.wires, outside.wires, inside.wires,
+    )
   }
 }
 

@@ -20,6 +20,8 @@ pub fn wrap(patch: Patch, selection: Set<Text>, wrapper: Instance) -> Wrapped {
     and keeps_all(result.outer.wires, inside.wires, wrapper.name, patch.wires)
   claim result.inner.body is :patch(inside)
     and adds_nothing(result.outer.wires, inside.wires, wrapper.name, patch.wires)
+  claim result.inner.body is :patch(inside)
+    and has_right_ports(result.inner, wrapper.name, result.outer.wires, inside.wires)
   claim result.inner.name == wrapper.definition
     and result.inner.body is :patch(inside)
     and every box: Instance {
@@ -43,18 +45,23 @@ pub fn wrap(patch: Patch, selection: Set<Text>, wrapper: Instance) -> Wrapped {
     wires: inner_wires(patch.wires, selection, inputs, outputs),
   }
 
-  prove is_cut(entering, inputs, :input, wrapper.name, outer.wires, contents.wires)
-  prove is_cut(leaving, outputs, :output, wrapper.name, contents.wires, outer.wires)
-  proof {
-    halves_meet(entering, inputs, :input, wrapper.name, outer.wires, contents.wires)
-    halves_meet(leaving, outputs, :output, wrapper.name, contents.wires, outer.wires)
-  }
-
+  spec inside_wires = contents.wires
   inner = Definition {
     name: wrapper.definition,
     inputs: names_of(inputs),
     outputs: names_of(outputs),
     body: :patch(contents),
+  }
+
+  prove is_cut(entering, inputs, :input, wrapper.name, outer.wires, inside_wires)
+  prove is_cut(leaving, outputs, :output, wrapper.name, inside_wires, outer.wires)
+  proof {
+    halves_meet(entering, inputs, :input, wrapper.name, outer.wires, inside_wires)
+    halves_meet(leaving, outputs, :output, wrapper.name, inside_wires, outer.wires)
+    ports_are_right(entering, inputs, inner.inputs, :input, wrapper.name, outer.wires, inside_wires)
+    ports_are_right(
+      leaving, outputs, inner.outputs, :output, wrapper.name, inside_wires, outer.wires,
+    )
   }
 
   Wrapped { outer, inner }
@@ -63,7 +70,13 @@ pub fn wrap(patch: Patch, selection: Set<Text>, wrapper: Instance) -> Wrapped {
 // The new port for each target, which is where a wire that crosses the selection's edge ends.
 type Ports = Map<End, Text>
 
-fn names_of(ports: Ports) -> List<Text> { Set.of(ports.values()).into_list() }
+fn names_of(ports: Ports) -> List<Text> {
+  claim every name: Text {
+    result.has(name) == any _, port in ports { port == name }
+  }
+
+  Set.of(ports.values()).into_list()
+}
 
 // The first half of each wire that enters the selection, and the wires that end outside it. Halves
 // may repeat, and the library keeps the first of each.
@@ -246,6 +259,52 @@ pub spec fn is_like_wrapped(outside: Patch, instance: Text, inside: Patch) -> Bo
     }
 }
 
+// The rules for a wrap's new ports. `outer` and `inner` are the wires around the instance and in
+// it.
+pub spec fn has_right_ports(
+  definition: Definition,
+  instance: Text,
+  outer: [Wire],
+  inner: [Wire],
+) -> Bool {
+  are_right(definition.inputs, :input, instance, outer, inner)
+    and are_right(definition.outputs, :output, instance, inner, outer)
+}
+
+// The first halves of the wires that cross on this side are among `firsts`, and the rest among
+// `seconds`.
+spec fn are_right(
+  names: [Text],
+  side: Side,
+  instance: Text,
+  firsts: [Wire],
+  seconds: [Wire],
+) -> Bool {
+  // No target is fed through two ports.
+  (every second in seconds {
+    every other in seconds {
+      if second.to == other.to
+          and is_way_out(side, instance, second.from)
+          and is_way_out(side, instance, other.from) {
+        second.from == other.from
+      }
+    }
+  })
+    // Every port is wired both inside and outside.
+    and (every name in names {
+      (any first in firsts { first.to == way_in(side, instance, name) })
+        and any second in seconds { second.from == way_out(side, instance, name) }
+    })
+    // No two ports have the same sources, so none can do another's job.
+    and every name in names {
+      every other in names {
+        name == other
+          or not (covers(firsts, way_in(side, instance, name), way_in(side, instance, other))
+            and covers(firsts, way_in(side, instance, other), way_in(side, instance, name)))
+      }
+    }
+}
+
 // Wires are kept whatever their order, and however often they're listed.
 pub proof fn keeps_just(
   made: Patch,
@@ -275,6 +334,30 @@ pub proof fn keeps_just(
   prove every wire: Wire {
     keeps(made.wires, made_inside.wires, instance, wire)
       == keeps(outside.wires, inside.wires, instance, wire)
+  }
+}
+
+// The rules for ports hold whatever the wires' order, and however often they're listed.
+pub proof fn ports_stay_right(
+  definition: Definition,
+  instance: Text,
+  made: [Wire],
+  made_inside: [Wire],
+  outer: [Wire],
+  inner: [Wire],
+) {
+  require has_right_ports(definition, instance, made, made_inside)
+  require every wire: Wire {
+    outer.has(wire) == made.has(wire) and inner.has(wire) == made_inside.has(wire)
+  }
+
+  claim has_right_ports(definition, instance, outer, inner)
+
+  prove every target: End {
+    every other: End {
+      covers(outer, target, other) == covers(made, target, other)
+        and covers(inner, target, other) == covers(made_inside, target, other)
+    }
   }
 }
 
@@ -368,9 +451,7 @@ spec fn is_cut(
       }
     })
     and every second in seconds {
-      if second.from == way_out(side, instance, second.from.port()) {
-        ports.get(second.to) == second.from.port()
-      }
+      if is_way_out(side, instance, second.from) { ports.get(second.to) == second.from.port() }
     }
 }
 
@@ -381,6 +462,10 @@ spec fn way_in(side: Side, instance: Text, port: Text) -> End {
 
 spec fn way_out(side: Side, instance: Text, port: Text) -> End {
   if side == :input { :own(port) } else { :on(instance, port) }
+}
+
+spec fn is_way_out(side: Side, instance: Text, end: End) -> Bool {
+  end == way_out(side, instance, end.port())
 }
 
 // Any two halves that meet at a port were one wire, even if they were cut from different ones.
@@ -405,6 +490,40 @@ proof fn halves_meet(
   prove every target, port in ports {
     every other, other_port in ports {
       if port == other_port { covers(crossing, target, other) }
+    }
+  } by {
+    unfold have_same_sources(crossing, target, other)
+  }
+}
+
+proof fn ports_are_right(
+  crossing: [Wire],
+  ports: Ports,
+  names: [Text],
+  side: Side,
+  instance: Text,
+  firsts: [Wire],
+  seconds: [Wire],
+) {
+  require are_ports_for(crossing, ports), is_cut(crossing, ports, side, instance, firsts, seconds)
+  require every name: Text {
+    names.has(name) == any _, port in ports { port == name }
+  }
+
+  claim are_right(names, side, instance, firsts, seconds)
+
+  halves_meet(crossing, ports, side, instance, firsts, seconds)
+  prove every target, port in ports {
+    every other, other_port in ports {
+      if covers(firsts, way_in(side, instance, port), way_in(side, instance, other_port)) {
+        covers(crossing, target, other)
+      }
+    }
+  }
+
+  prove every target, port in ports {
+    every other, other_port in ports {
+      if covers(crossing, target, other) and covers(crossing, other, target) { port == other_port }
     }
   } by {
     unfold have_same_sources(crossing, target, other)
