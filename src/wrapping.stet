@@ -3,6 +3,8 @@
 // A wire that crosses the selection's edge is cut into two halves, which meet at a new port. A
 // port sends everything that feeds it to everything that it feeds. So two targets can share one
 // only if the same sources cross the edge to both, and then they do.
+part proofs/cuts
+
 import ./definitions { Definition, End, Instance, Patch, Side, Wire }
 import ./names { distinct_names }
 
@@ -305,6 +307,28 @@ spec fn are_right(
     }
 }
 
+// Whatever feeds the target feeds the other too.
+spec fn covers(wires: [Wire], target: End, other: End) -> Bool {
+  every wire in wires {
+    if wire.to == target {
+      any twin in wires { twin.from == wire.from and twin.to == other }
+    }
+  }
+}
+
+// Where a wire's first half ends at a new port, and where its second half starts.
+spec fn way_in(side: Side, instance: Text, port: Text) -> End {
+  if side == :input { :on(instance, port) } else { :own(port) }
+}
+
+spec fn way_out(side: Side, instance: Text, port: Text) -> End {
+  if side == :input { :own(port) } else { :on(instance, port) }
+}
+
+spec fn is_way_out(side: Side, instance: Text, end: End) -> Bool {
+  end == way_out(side, instance, end.port())
+}
+
 // Wires are kept whatever their order, and however often they're listed.
 pub proof fn keeps_just(
   made: Patch,
@@ -358,175 +382,6 @@ pub proof fn ports_stay_right(
       covers(outer, target, other) == covers(made, target, other)
         and covers(inner, target, other) == covers(made_inside, target, other)
     }
-  }
-}
-
-spec fn are_sources_of(wires: [Wire], starts: Set<End>, target: End, sources: [Int]) -> Bool {
-  sources.strictly_sorted((a, b) => a < b) and every number: Int {
-    sources.has(number)
-      == any wire in wires { wire.to == target and starts.position(wire.from) == number }
-  }
-}
-
-// Whatever feeds the target feeds the other too.
-spec fn covers(wires: [Wire], target: End, other: End) -> Bool {
-  every wire in wires {
-    if wire.to == target {
-      any twin in wires { twin.from == wire.from and twin.to == other }
-    }
-  }
-}
-
-spec fn have_same_sources(wires: [Wire], target: End, other: End) -> Bool {
-  opaque
-
-  covers(wires, target, other) and covers(wires, other, target)
-}
-
-// A set of sources has just one form as a key.
-proof fn one_form(
-  wires: [Wire],
-  starts: Set<End>,
-  target: End,
-  other: End,
-  sources: [Int],
-  other_sources: [Int],
-) {
-  require every wire in wires { starts.has(wire.from) }
-  require are_sources_of(wires, starts, target, sources),
-    are_sources_of(wires, starts, other, other_sources)
-  claim (sources == other_sources) == have_same_sources(wires, target, other)
-
-  prove have_same_sources(wires, target, other)
-      == (covers(wires, target, other) and covers(wires, other, target)) by {
-    unfold have_same_sources(wires, target, other)
-  }
-
-  prove every wire in wires {
-    starts.position(wire.from) is some(number)
-      and starts.key_at(number) == wire.from
-      and (wire.to != target or sources.has(number))
-      and (wire.to != other or other_sources.has(number))
-  }
-
-  if have_same_sources(wires, target, other) {
-    prove every number: Int { sources.has(number) == other_sources.has(number) }
-    same_members_sorted(sources, other_sources, (a, b) => a < b)
-  }
-}
-
-// Just the targets of these wires have ports, and two share one exactly if they have the same
-// sources.
-spec fn are_ports_for(crossing: [Wire], ports: Ports) -> Bool {
-  (every target: End {
-    ports.has(target) == any wire in crossing { wire.to == target }
-  })
-    and every target, port in ports {
-      every other, other_port in ports {
-        (port == other_port) == have_same_sources(crossing, target, other)
-      }
-    }
-}
-
-// The halves of the wires that cross the edge one way are among `firsts` and `seconds`, and nothing
-// else there is wired to a port on that side.
-spec fn is_cut(
-  crossing: [Wire],
-  ports: Ports,
-  side: Side,
-  instance: Text,
-  firsts: [Wire],
-  seconds: [Wire],
-) -> Bool {
-  (every wire in crossing {
-    ports.get(wire.to) is some(port)
-      and firsts.has(Wire { from: wire.from, to: way_in(side, instance, port) })
-      and seconds.has(Wire { from: way_out(side, instance, port), to: wire.to })
-  })
-    and (every first in firsts {
-      if first.to == way_in(side, instance, first.to.port()) {
-        any wire in crossing {
-          wire.from == first.from and ports.get(wire.to) == first.to.port()
-        }
-      }
-    })
-    and every second in seconds {
-      if is_way_out(side, instance, second.from) { ports.get(second.to) == second.from.port() }
-    }
-}
-
-// Where a wire's first half ends at a new port, and where its second half starts.
-spec fn way_in(side: Side, instance: Text, port: Text) -> End {
-  if side == :input { :on(instance, port) } else { :own(port) }
-}
-
-spec fn way_out(side: Side, instance: Text, port: Text) -> End {
-  if side == :input { :own(port) } else { :on(instance, port) }
-}
-
-spec fn is_way_out(side: Side, instance: Text, end: End) -> Bool {
-  end == way_out(side, instance, end.port())
-}
-
-// Any two halves that meet at a port were one wire, even if they were cut from different ones.
-proof fn halves_meet(
-  crossing: [Wire],
-  ports: Ports,
-  side: Side,
-  instance: Text,
-  firsts: [Wire],
-  seconds: [Wire],
-) {
-  require are_ports_for(crossing, ports), is_cut(crossing, ports, side, instance, firsts, seconds)
-  claim every first in firsts {
-    every second in seconds {
-      if first.to == way_in(side, instance, first.to.port())
-          and second.from == way_out(side, instance, first.to.port()) {
-        crossing.has(joined(first, second))
-      }
-    }
-  }
-
-  prove every target, port in ports {
-    every other, other_port in ports {
-      if port == other_port { covers(crossing, target, other) }
-    }
-  } by {
-    unfold have_same_sources(crossing, target, other)
-  }
-}
-
-proof fn ports_are_right(
-  crossing: [Wire],
-  ports: Ports,
-  names: [Text],
-  side: Side,
-  instance: Text,
-  firsts: [Wire],
-  seconds: [Wire],
-) {
-  require are_ports_for(crossing, ports), is_cut(crossing, ports, side, instance, firsts, seconds)
-  require every name: Text {
-    names.has(name) == any _, port in ports { port == name }
-  }
-
-  claim are_right(names, side, instance, firsts, seconds)
-
-  halves_meet(crossing, ports, side, instance, firsts, seconds)
-  prove every target, port in ports {
-    every other, other_port in ports {
-      if covers(firsts, way_in(side, instance, port), way_in(side, instance, other_port)) {
-        covers(crossing, target, other)
-      }
-    }
-  }
-
-  prove every target, port in ports {
-    every other, other_port in ports {
-      if covers(crossing, target, other) and covers(crossing, other, target) { port == other_port }
-    }
-  } by {
-    unfold have_same_sources(crossing, target, other)
   }
 }
 
