@@ -117,6 +117,26 @@ A question only sees what's inside `root`. `wrap` and `flatten` edit the definit
 every instance of it. If flattening would lose a loop that has no box on it, it leaves an instance of
 the built-in `junction` there.
 
+## Which ports a wrap makes
+All the wires that cross the selection's edge and end at the same port, their *target*, go through
+one new port. That's an input if they enter the selection, and an output if they leave it. The patch's
+own inputs and outputs count like any other ends, and wires that don't cross stay whole.
+
+Two targets share a new port exactly if the same sources cross the edge to both. If only some are the
+same, sharing would connect a source to a target that it didn't feed.
+
+| Wires that cross | New ports |
+|-|-|
+| Eight mics feed one gain | One |
+| One mic feeds three gains | One |
+| Two mics each feed both of two gains | One |
+| m1 and m2 feed a, and only m2 feeds b | Two: one for a and one for b. m2 is wired to both. |
+
+So a few sources that are mixed differently for many targets need a port for each mix.
+
+The ports come in the order of the first wire through each, going by the patch's order of wires. Each
+is named after the selected port on that wire, with "_2", "_3" and so on where that name is taken.
+
 ## What it costs
 A question about ports only searches the patches on their paths, and `loops` looks at each definition
 once. A patch's size is its ports, its wires, and each pair in each instance's summary, and can be up
@@ -134,6 +154,11 @@ test/large.stet measured these:
 
 Flattening usually takes time in proportion to the boxes and wires that it opens and makes. A row of
 100,000 patches that each add a signal to one bus takes 0.15 s.
+
+Choosing a wrap's ports takes about as long as sorting the wires that cross. Where 200,000 mics feed
+one gain, wrapping either side takes 0.3 s (test/large_wraps.stet). The new box is then summarized
+like any other, which is costly if it has very many ports. With 10,000 different mixes going in and
+10,000 coming out, which all reach each other, a wrap takes 2 s and 1.6 GB.
 
 A list of edits is one change, and takes time in proportion to its length plus the definitions that
 it touches. test/large_edits.stet measured these:
@@ -190,6 +215,9 @@ patchwork.stet, and in proved.stet. They hold for any library, after any changes
   `wrap` makes.
 - `wrap` moves just the selection, and keeps exactly the old wires. Each is whole, or in two halves
   that meet at a new port.
+- After a `wrap`, all the wires that crossed to one target go through a single new port. Every new
+  port is wired both inside and outside, and no two inputs, or two outputs, have the same sources.
+  The ports' order and names are only tested.
 - If `wrap` and then `flatten` are both accepted, the patch has its old ports, boxes and wires.
 - `flatten` keeps the patch's ports, and its other boxes under their own names.
 - The step that joins wires up, in both kinds of flattening, makes a wire for each run through the
@@ -229,6 +257,7 @@ examples. They cover what's proved above, and these, which aren't proved:
   unique, no other box in that root has its definition.
 - The built-in `junction` can't be changed.
 - Wrapping, flattening any instance and flattening fully keep every connection and each loop.
+- The order and names of a wrap's ports. tests/wrapped_ports.tests has a slow model of them.
 - What flattening calls the boxes that it brings out, the names and paths that it returns, and
   `max_instances`.
 - A loop that runs through several levels is found. Loops are listed once each, outermost first.
