@@ -2,10 +2,10 @@
 
 ## Open questions about the spec
 - **May a wrap's new ports change whether it's too large?** The same wraps are to be refused as
-  before, but the pairs in the new box's summary count toward the limit of 2^30 on its parent's size.
-  Rules 3 and 10 leave no way to make fewer ports, so the limit applies to the ports that a wrap makes
-  now. That only matters for a box with tens of thousands of inputs and outputs that reach each
-  other, or a parent that's already near the limit.
+  before, but the pairs in the new box's summary count toward the limit of 2^30 on its parent's
+  size. Rules 3 and 10 leave no way to make fewer ports, so the limit applies to the ports that a
+  wrap makes now. That only matters for a box with tens of thousands of inputs and outputs that
+  reach each other, or a parent that's already near the limit.
 
 ## Rules that must always hold
 1. Whatever I ask about what reaches what, at any depth, I get the answer that the fully flattened
@@ -22,8 +22,8 @@
    boxes and wires in their old order. A redo gives exactly what the edits gave.
 8. Renaming something, or making an instance unique, never changes what reaches what.
 9. Once I've made an instance unique, no other box in that root, at any depth, has its definition.
-10. After a wrap, all the wires that crossed the selection's edge to one port go through a single new
-    port.
+10. After a wrap, all the wires that crossed the selection's edge to one port go through a single
+    new port.
 11. Every port that a wrap makes is wired both inside the new box and outside it.
 
 ## Other rules
@@ -40,9 +40,9 @@
   split one in two.
 - Loops are listed outermost first, and a loop's path leads to one of its least deeply nested
   instances.
-- Wrapping makes as few ports as rules 3 and 10 allow. Two ports that wires cross the selection's edge
-  to share a new port exactly if those wires come from the same sources. If only some sources are the
-  same, sharing would add a connection, so each gets its own.
+- Wrapping makes as few ports as rules 3 and 10 allow. Two ports that wires cross the selection's
+  edge to share a new port exactly if those wires come from the same sources. If only some sources
+  are the same, sharing would add a connection, so each gets its own.
 - A wrap's ports come in the order of the first wire through each, and are named after the selected
   port on that wire. An empty selection makes an empty box.
 - A flattened instance's contents keep their names, and a full flattening joins each path with "/".

@@ -119,11 +119,11 @@ the built-in `junction` there.
 
 ## Which ports a wrap makes
 All the wires that cross the selection's edge and end at the same port, their *target*, go through
-one new port. That's an input if they enter the selection, and an output if they leave it. The patch's
-own inputs and outputs count like any other ends, and wires that don't cross stay whole.
+one new port. That's an input if they enter the selection, and an output if they leave it. The
+patch's own inputs and outputs count like any other ends, and wires that don't cross stay whole.
 
-Two targets share a new port exactly if the same sources cross the edge to both. If only some are the
-same, sharing would connect a source to a target that it didn't feed.
+Two targets share a new port exactly if the same sources cross the edge to both. If only some are
+the same, sharing would connect a source to a target that it didn't feed.
 
 | Wires that cross | New ports |
 |-|-|
@@ -134,8 +134,9 @@ same, sharing would connect a source to a target that it didn't feed.
 
 So a few sources that are mixed differently for many targets need a port for each mix.
 
-The ports come in the order of the first wire through each, going by the patch's order of wires. Each
-is named after the selected port on that wire, with "_2", "_3" and so on where that name is taken.
+The ports come in the order of the first wire through each, going by the patch's order of wires.
+Each is named after the selected port on that wire, with "_2", "_3" and so on where that name is
+taken.
 
 ## What it costs
 A question about ports only searches the patches on their paths, and `loops` looks at each definition
