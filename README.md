@@ -206,30 +206,32 @@ patchwork.stet, and in proved.stet. They hold for any library, after any changes
   Each loop has all of that definition's wires that lead to each other, and a shortest path to an
   instance.
 
-**Changes.**
+**Changes.** It's only tested that a valid change, edit or undo is accepted.
 - An `add`, `replace`, `remove`, `wrap`, `flatten`, `apply` or `undo` that's refused leaves the
   library as it was.
 - No change leaves a stale summary, a dangling wire or a definition inside itself.
 - `add` and `replace` store what they're given, and `remove` drops what it's told to.
-- Every definition that a call of `add`, `replace`, `remove`, `wrap` or `flatten` doesn't name keeps
-  its ports, boxes and wires. `add` never overwrites a definition, and nor does the new one that
-  `wrap` makes.
+- `add`, `replace`, `remove`, `wrap` and `flatten` only change the definitions that they name. The
+  others keep their ports, boxes and wires.
+- A new definition from `add` or `wrap` never overwrites another.
 - `wrap` moves just the selection, and keeps exactly the old wires. Each is whole, or in two halves
   that meet at a new port.
 - After a `wrap`, all the wires that crossed to one target go through a single new port. Every new
   port is wired both inside and outside, and no two inputs, or two outputs, have the same sources.
   The ports' order and names are only tested.
-- If `wrap` and then `flatten` are both accepted, the patch has its old ports, boxes and wires.
+- If `wrap` and then `flatten` are both accepted, the patch has its old ports, boxes and wires. The
+  boxes and wires may be in another order.
 - `flatten` keeps the patch's ports, and its other boxes under their own names.
-- The step that joins wires up, in both kinds of flattening, makes a wire for each run through the
-  ports that go away, and no other. It gives each loop of bare wires a junction of its own, wired to
-  itself. Except for undoing a `wrap`, what that step is given and how its answer is named are only
-  tested.
+- That flattening keeps every connection and loop is only proved for a box that `wrap` has just
+  made. For other boxes, and for `fully_flattened`, just one step is proved. It joins the wires that
+  met at the ports that go away, without losing or adding a connection, and leaves a junction on
+  each loop of bare wires. Collecting those wires and naming the boxes are only tested.
 
-**Editing and undoing.** What each edit does is only tested.
+**Editing and undoing.** What each edit does is only tested. That includes edits such as `:wrap`,
+even where the call of the same name is proved.
 - `apply` and `undo` name exactly the definitions that they added, removed or left different. The
-  undo that each returns holds just those.
-- An undo is only accepted if those definitions are as they were left. It then puts them back
+  undo or redo that they return holds just those.
+- An undo is only accepted if those definitions are as that call left them. It then puts them back
   exactly as they were, with their ports, links, boxes and wires in their old order, and changes no
   other.
 - So if a list and its undo are accepted, every definition is as it was. If the redo is accepted
