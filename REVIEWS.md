@@ -78,3 +78,79 @@ so they're voice_2 to voice_(n+1). One list then resets each to a fresh copy, wi
   whose output comes from its output r, so that one reaches the other. Undo the swap. It's accepted
   and names only stereo as changed, but booth's input no longer reaches its output. That follows
   the rules for an undo, since booth's wire keeps the name "l".
+
+## 2027-01-09, a second review, at bfaec22
+I found two wrong refusals at the limit of 2^30, and one more kind of slow list. I found no wrong
+answer to a question, and no panic. The code hasn't changed, so the three bugs above are still open.
+
+### What I tried
+All of it went through optimized builds of callers.
+- 2,800 random lists of about 400 edits of every kind, in libraries of up to 83 definitions, against
+  the same edits made one call at a time. The definitions, summaries and reported names agreed. So
+  did 120,000 refusals at the end of such a list, of which 46,000 were rings. Each undo and redo
+  also worked on another library, built from the same definitions in reverse order.
+- Lists that go over the limit of 2^30 and come back, by `:place`, `:add` and `:replace`, with a
+  `:replace`, a `:flatten` or a bad edit on the way, or with a second patch that stays over.
+- Lists of 50,000 edits that add, wrap, flatten, replace, rename or remove as many nested levels,
+  or place boxes in them from the top, from the bottom and out of order. Lists of as many edits to
+  ports and names. Each took under 0.5 s.
+- Small edits and flattenings around very wide or very large boxes, 100,000 calls of `add`, a stack
+  of 300 undos, and the largest summary that the README mentions.
+
+### Bugs
+In the first two, "matrix" is a primitive whose 1,024 inputs each reach its 1,024 outputs. `small`
+is a patch "rack" with one matrix, m0, and `big` is "rack" with 1,025 of them, which is over the
+limit. Each call takes under a second.
+
+**1. Some lists that go over the size limit and come back under are refused.**
+NOTES.md says that such a list "is accepted, and any other fault is reported first". The last ticket
+settled that too. Each of these should be accepted, and leave "rack" as `small`.
+
+| The library has | The list | What happens |
+|-|-|-|
+| Nothing | `:add([matrix, big])`, `:replace([small])` | Refused at 0: "rack" is too large |
+| matrix, `small` | `:replace([matrix, big])`, `:replace([small])` | Refused at 0, likewise |
+| The same, but matrix is a patch that wires all its ports through one junction | `:replace([big])`, `:flatten("rack", "m0")`, `:replace([small])` | Refused at 1, likewise |
+
+The first is accepted if its `:add` is split into `:add([matrix])` and `:add([big])`. The second is
+accepted without the unchanged matrix in its batch, and the third without its `:flatten`.
+
+Another fault isn't reported first, either. `:add([matrix, big])`, `:delete("rack", "nope")` should
+be refused at 1 for the unknown instance, and is refused at 0 as too large.
+
+**2. A refusal for size can blame the wrong patch and the wrong edit.**
+The library has matrix, `small`, and "hall", which holds one rack, r. `full` is "hall" with r and
+1,025 matrices. The list is `:replace([big])`, `:replace([full])`, `:replace([small])`.
+
+Only "hall" is too large in the result, so by NOTES.md the refusal should name "hall" and position
+1. It names "rack" and position 0, though that rack ends with one box. Without the edit at 1 the
+list is accepted, and that edit alone is refused. If the list ends with `:delete("hall", "r")` and
+`:remove("rack")` instead, the refusal still names "rack", which isn't in the result at all.
+
+**3. A list of small `:add`s is very slow if they use a wide box.**
+"wide" is a primitive with n inputs and n outputs, each input reaching one output. It's already in
+the library. One list has 2,000 `:add`s, each of a patch with one wide, no ports and no wires. It
+should cost about what the last two columns do, but grows with the square of n. README.md excepts
+summarizing a patch with very many outputs, but these patches have none, and wide doesn't change.
+
+| n | As 2,000 `:add`s | As one `:add` of them all | As 2,000 calls of `add` |
+|-|-|-|-|
+| 5,000 | 4.9 s | 0.5 s | 0.3 s |
+| 10,000 | 16 s | 0.9 s | 0.5 s |
+| 20,000 | 59 s | 1.8 s | 1.6 s |
+
+`:replace` is as slow. At n = 20,000, replacing one such patch 500 times in a list takes 14 s.
+
+### For the owner to decide
+- **Is 10 MB for each undo of a one-wire edit acceptable?** The editing ticket says that an editor
+  keeps hundreds of undos, and has a chain of 20,000 gains. In such a chain, 300 lists of one
+  `:disconnect` each leave 3 GB of undos. That follows the rule that an undo holds whole
+  definitions, but README.md's costs don't mention it.
+- **Should README.md give the cost of asking for a large summary?** Its table of large answers says
+  0.6 GB for 10,000 inputs that each reach 10,000 outputs. That's what adding the patch takes.
+  Calling `summary` on it takes 8.5 GB and 5 s.
+- **Is a densely wired patch bay worth speeding up?** A box passes each of n inputs straight to one
+  output. Each of n gains feeds all of its inputs, and all of its outputs feed each of n other
+  gains. Flattening it takes 0.3 s at n = 250, 2.2 s at 500 and 19 s at 1,000. That's eight times
+  as long for four times the wires. README.md only says that flattening is "usually" linear, and
+  doesn't list this case.
