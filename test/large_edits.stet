@@ -124,9 +124,42 @@ fn long(size: Size, limit: Duration) {
   check("names", unique.unique_definitions[size - 1] == "stereo_{size + 1}")
 }
 
+// "voice" has an input, an output and a chain of gains between them. "song" has the voices.
+fn choir(gain_count: Size, voice_count: Size) -> Library {
+  var library = studio(), last = End.own("in")
+  var edits: List<Edit> = [
+    :add([patch("voice", ["in"], ["out"], [], []), patch("song", [], [], [], [])]),
+  ]
+  for n in 0..gain_count {
+    edits.push(:place("voice", "g{n}", "gain"))
+    edits.push(:connect("voice", wire(last, :on("g{n}", "in"))))
+    last = :on("g{n}", "out")
+  }
+
+  edits.push(:connect("voice", wire(last, :own("out"))))
+  for n in 0..voice_count { edits.push(:place("song", "v{n}", "voice")) }
+  library.apply(edits)
+  library
+}
+
+fn trimmed(size: Size, limit: Duration) {
+  Console.print("{size.with_commas()} voices of as many gains")
+  var library = choir(size, size), edits = List<Edit>()
+  for n in 1..size { edits.push(:delete("voice", "g{n}")) }
+  for n in 0..size { edits.push(:make_unique("song", ["v{n}"])) }
+  applied = timed("trim them to one gain, and make each unique", edit library, edits, limit)
+
+  for n in 0..size {
+    name: Text = if n + 1 < size { "voice_{n + 2}" } else { "voice" }
+    left = patch(name, ["in"], ["out"], [("g0", "gain")], [wire(:own("in"), :on("g0", "in"))])
+    check("trimmed", applied.unique_definitions[size - 1 + n] == name and library.get(name) == left)
+  }
+}
+
 fn main() {
   deep(100, 2s)
   long(20_000, 2s)
+  trimmed(8000, 1s)
 
   // Anything quadratic would take many minutes at these sizes.
   deep(100_000, 30s)
