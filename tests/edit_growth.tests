@@ -1,8 +1,8 @@
 // A long list shouldn't cost more for each edit than a short one, even though what it touches grows
 // with it. Time is simulated in a test, so the bytes that it allocates stand in for its work.
-import patchwork { Edit, Library, patch, wire }
+import patchwork { Edit, Library, patch, primitive, wire }
 import sim
-import ./samples { series, towers }
+import ./samples { basics, series, towers }
 
 type Job =
   | paste
@@ -62,9 +62,15 @@ fn Job.edits(self, n: Size, size: Size) -> List<Edit> {
 }
 
 fn Job.unit_cost(self, size: Size) -> Int {
-  var library = library_of(size)
-  edits = List.filled_by(size, n => n).flat_map(n => @edits(n, size))
-  sim.bytes_allocated(() => { library.apply(edits) }) / size
+  cost(library_of(size), rounds(size, n => @edits(n, size))) / size
+}
+
+fn rounds(count: Size, edits: fn(Size) -> List<Edit>) -> List<Edit> {
+  List.filled_by(count, n => n).flat_map(n => edits(n))
+}
+
+fn cost(take library: Library, edits: [Edit]) -> Int {
+  sim.bytes_allocated(() => { library.apply(edits) })
 }
 
 test "a long list costs no more for each edit than a short one" {
@@ -72,4 +78,72 @@ test "a long list costs no more for each edit than a short one" {
 
   // A list may have up to twice the room that it needs.
   expect job.unit_cost(512) <= 2 * job.unit_cost(16)
+}
+
+// ## Using a patch that the list has made smaller
+
+// What "voice" has very many of, and loses.
+type Excess = boxes | wired_boxes | wires | inputs | wired_outputs | wires_to_lost_ports
+
+fn Excess.added(self, n: Size) -> List<Edit> {
+  match self {
+    :boxes => [:place("voice", "{n}", "gain")]
+    :wired_boxes => [
+      :place("voice", "{n}", "gain"),
+      :connect("voice", wire(:own("in"), :on("{n}", "in"))),
+    ]
+    :inputs => [:add_port("voice", :input, "{n}")]
+    :wired_outputs => [
+      :add_port("voice", :output, "{n}"),
+      :connect("voice", wire(:own("in"), :own("{n}"))),
+    ]
+    :wires | :wires_to_lost_ports => [
+      :add_port("meter", :input, "{n}"),
+      :connect("voice", wire(:own("in"), :on("m", "{n}"))),
+    ]
+  }
+}
+
+fn Excess.dropped(self, n: Size) -> List<Edit> {
+  match self {
+    :boxes | :wired_boxes => [:delete("voice", "{n}")]
+    :inputs => [:remove_port("voice", :input, "{n}")]
+    :wired_outputs => [:remove_port("voice", :output, "{n}")]
+    :wires => [
+      :disconnect("voice", wire(:own("in"), :on("m", "{n}"))),
+      :remove_port("meter", :input, "{n}"),
+    ]
+    :wires_to_lost_ports => [:remove_port("meter", :input, "{n}")]
+  }
+}
+
+type Use = make_unique | edit_and_make_unique | flatten | wrap | add_user | rework
+
+fn Use.edits(self, n: Size) -> List<Edit> {
+  match self {
+    :make_unique => [:make_unique("song {n}", ["v"])]
+    :edit_and_make_unique => [
+      :place("voice", "x", "gain"),
+      :make_unique("song {n}", ["v"]),
+      :delete("voice", "x"),
+    ]
+    :flatten => [:flatten("song {n}", "v")]
+    :wrap => [:wrap("song {n}", ["v"], "group {n}", "g")]
+    :add_user => [:add([patch("new {n}", [], [], [("v", "voice")], [])])]
+    :rework => [:wrap("voice", ["m"], "group {n}", "g"), :flatten("voice", "g")]
+  }
+}
+
+fn Use.unit_cost(self, excess: Excess, size: Size) -> Int {
+  var library = basics()
+  library.add([primitive("meter", [], [], []), patch("voice", ["in"], [], [("m", "meter")], [])])
+  library.apply(
+    rounds(size, n => excess.added(n) + [:add([patch("song {n}", [], [], [("v", "voice")], [])])])
+  )
+  cost(library, rounds(size, n => excess.dropped(n)) + rounds(size, n => @edits(n))) / size
+}
+
+test "what a list has dropped from a patch costs nothing when it uses that patch" {
+  (excess, use) = (each(Excess.all), each(Use.all))
+  expect use.unit_cost(excess, 512) <= 2 * use.unit_cost(excess, 16)
 }
