@@ -134,6 +134,7 @@ pub fn Draft.rename_definition(edit self, name: Str, new_name: Str) fails Proble
 pub fn Draft.get(edit self, name: Str) -> Definition? {
   number = try @names.number_of(name)
   @open(number)
+  @tidy(number)
   @written(number)
 }
 
@@ -207,6 +208,24 @@ fn Draft.define(edit self, name: Str) -> Size {
   number
 }
 
+// Frees the room of what a patch has lost, if that's most of it. An edit does this before it reads
+// or copies a whole patch, so that it only pays for what's left. The boxes and wires may get new
+// numbers, but the ports keep theirs, since other patches refer to them.
+fn Draft.tidy(edit self, number: Size) {
+  @ports[number].inputs.tidy()
+  @ports[number].outputs.tidy()
+  if @is_mostly_lost(number) {
+    @load(number, @written(number).body) catch _ { panic("an open definition is valid") }
+  }
+}
+
+fn Draft.is_mostly_lost(self, number: Size) -> Bool {
+  :board(board) = @insides[number] else return false
+  ports = @ports[number]
+  wire_count = board.wires.list().count(pins => @wire(ports, board, pins) is not none)
+  board.boxes.slot_count() + board.wires.slot_count() > 2 * (board.boxes.count() + wire_count)
+}
+
 fn Draft.unnest_boxes(edit self, number: Size) {
   for used in @used_by(number) { @nesting.remove(number, used) }
 }
@@ -221,16 +240,15 @@ fn Draft.used_by(self, number: Size) -> List<Size> {
 
 // Returns the definition that the instance ends up with.
 pub fn Draft.make_unique(edit self, root: Str, path: [Text]) -> Text fails Problem {
-  // The path is checked first, so that a refusal doesn't name a copy. Copies have the same numbers.
-  var patch = @open_patch(root), boxes = List<Size>()
+  // The path is checked first, so that a refusal doesn't name a copy.
+  var patch = @open_patch(root)
   for instance in path {
-    box = @box(patch, instance)
-    boxes.push(box)
-    patch = @open_patch(@name(@board(patch).used[box]))
+    patch = @open_patch(@name(@board(patch).used[@box(patch, instance)]))
   }
 
   patch = @find(root)
-  for box in boxes {
+  for instance in path {
+    box = @box(patch, instance)
     original = @board(patch).used[box]
     if @nesting.is_shared(original) {
       own = @duplicate(original)
@@ -247,6 +265,7 @@ pub fn Draft.make_unique(edit self, root: Str, path: [Text]) -> Text fails Probl
 
 fn Draft.duplicate(edit self, original: Size) -> Size fails Problem {
   number = @define(@name_for_copy(@name(original)))
+  @tidy(original)
   @ports[number] = @ports[original]
   @insides[number] = @insides[original]
   for used in @used_by(number) { @nest(number, used) }
@@ -384,10 +403,7 @@ fn Draft.written(self, number: Size) -> Definition {
     :board(board) => :patch(Patch {
       instances: board.boxes.entries()
         .map(((box, name)) => Instance { name, definition: @name(board.used[box]) }),
-      wires: board.wires.list().filter_map(((from, to)) => Wire {
-        from: try @end(ports, board, from, :input, :output),
-        to: try @end(ports, board, to, :output, :input),
-      }),
+      wires: board.wires.list().filter_map(pins => @wire(ports, board, pins)),
     })
   }
 
@@ -401,6 +417,13 @@ fn Draft.with_body(self, number: Size, take body: Body) -> Definition {
     inputs: ports.inputs.list(),
     outputs: ports.outputs.list(),
     body,
+  }
+}
+
+fn Draft.wire(self, own: Ports, board: Board, pins: (Pin, Pin)) -> Wire? {
+  Wire {
+    from: try @end(own, board, pins.0, :input, :output),
+    to: try @end(own, board, pins.1, :output, :input),
   }
 }
 

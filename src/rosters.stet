@@ -2,8 +2,9 @@
 // item by its number follows it when it's renamed, and finds nothing once it has been removed.
 pub type Roster<Item: Key + Copy + Owned> {
   numbers: Map<Item, Size> = Map(),
-  items: List<Item?> = [],
+  slots: List<(Size, Item?)> = [],  // In order of their numbers. A removed item leaves one empty.
   order: List<Size> = [],
+  next_number: Size = 0,
 }
 
 // Each item's number is its position.
@@ -16,8 +17,20 @@ pub fn Roster.of(items: [Item]) -> Roster<Item> {
 pub fn Roster.number_of(self, item: Item) -> Size? { try @numbers.get(item) }
 
 pub fn Roster.item(self, number: Size) -> read Item? {
-  if @items[number] is some(item) { item } else { none }
+  if @slots[try @slot_of(number)].1 is some(item) { item } else { none }
 }
+
+fn Roster.slot_of(self, number: Size) -> Size? {
+  if @slots.size == @next_number { return number }
+
+  at = @slots.partition_point(slot => slot.0 < number)
+  if at < @slots.size and @slots[at].0 == number { at } else { none }
+}
+
+pub fn Roster.count(self) -> Size { @numbers.size }
+
+// What it costs to list or copy the roster.
+pub fn Roster.slot_count(self) -> Size { @slots.size }
 
 // The items that remain, in order, with their numbers.
 pub fn Roster.entries(self) -> List<(Size, Item)> {
@@ -30,9 +43,10 @@ pub fn Roster.list(self) -> List<Item> { @entries().map(((_, item)) => copy item
 pub fn Roster.add(edit self, item: Item) -> ignorable Size? {
   if @numbers.has(item) { return none }
 
-  number = @items.size
+  number = @next_number
+  @next_number += 1
   @numbers[item] = number
-  @items.push(item)
+  @slots.push((number, item))
   @order.push(number)
   number
 }
@@ -43,13 +57,26 @@ pub fn Roster.rename(edit self, number: Size, item: Item) -> Bool {
 
   @remove(number)
   @numbers[item] = number
-  @items[number] = item
+  @slot(number).1 = item
   true
 }
 
 pub fn Roster.remove(edit self, number: Size) {
-  item = @items[number].take() else panic("only an item that's there is removed")
+  item = @slot(number).1.take() else panic("only an item that's there is removed")
   @numbers.swap_remove(item)
+}
+
+fn Roster.slot(self, number: Size) -> edit (Size, Item?) {
+  @slots[@slot_of(number) else panic("only an item that's there is changed")]
+}
+
+// Drops the empty slots, if most are empty. The items keep their numbers.
+pub fn Roster.tidy(edit self) {
+  if @slots.size <= 2 * @count() { return }
+
+  @order = @order.filter(number => @item(number) is not none)
+  @slots.retain(slot => slot.1 is not none)
+  @numbers.shrink_to_fit()
 }
 
 // Leaves just these items, in this order. Those that were already there keep their numbers.

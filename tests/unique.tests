@@ -1,5 +1,5 @@
-import patchwork { Edit, Library, Refusal, input, output, patch, primitive }
-import ./samples { boxes, by_name, names, studio }
+import patchwork { Edit, Library, Refusal, input, output, patch, primitive, wire }
+import ./samples { boxes, by_name, names, studio, wires }
 
 fn with_hall() -> Library {
   var library = studio()
@@ -51,6 +51,23 @@ test "a copy gets the first name that's free when its turn comes" {
 
   expect applied.unique_definitions.into_list()
     == [(2, "rig_2"), (3, "rig_4"), (5, "rig_3"), (6, "rig")]
+}
+
+test "an instance keeps its wires when it's made unique, even if its patch has lost most ports" {
+  var library = with_hall()
+  library.apply([
+    :remove_port("stereo", :input, "l"),
+    :add_port("stereo", :input, "x"),
+    :remove_port("stereo", :input, "x"),
+    :delete("stereo", "left"),
+    :disconnect("stereo", wire(:on("right", "out"), :own("r"))),
+    :make_unique("hall", ["a", "amp"]),
+  ])
+
+  for suffix in ["", "_2"] {
+    expect wires(library, "rig{suffix}") == ["amp.l -> amp.r", "amp.r -> speaker"]
+    expect wires(library, "stereo{suffix}") == ["r -> right.in"]
+  }
 }
 
 test "the root is never copied, and a wrong path is refused without naming a copy" {
