@@ -1,5 +1,5 @@
 // Small definitions that several tests share.
-import patchwork { Applied, Definition, Library, Patch, patch, primitive, wire }
+import patchwork { Applied, Definition, Instance, Library, Link, Patch, junction, patch, primitive, wire }
 
 // A gain passes its input on, and a delay doesn't. `pair` has two gains that never meet.
 pub fn basics() -> Library {
@@ -83,6 +83,38 @@ pub fn towers(height: Size) -> Library {
   }
 
   library
+}
+
+pub fn numbered_ports(count: Size) -> List<Text> { List.filled_by(count, n => "{n}") }
+
+// A primitive "matrix", whose inputs each reach all of its outputs.
+pub fn dense_matrix(width: Size) -> Definition {
+  ports = numbered_ports(width)
+  links = ports.flat_map(input => ports.map(output => Link { input, output }))
+  Definition { name: "matrix", inputs: ports, outputs: ports, body: :primitive(links) }
+}
+
+// The same as a patch, which leads all of its ports through one junction.
+pub fn hub_matrix(width: Size) -> Definition {
+  ports = numbered_ports(width)
+  inside = Patch {
+    instances: [Instance { name: "hub", definition: junction }],
+    wires: ports.map(port => wire(:own(port), :on("hub", "in")))
+      + ports.map(port => wire(:on("hub", "out"), :own(port))),
+  }
+
+  Definition { name: "matrix", inputs: ports, outputs: ports, body: :patch(inside) }
+}
+
+// The instances m0, m1 and so on.
+pub fn crowd(definition: Str, count: Size) -> List<Instance> {
+  List.filled_by(count, n => Instance { name: "m{n}", definition })
+}
+
+// A patch of just those, with no ports or wires.
+pub fn crowded(name: Str, used: Str, count: Size) -> Definition {
+  inside = Patch { instances: crowd(used, count), wires: [] }
+  Definition { name, inputs: [], outputs: [], body: :patch(inside) }
 }
 
 pub fn contents(library: Library, name: Str) -> Patch {

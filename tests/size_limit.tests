@@ -1,0 +1,50 @@
+// Lists of edits that take a patch over the limit of 2^30 on its size.
+import patchwork { Definition, Edit, Library, Refusal }
+import ./samples { crowded, dense_matrix, hub_matrix, numbered_ports }
+
+fn small_rack() -> Definition { crowded("rack", "matrix", 1) }
+fn big_rack() -> Definition { crowded("rack", "matrix", 1025) }
+
+test "a batch that's added may be too large, if the list shrinks it" {
+  var library = Library.new()
+  library.apply([:add([dense_matrix(1024), big_rack()]), :replace([small_rack()])])
+  expect library.get("rack") == small_rack()
+}
+
+test "a batch of replacements may be too large, if the list shrinks it" {
+  var library = Library.of([dense_matrix(1024), small_rack()])
+  library.apply([:replace([dense_matrix(1024), big_rack()]), :replace([small_rack()])])
+  expect library.get("rack") == small_rack()
+}
+
+test "a box can be flattened while its patch is too large" {
+  var library = Library.of([hub_matrix(1024), small_rack()])
+  library.apply([:replace([big_rack()]), :flatten("rack", "m0"), :replace([small_rack()])])
+  expect library.get("rack") == small_rack()
+}
+
+test "a patch may have too many ports partway through a list" {
+  ports = numbered_ports(1 << 14)
+  var library =
+    Library.of([Definition { name: "matrix", inputs: [], outputs: ports, body: :primitive([]) }])
+  library.apply([
+    :add([crowded("rack", "matrix", (1 << 16) + 2)]),
+    :wrap("rack", ["m0"], "group", "g"),
+    :flatten("rack", "g"),
+    :replace([small_rack()]),
+  ])
+
+  expect library.get("rack") == small_rack()
+}
+
+test "any other fault is reported before a patch that's too large" {
+  var library = Library.new()
+  added = Edit.add([dense_matrix(1024), big_rack()])
+  expect library.apply([added, :delete("rack", "nope")]) fails Refusal {
+    position: 1,
+    problem: :unknown_instance("rack", "nope"),
+  }
+
+  expect library.apply([added]) fails Refusal { position: 0, problem: :too_large("rack") }
+  expect library.definitions().is_empty()
+}
