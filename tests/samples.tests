@@ -1,5 +1,7 @@
 // Small definitions that several tests share.
-import patchwork { Applied, Definition, Instance, Library, Link, Patch, junction, patch, primitive, wire }
+import patchwork {
+  Applied, Definition, Instance, Library, Link, Patch, junction, patch, primitive, wire,
+}
 
 // A gain passes its input on, and a delay doesn't. `pair` has two gains that never meet.
 pub fn basics() -> Library {
