@@ -1,5 +1,7 @@
 // Applies very long lists of edits, checks what they did and prints the times.
-import patchwork { Applied, Edit, End, Library, Patch, input, output, patch, primitive, wire }
+import patchwork {
+  Applied, Definition, Edit, End, Library, Link, Patch, input, output, patch, primitive, wire,
+}
 
 data WrongAnswer { step: Text }
 data TooSlow { step: Text, took: Duration }
@@ -156,10 +158,44 @@ fn trimmed(size: Size, limit: Duration) {
   }
 }
 
+fn with_wide(width: Size) -> Library {
+  ports = List.filled_by(width, n => "{n}")
+  links = ports.map(port => Link { input: port, output: port })
+  Library.of([Definition { name: "wide", inputs: ports, outputs: ports, body: :primitive(links) }])
+}
+
+// What these adds and replaces leave as separate calls, and how long those take.
+fn as_calls(take library: Library, edits: [Edit]) -> (List<Definition>, Duration) {
+  started = Clock.monotonic()
+  for step in edits {
+    if step is :add(batch) { library.add(batch) }
+    if step is :replace(batch) { library.replace(batch) }
+  }
+
+  (library.definitions(), Clock.monotonic() - started)
+}
+
+fn keeps_up_with_calls(step: Str, take library: Library, edits: [Edit]) {
+  (definitions, took) = as_calls(library, edits)
+  timed("{step}, which takes {took.ms()} ms as calls", edit library, edits, took * 3)
+  check(step, library.definitions() == definitions)
+}
+
+fn around_a_wide_box() {
+  Console.print("A box with 20,000 inputs and outputs")
+  var library = with_wide(20_000)
+  library.add([patch("desk", [], [], [("w", "wide")], [])])
+  adds = List.filled_by(2000, n => Edit.add([patch("desk {n}", [], [], [("w", "wide")], [])]))
+  keeps_up_with_calls("add 2,000 patches of one", library, adds)
+  replaces = List.filled_by(500, n => Edit.replace([patch("desk", [], [], [("w{n}", "wide")], [])]))
+  keeps_up_with_calls("replace one 500 times", library, replaces)
+}
+
 fn main() {
   deep(100, 2s)
   long(20_000, 2s)
   trimmed(8000, 1s)
+  around_a_wide_box()
 
   // Anything quadratic would take many minutes at these sizes.
   deep(100_000, 30s)
