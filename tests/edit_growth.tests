@@ -1,8 +1,8 @@
 // A long list shouldn't cost more for each edit than a short one, even though what it touches grows
 // with it. Time is simulated in a test, so the bytes that it allocates stand in for its work.
-import patchwork { Edit, Library, patch, primitive, wire }
+import patchwork { Definition, Edit, Library, patch, primitive, wire }
 import sim
-import ./samples { basics, series, towers }
+import ./samples { basics, numbered_ports, series, towers }
 
 type Job =
   | paste
@@ -146,4 +146,47 @@ fn Use.unit_cost(self, excess: Excess, size: Size) -> Int {
 test "what a list has dropped from a patch costs nothing when it uses that patch" {
   (excess, use) = (each(Excess.all), each(Use.all))
   expect use.unit_cost(excess, 512) <= 2 * use.unit_cost(excess, 16)
+}
+
+// ## Small edits around a wide box
+
+type Visit = add_and_remove | replace | widen_and_replace | drop_port | wrap_and_flatten | flatten
+
+// Each leaves as many wide boxes as it found, since the result has to pay for those.
+fn Visit.edits(self, n: Size) -> List<Edit> {
+  match self {
+    :add_and_remove => [:add([with_wide_box("new", "{n}")]), :remove("new")]
+    :replace => [:replace([with_wide_box("desk", "{n}")])]
+    :widen_and_replace => [
+      :add_port("wide", :input, "new {n}"),
+      :replace([with_wide_box("desk", "new {n}")]),
+    ]
+    :drop_port => [:replace([primitive("meter", ["{n}"], [], [])])]
+    :wrap_and_flatten => [
+      :wrap("desk", ["w"], "group", "g"),
+      :flatten("desk", "g"),
+      :remove("group"),
+    ]
+    :flatten => [:place("desk", "x", "wide"), :flatten("desk", "x")]
+  }
+}
+
+fn with_wide_box(name: Str, port: Str) -> Definition {
+  patch(name, ["in"], [], [("w", "wide"), ("m", "meter")], [wire(:own("in"), :on("w", port))])
+}
+
+fn Visit.unit_cost(self, size: Size) -> Int {
+  ports = numbered_ports(size)
+  library = Library.of([
+    Definition { ..patch("wide", [], [], [], []), inputs: ports, outputs: ports },
+    primitive("meter", [], [], []),
+    with_wide_box("desk", "0"),
+  ])
+
+  cost(library, rounds(size, n => @edits(n))) / size
+}
+
+test "an edit doesn't pay for the ports of a box that it doesn't change" {
+  visit = each(Visit.all)
+  expect visit.unit_cost(512) <= 2 * visit.unit_cost(16)
 }
