@@ -7,11 +7,12 @@ import graph
 import ./changes { Changes }
 import ./definitions { Body, Definition, End, Instance, Link, Patch, Side, Wire }
 import ./flattening { junction }
-import ./layouts { Layout }
+import ./layouts { Layout, distinct_ports }
 import ./nesting { Nesting }
 import ./problems { Problem }
 import ./rosters { Roster }
 import ./updates { inner_to_outer }
+import ./wrapping
 
 pub type Draft {
   layouts: read Map<Text, Layout>,
@@ -30,7 +31,11 @@ type Ports { inputs: Roster<Text>, outputs: Roster<Text> }
 type Inside = links(List<(Size, Size)>) | board(Board)
 
 // The inside of a patch. `used` has the number of each box's definition.
-type Board { boxes: Roster<Text>, used: List<Size>, wires: Roster<(Pin, Pin)> }
+type Board {
+  boxes: Roster<Text> = Roster<Text>.of([]),
+  used: List<Size> = [],
+  wires: Roster<(Pin, Pin)> = Roster<(Pin, Pin)>.of([]),
+}
 
 // An End, by its numbers.
 type Pin = own(Size) | on(Size, Size)
@@ -58,9 +63,7 @@ pub fn Draft.changes(self) -> Changes {
 pub fn Draft.place(edit self, name: Str, instance: Str, definition: Str) fails Problem {
   patch = @open_patch(name)
   used = @find(definition)
-  if @board(patch).boxes.add(instance) is none { fail :duplicate_instance(name, instance) }
-  @board(patch).used.push(used)
-  @open_ports(used)
+  @add_box(patch, instance, used)
   @nest(patch, used)
 }
 
@@ -85,6 +88,12 @@ pub fn Draft.disconnect(edit self, name: Str, wire: Wire) fails Problem {
   patch = @open_patch(name)
   number = @wire_number(patch, wire) else fail :unknown_wire(name, wire)
   @board(patch).wires.remove(number)
+}
+
+fn Draft.add_box(edit self, patch: Size, instance: Str, used: Size) fails Problem {
+  if @board(patch).boxes.add(instance) is none { fail :duplicate_instance(@name(patch), instance) }
+  @board(patch).used.push(used)
+  @open_ports(used)
 }
 
 fn Draft.add_wire(edit self, patch: Size, wire: Wire) fails Problem {
@@ -130,6 +139,37 @@ pub fn Draft.rename_definition(edit self, name: Str, new_name: Str) fails Proble
 }
 
 // ## Whole definitions
+//
+// These edits have the rules of a Library's calls of the same names. They can't make those calls,
+// which summarize what they store. That's costly, and a patch may be too large until the list ends.
+
+pub fn Draft.add(edit self, batch: [Definition]) fails Problem {
+  for definition in batch {
+    if @names.number_of(definition.name) is not none { fail :duplicate_definition(definition.name) }
+  }
+
+  @put(batch)
+}
+
+pub fn Draft.replace(edit self, batch: [Definition]) fails Problem {
+  for definition in batch { _ = @open_changeable(definition.name) }
+
+  @put(batch, @endangered_by(batch))
+}
+
+pub fn Draft.wrap(edit self, parent: Str, selection: [Text], definition: Str, instance: Str)
+    fails Problem {
+  patch = @open_patch(parent)
+  for name in selection { _ = @box(patch, name) }
+  if @names.number_of(definition) is not none { fail :duplicate_definition(definition) }
+  if @board(patch).boxes.number_of(instance) is not none and not selection.has(instance) {
+    fail :duplicate_instance(parent, instance)
+  }
+
+  wrapped =
+    wrapping.wrap(@contents(patch), Set.of(selection), Instance { name: instance, definition })
+  @put([wrapped.inner, @with_body(patch, :patch(wrapped.outer))])
+}
 
 pub fn Draft.get(edit self, name: Str) -> Definition? {
   number = try @names.number_of(name)
@@ -145,21 +185,40 @@ pub fn Draft.outline(edit self, name: Str) -> Definition? {
   @with_body(number, :primitive([]))
 }
 
-// The patches whose wires could dangle if this replaced the definition of its name.
-pub fn Draft.endangered_by(edit self, replacement: Definition) -> List<Text> {
-  number = @names.number_of(replacement.name) else return []
-  @open_ports(number)
-  present = @ports[number]
-  if Set.of(replacement.inputs).has_all(Set.of(present.inputs.list()))
-      and Set.of(replacement.outputs).has_all(Set.of(present.outputs.list())) {
-    return []
+// The other patches whose wires could dangle after these replacements. Those that use the batch's
+// first definition come first, and so on, which decides the one that a refusal names.
+fn Draft.endangered_by(edit self, batch: [Definition]) -> List<Definition> fails Problem {
+  var users = Set<Size>()
+  for definition in batch {
+    number = @find(definition.name)
+    if not @ports[number].are_all_in(definition) { users.extend(@nesting.users[number].keys()) }
   }
 
-  @nesting.users[number].map((user, _) => @name(user))
+  if users.is_empty() { return [] }
+
+  replaced = Set.of(batch.map(definition => copy definition.name))
+  patches = users.map(user => @with_body(user, :patch(@contents(user))))
+  var others = List<(Int?, Definition)>()
+  for user in inner_to_outer(patches) {
+    first_used = user.used_names().filter_map(name => replaced.position(name)).min()
+    if not replaced.has(user.name) { others.push((first_used, user)) }
+  }
+
+  others.sort_by(other => other.0 else panic("it uses one of them"))
+  others.map(other => copy other.1)
 }
 
-// Adds or replaces definitions. The caller has checked all but whether one would contain itself.
-pub fn Draft.put(edit self, batch: [Definition]) fails Problem {
+fn Ports.are_all_in(self, definition: Definition) -> Bool {
+  Set.of(definition.inputs).has_all(Set.of(@inputs.list()))
+    and Set.of(definition.outputs).has_all(Set.of(@outputs.list()))
+}
+
+// Checks a batch, and adds or replaces its definitions. `endangered` are loaded again as they are,
+// which checks their wires.
+pub fn Draft.put(edit self, batch: [Definition], endangered: [Definition] = []) fails Problem {
+  all = batch + endangered
+  ordered = inner_to_outer(all)
+
   // All of the old instances go first, since a batch can turn a nesting inside out.
   for definition in batch {
     number = @names.number_of(definition.name) else @define(definition.name)
@@ -167,12 +226,16 @@ pub fn Draft.put(edit self, batch: [Definition]) fails Problem {
     @unnest_boxes(number)
   }
 
+  for definition in ordered {
+    number = @find(definition.name)
+    @ports[number].inputs.arrange(distinct_ports(definition.name, :input, definition.inputs))
+    @ports[number].outputs.arrange(distinct_ports(definition.name, :output, definition.outputs))
+    @load(number, definition.body)
+  }
+
   // In this order, the search for a ring never passes through the rest of the batch.
   for definition in inner_to_outer(batch) {
     number = @find(definition.name)
-    @ports[number].inputs.arrange(definition.inputs)
-    @ports[number].outputs.arrange(definition.outputs)
-    @load(number, definition.body)
     for used in @used_by(number) { @nest(number, used) }
   }
 }
@@ -215,7 +278,7 @@ fn Draft.tidy(edit self, number: Size) {
   @ports[number].inputs.tidy()
   @ports[number].outputs.tidy()
   if @is_mostly_lost(number) {
-    @load(number, @written(number).body) catch _ { panic("an open definition is valid") }
+    @load(number, @body(number)) catch _ { panic("an open definition is valid") }
   }
 }
 
@@ -364,7 +427,7 @@ fn Draft.open_ports(edit self, number: Size) {
   }
 }
 
-// Gives a definition a body that has already been checked.
+// Checks a body, and gives it to a definition. It leaves `nesting` alone.
 fn Draft.load(edit self, number: Size, body: Body) fails Problem {
   match body {
     :primitive(links) => {
@@ -373,10 +436,8 @@ fn Draft.load(edit self, number: Size, body: Body) fails Problem {
       @insides[number] = :links(numbered)
     }
     :patch(patch) => {
-      boxes = Roster<Text>.of(patch.instances.map(instance => copy instance.name))
-      used = patch.instances.map(instance => @find(instance.definition))
-      for each in used { @open_ports(each) }
-      @insides[number] = :board(Board { boxes, used, wires: Roster<(Pin, Pin)>.of([]) })
+      @insides[number] = :board(Board {})
+      for box in patch.instances { @add_box(number, box.name, @find(box.definition)) }
       for wire in patch.wires { @add_wire(number, wire) }
     }
   }
@@ -393,9 +454,11 @@ fn Draft.name(self, number: Size) -> Text {
 }
 
 // An open definition as plain data.
-fn Draft.written(self, number: Size) -> Definition {
+fn Draft.written(self, number: Size) -> Definition { @with_body(number, @body(number)) }
+
+fn Draft.body(self, number: Size) -> Body {
   ports = @ports[number]
-  body: Body = match @insides[number] {
+  match @insides[number] {
     :links(links) => :primitive(links.filter_map(((input, output)) => Link {
       input: try ports.inputs.item(input),
       output: try ports.outputs.item(output),
@@ -406,8 +469,14 @@ fn Draft.written(self, number: Size) -> Definition {
       wires: board.wires.list().filter_map(pins => @wire(ports, board, pins)),
     })
   }
+}
 
-  @with_body(number, body)
+// A patch's boxes and wires, for an edit that needs all of them.
+fn Draft.contents(edit self, number: Size) -> Patch {
+  @open(number)
+  @tidy(number)
+  :patch(patch) = @body(number) else panic("it's a patch")
+  patch
 }
 
 fn Draft.with_body(self, number: Size, take body: Body) -> Definition {

@@ -65,11 +65,11 @@ fn Drafted.make(edit self, position: Size, step: Edit) fails Problem {
       definition = draft.make_unique(root, path)
       @unique_definitions[position] = definition
     }
-    :add(batch) => trials.add(edit draft, batch)
-    :replace(batch) => trials.replace(edit draft, batch)
+    :add(batch) => draft.add(batch)
+    :replace(batch) => draft.replace(batch)
     :remove(name) => draft.remove(name)
     :wrap(parent, selection, definition, instance) =>
-      trials.wrap(edit draft, parent, selection, definition, instance)
+      draft.wrap(parent, selection, definition, instance)
     :flatten(parent, instance) => {
       names = trials.flatten(edit draft, parent, instance)
       @new_names[position] = names

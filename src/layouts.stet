@@ -202,7 +202,7 @@ pub fn fits(definition: Definition, interface_of: fn(Str) -> Frozen<Interface>?)
   nodes <= max_graph_size and edges <= max_graph_size
 }
 
-fn distinct_ports(owner: Str, side: Side, names: [Text]) -> Set<Text> fails Problem {
+pub fn distinct_ports(owner: Str, side: Side, names: [Text]) -> Set<Text> fails Problem {
   claim if succeeds { result.keys() == names }
 
   var ports = Set<Text>()

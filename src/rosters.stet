@@ -80,10 +80,9 @@ pub fn Roster.tidy(edit self) {
 }
 
 // Leaves just these items, in this order. Those that were already there keep their numbers.
-pub fn Roster.arrange(edit self, items: [Item]) {
-  wanted = Set.of(items)
+pub fn Roster.arrange(edit self, items: Set<Item>) {
   for (number, item) in @entries() {
-    if not wanted.has(item) { @remove(number) }
+    if not items.has(item) { @remove(number) }
   }
 
   for item in items { @add(item) }

@@ -7,28 +7,6 @@ import ./drafts { Draft }
 import ./flattening { junction }
 import ./problems { Problem }
 
-pub fn add(edit draft: Draft, batch: [Definition]) fails Problem {
-  var trial = excerpt(edit draft, [], names_in(batch))
-  trial.add(batch)
-  draft.put(batch)
-}
-
-pub fn replace(edit draft: Draft, batch: [Definition]) fails Problem {
-  users = Set.of(batch.flat_map(definition => draft.endangered_by(definition)))
-  whole = users.filter_map(user => draft.get(user))
-  var trial = excerpt(edit draft, whole, names_in(batch))
-  trial.replace(batch)
-  draft.put(batch)
-}
-
-pub fn wrap(edit draft: Draft, parent: Str, selection: [Text], definition: Str, instance: Str)
-    fails Problem {
-  outer = draft.get(parent) else fail :unknown_definition(parent)
-  var trial = excerpt(edit draft, [outer], [definition])
-  trial.wrap(parent, selection.map(name => name[..]), definition, instance)
-  draft.put([stored(trial, definition), stored(trial, parent)])
-}
-
 pub fn flatten(edit draft: Draft, parent: Str, instance: Str) -> Map<Text, Text> fails Problem {
   outer = draft.get(parent) else fail :unknown_definition(parent)
   :patch(patch) = outer.body else fail :unknown_instance(parent, instance)

@@ -1,5 +1,7 @@
 // Random lists of edits and undos, compared with edit_model.tests.
-import patchwork { Definition, Edit, End, Library, Patch, Refusal, Side, Undo, Wire, junction }
+import patchwork {
+  Definition, Edit, End, Instance, Library, Patch, Problem, Refusal, Side, Undo, Wire, junction,
+}
 import random { Rng }
 import ./edit_model { World }
 import ./generated { any_definitions, random_patch, random_primitive, rewired, some_names }
@@ -183,6 +185,65 @@ test "undos in any order are accepted exactly if nothing is in their way" (seed:
     if rng.below(2) == 0
         and try_undo(edit library, history[rng.below(history.size)]) is some(redo) {
       history.push(redo)
+    }
+  }
+}
+
+// Now and then, gives a definition a port or a box twice, or takes away a port that may be in use.
+fn spoiled(edit rng: Rng, take definition: Definition) -> Definition {
+  if rng.below(8) == 0 { definition.inputs.push("x") }
+  if rng.below(8) == 0 { definition.outputs.push("x") }
+  if rng.below(8) == 0 { definition.inputs.retain(port => port != "y") }
+  if rng.below(8) == 0 { definition.outputs.retain(port => port != "y") }
+  if rng.below(8) == 0 and edit definition.body is :patch(patch) {
+    patch.instances.push(Instance { name: "a", definition: new_name(edit rng) })
+  }
+
+  definition
+}
+
+fn problem_as_call(take library: Library, step: Edit) -> Problem? {
+  {
+    match step {
+      :add(batch) => library.add(batch)
+      :replace(batch) => library.replace(batch)
+      :wrap(parent, selection, definition, instance) =>
+        library.wrap(parent, selection.map(box => box[..]), definition, instance)
+      :flatten(parent, instance) => { library.flatten(parent, instance) }
+      else => panic("it's one of those")
+    }
+  } catch problem {
+    return problem
+  }
+
+  none
+}
+
+fn problem_as_edit(take library: Library, step: Edit) -> Problem? {
+  _ = library.apply([step]) catch refusal { return refusal.problem }
+  none
+}
+
+test "an edit is refused for the same fault as the call of its name" (seed: u64) {
+  var rng = random.new(seed)
+  library = Library.of(any_definitions(edit rng))
+  world = World.of(library)
+  for _ in 0..60 {
+    drawn = world.any_edit(edit rng)
+    step: Edit = match drawn {
+      :add(batch) => :add(batch.map(definition => spoiled(edit rng, definition)))
+      :replace(batch) => :replace(batch.map(definition => spoiled(edit rng, definition)))
+      :wrap(_, _, _, _) | :flatten(_, _) => drawn
+      else => continue
+    }
+
+    (as_edit, as_call) = (problem_as_edit(library, step), problem_as_call(library, step))
+
+    // Replacing something that's in use can leave faults in several patches, and any may be named.
+    if step is :replace(batch) and batch.any(definition => definition.name != "top") {
+      expect (as_edit is none) == (as_call is none)
+    } else {
+      expect as_edit == as_call
     }
   }
 }
