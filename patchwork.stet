@@ -365,7 +365,9 @@ pub spec fn Library.contents(self, name: Text) -> Patch? {
 pub spec fn Library.has_same_ports(self, before: Library, name: Text) -> Bool {
   before.get(name) is some(earlier)
     and @get(name) is some(later)
-    and flattening.has_same_ports(earlier, later)
+    and later.name == earlier.name
+    and later.inputs == earlier.inputs
+    and later.outputs == earlier.outputs
 }
 
 // Moves the selected instances of the patch `parent` into a new definition, and puts one instance
@@ -457,15 +459,12 @@ pub fn Library.flatten(edit self, parent: Str, instance: Str) -> ignorable Map<T
     }
   }
 
-  flattened = flattening.flatten_one(@layouts, @layout(parent), instance)
-  @store([flattened.definition])
-
-  var renamed = Map<Text, Text>()
-  for name, path in flattened.origins {
-    if path is [_, inner] { renamed[inner] = name }
-  }
-
-  renamed
+  outer = @layout(parent)
+  inner = @layout(outer.placement(instance).definition)
+  unwrapped = flattening.flatten_one(outer.patch(), instance, inner.patch())
+  flattened = outer.definition.with_patch(unwrapped.patch)
+  @store([flattened])
+  unwrapped.new_names
 }
 
 // Returns `root` with nothing but primitives inside it, named as in "voice/filter", and leaves the
