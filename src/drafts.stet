@@ -6,7 +6,7 @@
 import graph
 import ./changes { Changes }
 import ./definitions { Body, Definition, End, Instance, Link, Patch, Side, Wire }
-import ./flattening { junction }
+import ./flattening { flatten_one, junction }
 import ./layouts { Layout, distinct_ports }
 import ./nesting { Nesting }
 import ./problems { Problem }
@@ -171,18 +171,13 @@ pub fn Draft.wrap(edit self, parent: Str, selection: [Text], definition: Str, in
   @put([wrapped.inner, @with_body(patch, :patch(wrapped.outer))])
 }
 
-pub fn Draft.get(edit self, name: Str) -> Definition? {
-  number = try @names.number_of(name)
-  @open(number)
-  @tidy(number)
-  @written(number)
-}
-
-// A definition's name and ports, as a primitive with no links.
-pub fn Draft.outline(edit self, name: Str) -> Definition? {
-  number = try @names.number_of(name)
-  @open_ports(number)
-  @with_body(number, :primitive([]))
+pub fn Draft.flatten(edit self, parent: Str, instance: Str) -> Map<Text, Text> fails Problem {
+  patch = @open_patch(parent) catch :not_a_patch(_) { fail :unknown_instance(parent, instance) }
+  inner = @open_patch_of(patch, instance)
+  outside = @contents(patch)
+  unwrapped = flatten_one(outside, instance, @contents(inner))
+  @put([@with_body(patch, :patch(unwrapped.patch))])
+  unwrapped.new_names
 }
 
 // The other patches whose wires could dangle after these replacements. Those that use the batch's
@@ -215,7 +210,7 @@ fn Ports.are_all_in(self, definition: Definition) -> Bool {
 
 // Checks a batch, and adds or replaces its definitions. `endangered` are loaded again as they are,
 // which checks their wires.
-pub fn Draft.put(edit self, batch: [Definition], endangered: [Definition] = []) fails Problem {
+fn Draft.put(edit self, batch: [Definition], endangered: [Definition] = []) fails Problem {
   all = batch + endangered
   ordered = inner_to_outer(all)
 
@@ -305,9 +300,7 @@ fn Draft.used_by(self, number: Size) -> List<Size> {
 pub fn Draft.make_unique(edit self, root: Str, path: [Text]) -> Text fails Problem {
   // The path is checked first, so that a refusal doesn't name a copy.
   var patch = @open_patch(root)
-  for instance in path {
-    patch = @open_patch(@name(@board(patch).used[@box(patch, instance)]))
-  }
+  for instance in path { patch = @open_patch_of(patch, instance) }
 
   patch = @find(root)
   for instance in path {
@@ -390,6 +383,11 @@ fn Draft.open_patch(edit self, name: Str) -> Size fails Problem {
   @open(number)
   if @insides[number] is :links(_) { fail :not_a_patch(name) }
   number
+}
+
+// Opens the definition of an instance in `parent`, which has to be a patch.
+fn Draft.open_patch_of(edit self, parent: Size, instance: Str) -> Size fails Problem {
+  @open_patch(@name(@board(parent).used[@box(parent, instance)]))
 }
 
 fn Draft.open_changeable(edit self, name: Str) -> Size fails Problem {

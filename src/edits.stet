@@ -3,7 +3,6 @@ import ./definitions { Definition, Side, Wire }
 import ./drafts { Draft }
 import ./layouts { Layout, fits }
 import ./problems { Problem }
-import ./trials
 import ./updates { updated_layouts }
 
 // One step of editing. The definition that it's about comes first.
@@ -71,7 +70,7 @@ fn Drafted.make(edit self, position: Size, step: Edit) fails Problem {
     :wrap(parent, selection, definition, instance) =>
       draft.wrap(parent, selection, definition, instance)
     :flatten(parent, instance) => {
-      names = trials.flatten(edit draft, parent, instance)
+      names = draft.flatten(parent, instance)
       @new_names[position] = names
     }
   }
