@@ -1,6 +1,6 @@
 // Lists of edits that take a patch over the limit of 2^30 on its size.
-import patchwork { Definition, Edit, Library, Refusal }
-import ./samples { crowded, dense_matrix, hub_matrix, numbered_ports }
+import patchwork { Definition, Edit, Instance, Library, Patch, Refusal, patch }
+import ./samples { crowd, crowded, dense_matrix, hub_matrix, numbered_ports }
 
 fn small_rack() -> Definition { crowded("rack", "matrix", 1) }
 fn big_rack() -> Definition { crowded("rack", "matrix", 1025) }
@@ -47,4 +47,25 @@ test "any other fault is reported before a patch that's too large" {
 
   expect library.apply([added]) fails Refusal { position: 0, problem: :too_large("rack") }
   expect library.definitions().is_empty()
+}
+
+fn hall(matrix_count: Size) -> Definition {
+  instances = [Instance { name: "r", definition: "rack" }] + crowd("matrix", matrix_count)
+  Definition { ..patch("hall", [], [], [], []), body: :patch(Patch { instances, wires: [] }) }
+}
+
+type Ending = shrink_rack | remove_rack | rename_hall
+
+test "a refusal for size names the patch that stays too large, as it was called at that edit" {
+  ending: List<Edit> = match each(Ending.all) {
+    :shrink_rack => [:replace([small_rack()])]
+    :remove_rack => [:delete("hall", "r"), :remove("rack")]
+    :rename_hall => [:replace([small_rack()]), :rename_definition("hall", "stage")]
+  }
+
+  var library = Library.of([dense_matrix(1024), small_rack(), hall(0)])
+  before = library.definitions()
+  edits: List<Edit> = [:replace([big_rack()]), :replace([hall(1025)])]
+  expect library.apply(edits + ending) fails Refusal { position: 1, problem: :too_large("hall") }
+  expect library.definitions() == before
 }
