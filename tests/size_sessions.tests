@@ -3,7 +3,9 @@
 // Each list is first made one edit at a time in a scale model, where nothing is ever too large. A
 // port "0" there stands for 1,024 real ones, so a box that passes a signal on stands for 2^20
 // pairs. A patch has either a few such boxes or a crowd of them, and is never close to the limit.
-import patchwork { Definition, Edit, End, Instance, Library, Patch, Refusal, junction, wire }
+import patchwork {
+  Definition, Edit, End, Instance, Library, Patch, Problem, Refusal, junction, wire,
+}
 import random { Rng }
 import ./samples { by_name, crowd, hub_matrix, numbered_ports }
 
@@ -95,15 +97,52 @@ fn is_too_large(model: Library, name: Str) -> Bool {
     > width
 }
 
+// Whether a patch is too large, if any inside it that are too large have empty summaries.
+fn is_over_by_itself(take model: Library, name: Str) -> Bool {
+  silence_inside(edit model, name)
+  is_too_large(model, name)
+}
+
+fn silence_inside(edit model: Library, name: Str) fails Problem {
+  for used in Set.of(boxes_in(model, name).map(box => copy box.definition)) {
+    silence_inside(edit model, used)
+    if is_too_large(model, used) and model.get(used) is some(definition) {
+      silent = Definition { ..definition, body: :primitive([]) }
+      model.replace([silent])
+    }
+  }
+}
+
+// What a definition is called after these edits, unless they remove it.
+fn name_after(edits: [Edit], take name: Text) -> Text? {
+  for step in edits {
+    if step == :remove(name) { return none }
+    if step is :rename_definition(renamed, new_name) and renamed == name { name = new_name }
+  }
+
+  name
+}
+
+// `models` has the model before each edit, and then the result.
+fn expect_fair_blame(refusal: Refusal, edits: [Edit], models: [Library]) {
+  :too_large(name) = refusal.problem else panic("the list has no other fault")
+  at = refusal.position
+  expect name_after(edits[at + 1..], name) is some(last) and is_too_large(models[edits.size], last)
+  expect edits[at] is not :rename_definition(_, _)
+  expect is_over_by_itself(models[at + 1], name) and not is_over_by_itself(models[at], name)
+}
+
 fn refusal_of(edit library: Library, edits: [Edit]) -> Refusal? {
   _ = library.apply(edits) catch refusal { return refusal }
   none
 }
 
-test "a list is refused for size exactly if that's its result's only fault" (seed: u64) {
+test "a list is refused for size exactly if that's its only fault, and says where" (seed: u64) {
+  set_time_limit(120s)
   var rng = random.new(seed), edits = List<Edit>()
   start = [hub_matrix(1), Definition { ..hub_matrix(1), name: "rack" }]
   var model = Library.of(start), library = Library.of(start.map(definition => widened(definition)))
+  var models: List<Library> = [model]
   before = by_name(library)
   for _ in 0..12 {
     step = any_edit(edit rng, model)
@@ -113,12 +152,14 @@ test "a list is refused for size exactly if that's its result's only fault" (see
         and bad.problem is not :too_large(_)
     } else {
       edits.push(step)
+      models.push(model)
     }
   }
 
   refusal = refusal_of(edit library, at_full_size(edits))
   if model.definitions().any(definition => is_too_large(model, definition.name)) {
     expect refusal?.problem is some(:too_large(_))
+    expect_fair_blame(try refusal, edits, models)
     expect by_name(library) == before
   } else {
     expect refusal is none
