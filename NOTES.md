@@ -57,7 +57,11 @@
   disconnecting a wire and connecting it again can leave a patch different.
 - The limit of 2^30 on a patch's size is checked last, on the result of a list of edits. A list that
   goes over it and comes back under is accepted, and any other fault is reported first. Otherwise the
-  refusal names a patch that's too large, and an edit that took it over the limit.
+  refusal names a patch that's too large in the result, and an edit that took it over the limit. It
+  gives the name that the patch had at that edit's turn.
+- In finding that edit, a box whose own patch is too large at that point counts as having an empty
+  summary. So the edit may be the one that brought an inner patch back under the limit. If a patch
+  went over more than once, any of those edits may be named.
 - A definition counts as changed if `get` gives something else for its name after the whole list. A
   patch isn't changed just because something inside it has a new summary or other unwired ports.
 - The names that a flattening or making an instance unique reports are those at that edit's turn. A

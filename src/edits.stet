@@ -1,9 +1,9 @@
 // Works out what a list of edits does to a library, without changing it.
-import ./definitions { Definition, Side, Wire }
+import ./definitions { Body, Definition, Patch, Side, Wire }
 import ./drafts { Draft }
-import ./layouts { Layout, fits }
+import ./layouts { Interface, Layout, fits }
 import ./problems { Problem }
-import ./updates { updated_layouts }
+import ./updates { inner_to_outer }
 
 // One step of editing. The definition that it's about comes first.
 pub type Edit =
@@ -88,8 +88,12 @@ pub fn oversize_refusal(layouts: Map<Text, Layout>, edits: [Edit], take problem:
   while low < refusal.position {
     position = (low + refusal.position) / 2
     var draft = drafted(layouts, edits[..position + 1]).draft
-    if size_problem(draft.with_all_inside(patch)) is some(found) {
-      refusal = Refusal { position, problem: found }
+    found = size_problem(draft.with_all_inside(patch)) catch _ {
+      panic("a draft has no other fault")
+    }
+
+    if found is some(oversize) {
+      refusal = Refusal { position, problem: oversize }
     } else {
       low = position + 1
     }
@@ -98,9 +102,30 @@ pub fn oversize_refusal(layouts: Map<Text, Layout>, edits: [Edit], take problem:
   refusal
 }
 
-// The first definition is only measured, since just under the limit its graph would take gigabytes.
-fn size_problem(definitions: [Definition]) -> Problem? {
+// Whether the first definition is too large. The others are all that's inside it, and one of those
+// that's too large itself counts as having an empty summary.
+fn size_problem(definitions: [Definition]) -> Problem? fails Problem {
   outer = try definitions.first()
-  inner = updated_layouts(Map(), definitions[1..]) catch problem { return problem }
-  if fits(outer, name => inner.get(name)?.interface) { none } else { :too_large(outer.name) }
+  var interfaces = Map<Text, Frozen<Interface>>()
+  for inner in inner_to_outer(definitions[1..]) {
+    body: Body = if fits(inner, name => interfaces.get(name)) {
+      without_unfed_boxes(inner.body)
+    } else {
+      :primitive([])
+    }
+
+    stand_in = Definition { name: inner.name, inputs: inner.inputs, outputs: inner.outputs, body }
+    layout = Layout.of(stand_in, name => interfaces.get(name))
+    interfaces[inner.name] = layout.interface
+  }
+
+  if fits(outer, name => interfaces.get(name)) { none } else { :too_large(outer.name) }
+}
+
+// A box that no wire feeds adds nothing to a summary. If it stayed, a patch that's only passing
+// through a size near the limit would need a graph of gigabytes.
+fn without_unfed_boxes(body: Body) -> Body {
+  :patch(patch) = body else return body
+  fed = Set.of(patch.wires.filter_map(wire => if wire.to is :on(box, _) { copy box } else { none }))
+  :patch(Patch { instances: patch.instances.filter(box => fed.has(box.name)), wires: patch.wires })
 }

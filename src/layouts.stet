@@ -193,10 +193,12 @@ fn Layout.numbered(take definition: Definition, take numbering: Numbering) -> La
 pub fn fits(definition: Definition, interface_of: fn(Str) -> Frozen<Interface>?) -> Bool {
   :patch(patch) = definition.body else return true
   var nodes = definition.inputs.size + definition.outputs.size, edges = patch.wires.size
-  for instance in patch.instances {
-    used = interface_of(instance.definition) else panic("the patch has been checked")
-    nodes += used.port_count()
-    edges += used.summary.sum(row => row.size)
+  var counts = Map<Text, Int>()
+  for instance in patch.instances { counts.increment(instance.definition) }
+  for name, count in counts {
+    used = interface_of(name) else panic("the patch has been checked")
+    nodes += count * used.port_count()
+    edges += count * used.summary.sum(row => row.size)
   }
 
   nodes <= max_graph_size and edges <= max_graph_size

@@ -69,3 +69,14 @@ test "a refusal for size names the patch that stays too large, as it was called 
   expect library.apply(edits + ending) fails Refusal { position: 1, problem: :too_large("hall") }
   expect library.definitions() == before
 }
+
+test "the edit is found even if a patch inside passes through every size up to the limit" {
+  var library = Library.of([hub_matrix(1024), small_rack(), hall(0)]), edits = List<Edit>()
+  for n in 1..=1025 {
+    edits.push(:place("rack", "m{n}", "matrix"))
+    edits.push(:place("hall", "m{n}", "matrix"))
+  }
+
+  edits.push(:replace([small_rack()]))
+  expect library.apply(edits) fails Refusal { position: 2049, problem: :too_large("hall") }
+}
