@@ -1,6 +1,7 @@
 // Applies very long lists of edits, checks what they did and prints the times.
 import patchwork {
-  Applied, Definition, Edit, End, Library, Link, Patch, input, output, patch, primitive, wire,
+  Applied, Body, Definition, Edit, End, Instance, Library, Link, Patch, input, output, patch,
+  primitive, wire,
 }
 
 data WrongAnswer { step: Text }
@@ -158,6 +159,25 @@ fn trimmed(size: Size, limit: Duration) {
   }
 }
 
+fn reset(size: Size, limit: Duration) {
+  Console.print("{size.with_commas()} voices that are unique")
+  var library = choir(1, size + 1), edits = List<Edit>()
+  library.apply(List.filled_by(size, n => :make_unique("song", ["v{n}"])))
+  var instances: List<Instance> = [Instance { name: "v{size}", definition: "voice" }]
+  for n in 0..size {
+    instances.push(Instance { name: "v{n}", definition: "voice_{n + 2}" })
+    edits.append([
+      :delete("song", "v{n}"),
+      :remove("voice_{n + 2}"),
+      :place("song", "v{n}", "voice"),
+      :make_unique("song", ["v{n}"]),
+    ])
+  }
+
+  timed("reset each to a new copy", edit library, edits, limit)
+  check("reset", library.get("song")?.body == Body.patch(Patch { instances, wires: [] }))
+}
+
 fn with_wide(width: Size) -> Library {
   ports = List.filled_by(width, n => "{n}")
   links = ports.map(port => Link { input: port, output: port })
@@ -196,6 +216,7 @@ fn main() {
   long(20_000, 2s)
   trimmed(8000, 1s)
   around_a_wide_box()
+  reset(40_000, 2s)
 
   // Anything quadratic would take many minutes at these sizes.
   deep(100_000, 30s)

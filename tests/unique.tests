@@ -53,6 +53,20 @@ test "a copy gets the first name that's free when its turn comes" {
     == [(2, "rig_2"), (3, "rig_4"), (5, "rig_3"), (6, "rig")]
 }
 
+test "names that a list frees are used again, lowest first" {
+  var library = studio()
+  library.add([patch("voice", [], [], [("g", "gain")], []), patch("song", [], [], [], [])])
+  library.apply(List.filled_by(8, n => :place("song", "v{n}", "voice")))
+  uniques = List.filled_by(7, n => Edit.make_unique("song", ["v{n}"]))
+  freeing: List<Edit> = [
+    :delete("song", "v2"),
+    :remove("voice_4"),
+    :rename_definition("voice_2", "lead"),
+  ]
+  expect library.apply(uniques[..4] + freeing + uniques[4..]).unique_definitions.values()
+    == ["voice_2", "voice_3", "voice_4", "voice_5", "voice_2", "voice_4", "voice_6"]
+}
+
 test "an instance keeps its wires when it's made unique, even if its patch has lost most ports" {
   var library = with_hall()
   library.apply([
