@@ -190,3 +190,49 @@ test "an edit doesn't pay for the ports of a box that it doesn't change" {
   visit = each(Visit.all)
   expect visit.unit_cost(512) <= 2 * visit.unit_cost(16)
 }
+
+// ## Freeing names and making copies, by turns
+
+type Release = remove | rename | add_and_remove | rename_to_itself
+type Order = ascending | descending | scattered | from_both_ends
+
+// The number that comes `n`th, of those below `size`, which is a power of two.
+fn Order.at(self, n: Size, size: Size) -> Size {
+  match self {
+    :ascending => n
+    :descending => size - 1 - n
+    :scattered => n * 197 % size
+    :from_both_ends => if n % 2 == 0 { n / 2 } else { size - 1 - n / 2 }
+  }
+}
+
+fn Release.edits(self, name: Str, n: Size) -> List<Edit> {
+  own = "{name}_{n + 2}"
+  match self {
+    :remove => [:delete("song", "{n}"), :remove(own)]
+    :rename => [:rename_definition(own, "lead {n}")]
+    :add_and_remove => [:add([primitive("{name}_x", [], [], [])]), :remove("{name}_x")]
+    :rename_to_itself => [:rename_definition(own, own)]
+  }
+}
+
+fn new_copy(name: Str, instance: Str) -> List<Edit> {
+  [:place("song", instance, name), :make_unique("song", [instance])]
+}
+
+fn Release.unit_cost(self, order: Order, size: Size) -> Int {
+  name = "voice".repeat(100)  // It's long, so that each name that's tried shows in the cost.
+  var library =
+    Library.of([patch(name, [], [], [], []), patch("song", [], [], [("first", name)], [])])
+  library.apply(rounds(size, n => new_copy(name, "{n}")))
+  edits = rounds(
+    size,
+    n => @edits(name, order.at(n, size)) + new_copy(name, "a{n}") + new_copy(name, "b{n}"),
+  )
+  cost(library, edits) / size
+}
+
+test "naming a copy costs no more among many copies, however their names are freed" {
+  (release, order) = (each(Release.all), each(Order.all))
+  expect release.unit_cost(order, 512) <= 2 * release.unit_cost(order, 16)
+}

@@ -1,4 +1,6 @@
 import patchwork { Edit, Library, Refusal, input, output, patch, primitive, wire }
+import random
+import ./edit_model { World }
 import ./samples { boxes, by_name, names, studio, wires }
 
 fn with_hall() -> Library {
@@ -65,6 +67,30 @@ test "names that a list frees are used again, lowest first" {
   ]
   expect library.apply(uniques[..4] + freeing + uniques[4..]).unique_definitions.values()
     == ["voice_2", "voice_3", "voice_4", "voice_5", "voice_2", "voice_4", "voice_6"]
+}
+
+const suffixes: List<Text> = ["", "0", "1", "2", "3", "4", "5", "6", "9", "02", "+3", "-2", "2_2"]
+
+test "copies are named as in the model, whatever names come and go" (seed: u64) {
+  var rng = random.new(seed), library = with_hall()
+  var world = World.of(library), edits = List<Edit>(), expected = List<Text>()
+  for _ in 0..40 {
+    (name, other) = ("rig_{try rng.choice(suffixes)}", "rig_{try rng.choice(suffixes)}")
+    steps: List<Edit> = match rng.below(5) {
+      0 => [:place("hall", "c", "rig"), :make_unique("hall", ["c"]), :delete("hall", "c")]
+      1 => [:add([primitive(name, [], [], [])])]
+      2 => [:rename_definition(name, other)]
+      else => [:remove(name)]
+    }
+
+    for step in steps {
+      world = world.after(step) else break
+      edits.push(step)
+      if world.unique_definition is some(given) { expected.push(given) }
+    }
+  }
+
+  expect library.apply(edits).unique_definitions.values() == expected
 }
 
 test "an instance keeps its wires when it's made unique, even if its patch has lost most ports" {
