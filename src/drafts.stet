@@ -21,10 +21,12 @@ pub type Draft {
   ports: Map<Size, Ports> = Map(),     // Those of the open definitions, and of all that they use.
   with_open_users: Set<Size> = Set(),
   nesting: Nesting,
-
-  // For a name that has been copied, a suffix that's taken, along with all those before it.
-  last_suffixes: Map<Text, Int> = Map(),
+  suffixes: Map<Text, Suffixes> = Map(),  // Those of each name that has been copied.
 }
+
+// Every suffix from 2 to `last` is taken, unless it's in `freed`. One that's there may be taken
+// too.
+type Suffixes { last: Int = 1, freed: Heap<Int> = Heap() }
 
 type Ports { inputs: Roster<Text>, outputs: Roster<Text> }
 
@@ -329,17 +331,24 @@ fn Draft.duplicate(edit self, original: Size) -> Size fails Problem {
 }
 
 fn Draft.name_for_copy(edit self, name: Str) -> Text {
-  var suffix = (@last_suffixes.get(name) else 1) + 1
-  while @names.number_of("{name}_{suffix}") is not none { suffix += 1 }
-  @last_suffixes[name] = suffix
-  "{name}_{suffix}"
+  edit suffixes = @suffixes.get_or_insert(name, Suffixes {})
+  loop {
+    suffix = suffixes.freed.pop(is_lower) else (suffixes.last + 1)
+    suffixes.last = max(suffixes.last, suffix)
+    candidate = "{name}_{suffix}"
+    if @names.number_of(candidate) is none { return candidate }
+  }
 }
 
 // A definition's old name may now be the first that's free for a copy.
 fn Draft.note_freed(edit self, name: Str) {
-  (stem, _) = name.cut_last('_')
-  @last_suffixes.swap_remove(stem)
+  (stem, ending) = name.cut_last('_')
+  suffix = (ending else return).to_int() else return
+  edit suffixes = @suffixes.get(stem) else return
+  if 2 <= suffix <= suffixes.last { suffixes.freed.push(suffix, is_lower) }
 }
+
+fn is_lower(a: Int, b: Int) -> Bool { a < b }
 
 // ## From names to numbers
 
