@@ -178,6 +178,17 @@ fn reset(size: Size, limit: Duration) {
   check("reset", library.get("song")?.body == Body.patch(Patch { instances, wires: [] }))
 }
 
+fn widely_used(size: Size, limit: Duration) {
+  Console.print("A patch that's in {size.with_commas()} others")
+  var library = studio()
+  library.add(List.filled_by(size, n => patch("room {n}", [], [], [("r", "rig")], [])))
+  var edits: List<Edit> = [
+    :add(List.filled_by(size, n => patch("new {n}", [], [], [("g", "gain")], []))),
+  ]
+  for n in reverse 0..size { edits.push(:place("rig", "{n}", "new {n}")) }
+  timed("add as many patches, and place them in it from last to first", edit library, edits, limit)
+}
+
 fn with_wide(width: Size) -> Library {
   ports = List.filled_by(width, n => "{n}")
   links = ports.map(port => Link { input: port, output: port })
@@ -217,6 +228,7 @@ fn main() {
   trimmed(8000, 1s)
   around_a_wide_box()
   reset(40_000, 2s)
+  widely_used(40_000, 5s)
 
   // Anything quadratic would take many minutes at these sizes.
   deep(100_000, 30s)
