@@ -236,3 +236,21 @@ test "naming a copy costs no more among many copies, however their names are fre
   (release, order) = (each(Release.all), each(Order.all))
   expect release.unit_cost(order, 512) <= 2 * release.unit_cost(order, 16)
 }
+
+// ## Placing patches that the list has filled
+
+// The search for a ring from "desk" goes up through all the rooms, so it mustn't be repeated.
+fn Order.placing_cost(self, depth: Size, size: Size) -> Int {
+  added = rounds(size, n => rounds(depth, level => {
+    inner = if level == 0 { "gain" } else { "new {n} {level}" }
+    [:add([series("new {n} {level + 1}", inner, "gain")])]
+  }))
+
+  placed = rounds(size, n => [:place("own {n}", "c", "new {@at(n, size)} {depth}")])
+  cost(library_of(size), added + placed) / size
+}
+
+test "placing new patches far down costs no more in a long list, whatever their order" {
+  (order, depth) = (each(Order.all), each(1, 2))
+  expect order.placing_cost(depth, 4096) <= 2 * order.placing_cost(depth, 16)
+}
