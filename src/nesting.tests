@@ -3,7 +3,8 @@ import random
 
 // The search keeps what it has found out, so a slip would only show after many steps.
 test "an instance is refused exactly if it closes a ring, whatever came before" (seed: u64) {
-  var rng = random.new(seed), nesting = Nesting { users: List.filled(8, Map<Size, Int>()) }
+  var rng = random.new(seed), nesting = Nesting.of(Map())
+  for _ in 0..8 { nesting.add_definition() }
   var instances = List<(Size, Size)>()
   for _ in 0..200 {
     if rng.below(24) < instances.size {
