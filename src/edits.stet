@@ -109,7 +109,7 @@ fn size_problem(definitions: [Definition]) -> Problem? fails Problem {
   var interfaces = Map<Text, Frozen<Interface>>()
   for inner in inner_to_outer(definitions[1..]) {
     body: Body = if fits(inner, name => interfaces.get(name)) {
-      without_unfed_boxes(inner.body)
+      without_unwired_boxes(inner.body)
     } else {
       :primitive([])
     }
@@ -122,10 +122,15 @@ fn size_problem(definitions: [Definition]) -> Problem? fails Problem {
   if fits(outer, name => interfaces.get(name)) { none } else { :too_large(outer.name) }
 }
 
-// A box that no wire feeds adds nothing to a summary. If it stayed, a patch that's only passing
+// A box with no wires adds nothing to a summary. If it stayed, a patch that's only passing
 // through a size near the limit would need a graph of gigabytes.
-fn without_unfed_boxes(body: Body) -> Body {
+fn without_unwired_boxes(body: Body) -> Body {
   :patch(patch) = body else return body
-  fed = Set.of(patch.wires.filter_map(wire => if wire.to is :on(box, _) { copy box } else { none }))
-  :patch(Patch { instances: patch.instances.filter(box => fed.has(box.name)), wires: patch.wires })
+  var wired = Set<Text>()
+  for wire in patch.wires {
+    if wire.from is :on(box, _) { wired.add(box) }
+    if wire.to is :on(box, _) { wired.add(box) }
+  }
+
+  :patch(Patch { instances: patch.instances.filter(box => wired.has(box.name)), wires: patch.wires })
 }

@@ -1,5 +1,7 @@
 // Lists of edits that take a patch over the limit of 2^30 on its size.
-import patchwork { Definition, Edit, Instance, Library, Patch, Refusal, patch }
+import patchwork { Definition, Edit, Instance, Library, Patch, Refusal, junction, patch, wire }
+import random
+import ./generated { any_definitions }
 import ./samples { crowd, crowded, dense_matrix, hub_matrix, numbered_ports }
 
 fn small_rack() -> Definition { crowded("rack", "matrix", 1) }
@@ -79,4 +81,23 @@ test "the edit is found even if a patch inside passes through every size up to t
 
   edits.push(:replace([small_rack()]))
   expect library.apply(edits) fails Refusal { position: 2049, problem: :too_large("hall") }
+}
+
+fn expect_hall_is_blamed(definitions: [Definition]) {
+  var library = Library.of(definitions + [hub_matrix(1024), crowded("rack", "top", 1), hall(0)])
+  expect library.apply([:replace([hall(1025)]), :add_port("hall", :input, "in")]) fails Refusal {
+    position: 0,
+    problem: :too_large("hall"),
+  }
+}
+
+test "the edit is found if a patch inside has a box that's only a source" {
+  expect_hall_is_blamed([
+    patch("top", [], ["out"], [("j", junction)], [wire(:on("j", "out"), :own("out"))]),
+  ])
+}
+
+test "the edit is found whatever else is inside the patch" (seed: u64) {
+  var rng = random.new(seed)
+  expect_hall_is_blamed(any_definitions(edit rng))
 }
