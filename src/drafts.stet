@@ -24,8 +24,7 @@ pub type Draft {
   suffixes: Map<Text, Suffixes> = Map(),  // Those of each name that has been copied.
 }
 
-// Every suffix from 2 to `last` is taken, unless it's in `freed`. One that's there may be taken
-// too.
+// Of the suffixes from 2 to `last`, only those in `freed` can be free.
 type Suffixes { last: Int = 1, freed: Heap<Int> = Heap() }
 
 type Ports { inputs: Roster<Text>, outputs: Roster<Text> }
@@ -154,7 +153,7 @@ pub fn Draft.add(edit self, batch: [Definition]) fails Problem {
 }
 
 pub fn Draft.replace(edit self, batch: [Definition]) fails Problem {
-  for definition in batch { _ = @open_changeable(definition.name) }
+  for definition in batch { _ = @find_changeable(definition.name) }
 
   @put(batch, @endangered_by(batch))
 }
@@ -188,6 +187,7 @@ fn Draft.endangered_by(edit self, batch: [Definition]) -> List<Definition> fails
   var users = Set<Size>()
   for definition in batch {
     number = @find(definition.name)
+    @open_ports(number)
     if not @ports[number].are_all_in(definition) { users.extend(@nesting.users[number].keys()) }
   }
 
@@ -356,6 +356,11 @@ pub fn Draft.find(self, name: Str) -> Size fails Problem {
   @names.number_of(name) else fail :unknown_definition(name)
 }
 
+fn Draft.find_changeable(self, name: Str) -> Size fails Problem {
+  if name == junction { fail :built_in(name) }
+  @find(name)
+}
+
 fn Draft.box(self, patch: Size, instance: Str) -> Size fails Problem {
   @board(patch).boxes.number_of(instance) else fail :unknown_instance(@name(patch), instance)
 }
@@ -400,8 +405,7 @@ fn Draft.open_patch_of(edit self, parent: Size, instance: Str) -> Size fails Pro
 }
 
 fn Draft.open_changeable(edit self, name: Str) -> Size fails Problem {
-  number = @find(name)
-  if name == junction { fail :built_in(name) }
+  number = @find_changeable(name)
   @open(number)
   number
 }

@@ -132,5 +132,8 @@ fn without_unwired_boxes(body: Body) -> Body {
     if wire.to is :on(box, _) { wired.add(box) }
   }
 
-  :patch(Patch { instances: patch.instances.filter(box => wired.has(box.name)), wires: patch.wires })
+  :patch(Patch {
+    instances: patch.instances.filter(box => wired.has(box.name)),
+    wires: patch.wires,
+  })
 }
