@@ -94,6 +94,10 @@ has the first bad edit's `position`, counted from 0, and its `problem`. An accep
 `undo` puts those definitions back, and keeps later changes to any others. It's refused if one of
 them isn't as the list left it, or if the library wouldn't be valid afterwards.
 
+An undo goes by port names. If you swap two ports' names, wire them in a new patch and undo the
+swap, that patch's wires keep their names and so reach something else. The undo doesn't name that
+patch as changed.
+
 ## Calls
 These are methods of `Library`. A call that's refused fails with a `Problem` that names the fault,
 which `apply` puts in a `Refusal`.
@@ -161,8 +165,9 @@ one gain, wrapping either side takes 0.3 s (test/large_wraps.stet). The new box 
 like any other, which is costly if it has very many ports. With 10,000 different mixes going in and
 10,000 coming out, which all reach each other, a wrap takes 2 s and 1.6 GB.
 
-A list of edits is one change, and takes time in proportion to its length plus the definitions that
-it touches. test/large_edits.stet measured these:
+A list of edits is one change. It takes time and memory in proportion to its length plus the
+definitions that it touches and makes, and only its result is summarized.
+test/large_edits.stet measured these:
 
 | One list that | Takes |
 |-|-|
@@ -171,21 +176,30 @@ it touches. test/large_edits.stet measured these:
 | Makes an instance unique, 100,000 levels down | 0.5 s |
 | Connects one wire, in a library of 100,000 definitions | 0.04 s |
 
-Three cases take quadratic time:
+If a list is refused for size, finding the edit runs it again about log2(length) times. Each run
+summarizes the patches inside the one that's too large.
+
+Four cases take quadratic time:
 - A list with many edits that each rework a whole patch. `:wrap` and `:flatten` do that to their
   parent, and a `:replace` that drops a port does it to each user. Flattening each of a patch's
-  2,000 boxes takes 3.5 s, which is twice as long as 2,000 calls of `flatten`.
+  2,000 unwired boxes takes 1.4 s.
+- A list that places a patch in others and places boxes inside it, at any depth, by turns. 100,000
+  of each take up to 41 s, against 0.3 s when the patch is placed everywhere first.
 - Summarizing a patch that has very many outputs. Wrapping every other one of those 200,000 boxes
   makes a box with 100,000 outputs, and takes 4 s.
 - Flattening a long bus with many sources, if it branches all the way along and reaches more than 16
   ports. With 4,000 strips that each feed the same 17 meters, it takes 3 s.
+
+Flattening a densely wired patch bay takes cubic time in its ports: 19 s for 1,000.
+
+An undo holds whole definitions, so 300 undos in a patch of 20,000 boxes take 3 GB.
 
 Some answers are far larger than the library, and can use up memory before anything refuses them:
 
 | Answer | Its size | For example |
 |-|-|-|
 | Either kind of flattening | A wire for each source and target that met at a port | 1 GB for 2,000 of each |
-| A summary | A pair for each input and output that it reaches | 0.6 GB for 10,000 of each |
+| A summary | A pair for each input and output that it reaches | 0.6 GB to store for 10,000 of each, and far more to ask for: `summary` takes 8.5 GB |
 | `trace`, `loops` and `fully_flattened` | A whole path for each port, loop or box | 2.4 GB to trace through 4,000 levels |
 
 `max_instances` only limits the instances that a full flattening visits, and not its wires, paths or
@@ -255,6 +269,9 @@ examples. They cover what's proved above, and these, which aren't proved:
 - A change is accepted exactly if it's valid, and a refusal names the fault.
 - Each edit does what its table says, and `new_names` and `unique_definitions` are right. A list is
   refused at its first bad edit, except that the limit of 2^30 is checked last (NOTES.md).
+- A list is refused for size exactly if it has no other fault and a patch is too large in its
+  result. The refusal names such a patch, and an edit that took it over the limit.
+  tests/size_sessions.tests compares random lists with a scale model.
 - An undo or a redo is accepted whenever nothing is in its way.
 - Renaming, or making an instance unique, never changes what reaches what. Once an instance is
   unique, no other box in that root has its definition.
