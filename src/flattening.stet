@@ -33,16 +33,13 @@ pub fn flatten_one(outside: Patch, instance: Str, inside: Patch) -> Unwrapped {
   claim is_unwrapped(outside, instance, inside, result.patch)
 
   var expansion = Expansion {}
-  spec empty = expansion
   outer_fates = expansion.unpack(none, outside, box => box.name == instance)
   :dissolved(frame) = outer_fates[instance] else panic("that instance was chosen")
   spec half = expansion
-  proof outside_is_unpacked(empty, half, outside, outer_fates, instance, frame)
   first_inner = expansion.kept.size
   inner_fates = expansion.unpack(frame, inside, _ => false)
   proof inside_is_unpacked(half, expansion, outside, inside, inner_fates, instance, frame)
   names = expansion.kept.map(box => copy box.path[box.path.size - 1])
-  prove names == last_names(expansion.kept)
   patch = expansion.finish(names)
   proof unwraps(expansion, outside, inside, instance, frame, first_inner, patch)
 

@@ -226,30 +226,6 @@ spec fn has_inside(
     }
 }
 
-proof fn outside_is_unpacked(
-  before: Expansion,
-  after: Expansion,
-  outside: Patch,
-  fates: Fates,
-  instance: Text,
-  frame: Size,
-) {
-  require before.kept.size == 0, before.wires.size == 0
-  require is_unpacked(before, after, none, outside, fates)
-  require follows_choice(outside.instances, fates, box => box.name == instance)
-  require fates.get(instance) == Fate.dissolved(frame)
-  claim has_outside(after, outside, instance, frame, after.kept.size)
-
-  prove are_boxes_of(outside, instance, after.kept, 0, after.kept.size)
-  prove every at, wire in outside.wires {
-    is_outer_tip(after, instance, frame, wire.from, :output, after.wires[at].0)
-  }
-
-  prove every at, wire in outside.wires {
-    is_outer_tip(after, instance, frame, wire.to, :input, after.wires[at].1)
-  }
-}
-
 proof fn inside_is_unpacked(
   before: Expansion,
   after: Expansion,
@@ -265,14 +241,6 @@ proof fn inside_is_unpacked(
   require follows_choice(inside.instances, fates, _ => false)
   claim has_outside(after, outside, instance, frame, before.kept.size)
   claim has_inside(after, outside, inside, frame, before.kept.size)
-
-  prove every tip: Tip {
-    every end: End {
-      if is_named(last_names(before.kept), tip, end) { is_named(last_names(after.kept), tip, end) }
-    }
-  }
-
-  prove are_boxes_of(outside, instance, after.kept, 0, before.kept.size)
 }
 
 proof fn unwraps(
@@ -293,33 +261,9 @@ proof fn unwraps(
   claim every other in outside.instances { other.name == instance or flat.instances.has(other) }
   claim is_unwrapped(outside, instance, inside, flat)
 
-  prove every box in 0..count { is_first(names, box) }
-  holds_boxes(outside, instance, expansion.kept, 0, count, flat.instances)
   if is_like_wrapped(outside, instance, inside) {
-    prove every box in 0..names.size { is_first(names, box) }
-    holds_boxes(inside, none, expansion.kept, count, expansion.kept.size, flat.instances)
     halves_meet(expansion, outside, inside, instance, frame, count)
   }
-}
-
-proof fn holds_boxes(
-  patch: Patch,
-  except: Text?,
-  kept: [Kept],
-  first: Int,
-  end: Int,
-  boxes: [Instance],
-) {
-  require are_boxes_of(patch, except, kept, first, end)
-  require every box in first..end {
-    boxes.get(box) is some(found) and is_kept_as(found, kept[box])
-  }
-
-  claim every box in first..end {
-    boxes.get(box) is some(found) and patch.instances.has(found) and except != found.name
-  }
-
-  claim every box in patch.instances { except == box.name or boxes.has(box) }
 }
 
 proof fn halves_meet(
