@@ -2,7 +2,9 @@
 import patchwork {
   Edit, Library, Link, Problem, Refusal, input, junction, output, patch, primitive, wire,
 }
-import ./samples { boxes, by_name, names, series, studio, towers, wires, wiring }
+import ./samples {
+  boxes_in_order, by_name, names, series, sorted_wires, studio, towers, wires_in_order,
+}
 
 // Why the last of these edits is refused, which has to leave the library as it was.
 fn fault(edits: [Edit]) -> Problem? {
@@ -21,12 +23,12 @@ const mic = wire(:own("mic"), :on("amp", "l"))
 test "deleting an instance takes its wires, and leaves its definition" {
   var library = studio()
   expect names(library.apply([:delete("stereo", "left")])) == ["stereo"]
-  expect boxes(library, "stereo") == ["right: gain"]
-  expect wires(library, "stereo") == ["r -> right.in", "right.out -> r"]
+  expect boxes_in_order(library, "stereo") == ["right: gain"]
+  expect wires_in_order(library, "stereo") == ["r -> right.in", "right.out -> r"]
   expect not library.reaches("rig", input([], "mic"), output([], "speaker"))
 
   library.apply([:delete("rig", "amp")])
-  expect wires(library, "rig").is_empty() and library.get("stereo") is not none
+  expect wires_in_order(library, "rig").is_empty() and library.get("stereo") is not none
 }
 
 test "a renamed instance keeps its position, and its wires follow" {
@@ -35,8 +37,9 @@ test "a renamed instance keeps its position, and its wires follow" {
     :rename_instance("stereo", "left", "a"),
     :rename_instance("stereo", "right", "left"),
   ])
-  expect boxes(library, "stereo") == ["a: gain", "left: gain"]
-  expect wires(library, "stereo") == ["l -> a.in", "a.out -> l", "r -> left.in", "left.out -> r"]
+  expect boxes_in_order(library, "stereo") == ["a: gain", "left: gain"]
+  expect wires_in_order(library, "stereo")
+    == ["l -> a.in", "a.out -> l", "r -> left.in", "left.out -> r"]
 }
 
 test "a wire can close a loop, and disconnecting it opens the loop again" {
@@ -88,8 +91,8 @@ test "a placed instance has none of the wires of one that had its name" {
     :place("rig", "amp", "stereo"),
     :place("rig", "j", junction),
   ])
-  expect boxes(library, "rig") == ["amp: stereo", "j: (junction)"]
-  expect wires(library, "rig").is_empty()
+  expect boxes_in_order(library, "rig") == ["amp: stereo", "j: (junction)"]
+  expect wires_in_order(library, "rig").is_empty()
   expect fault([:place("rig", "amp", "gain")]) == :duplicate_instance("rig", "amp")
   expect fault([:place("rig", "x", "reverb")]) == :unknown_definition("reverb")
 }
@@ -111,7 +114,7 @@ test "a definition can't contain itself, even for a moment" {
   expect library.definitions() == studio().definitions()
 
   library.apply(edits[..2])
-  expect boxes(library, "rig").is_empty() and wires(library, "rig").is_empty()
+  expect boxes_in_order(library, "rig").is_empty() and wires_in_order(library, "rig").is_empty()
 }
 
 test "a refusal lists the ring of definitions, which lasts until its last instance goes" {
@@ -138,7 +141,7 @@ test "a renamed port keeps its position, and only the wires on its side follow" 
   expect stereo.inputs == ["a", "r"] and stereo.outputs == ["l", "r"]
   expect library.summary("stereo")
     == [Link { input: "a", output: "l" }, Link { input: "r", output: "r" }]
-  expect wires(library, "rig") == ["mic -> amp.a", "amp.l -> amp.r", "amp.r -> speaker"]
+  expect wires_in_order(library, "rig") == ["mic -> amp.a", "amp.l -> amp.r", "amp.r -> speaker"]
   expect library.apply([:rename_port("stereo", :input, "a", "r")]) fails Refusal {
     position: 0,
     problem: :duplicate_port("stereo", :input, "r"),
@@ -148,8 +151,8 @@ test "a renamed port keeps its position, and only the wires on its side follow" 
 test "a removed port takes its wires, inside and at every instance" {
   var library = studio()
   library.apply([:remove_port("stereo", :output, "l")])
-  expect wires(library, "stereo") == ["l -> left.in", "r -> right.in", "right.out -> r"]
-  expect wires(library, "rig") == ["mic -> amp.l", "amp.r -> speaker"]
+  expect wires_in_order(library, "stereo") == ["l -> left.in", "r -> right.in", "right.out -> r"]
+  expect wires_in_order(library, "rig") == ["mic -> amp.l", "amp.r -> speaker"]
   expect not library.reaches("rig", input([], "mic"), output([], "speaker"))
 }
 
@@ -160,7 +163,7 @@ test "a primitive's links follow its ports, and a new port has none of an old on
 
   library.apply([:remove_port("gain", :input, "in"), :add_port("gain", :input, "in")])
   expect library.get("gain") == primitive("gain", ["side", "in"], ["in"], [])
-  expect wires(library, "stereo") == ["left.in -> l", "right.in -> r"]
+  expect wires_in_order(library, "stereo") == ["left.in -> l", "right.in -> r"]
 }
 
 test "changing a port that isn't wired doesn't change the patches that use it" {
@@ -178,8 +181,8 @@ test "instances follow a renamed definition, even if another takes its old name"
   expect library.get("gain") is none
 
   library.apply([:rename_definition("stereo", "pair"), :rename_definition("volume", "stereo")])
-  expect boxes(library, "pair") == ["left: stereo", "right: stereo"]
-  expect boxes(library, "rig") == ["amp: pair"]
+  expect boxes_in_order(library, "pair") == ["left: stereo", "right: stereo"]
+  expect boxes_in_order(library, "rig") == ["amp: pair"]
   expect library.reaches("rig", input([], "mic"), output([], "speaker"))
 }
 
@@ -208,8 +211,8 @@ test "one list can wrap, rename and flatten, and one undo takes it all back" {
     :flatten("rig", "amp"),
   ])
 
-  expect boxes(library, "rig").sorted() == ["first: channel", "right: volume"]
-  expect wiring(library, "rig")
+  expect boxes_in_order(library, "rig").sorted() == ["first: channel", "right: volume"]
+  expect sorted_wires(library, "rig")
     == ["first.out -> right.in", "mic -> first.in", "right.out -> speaker"]
   expect names(applied) == ["channel", "gain", "rig", "stereo", "volume"]
   expect applied.new_names.keys() == [2]

@@ -1,4 +1,4 @@
-// What each edit does, in the ticket's words, by rewriting every definition by name. The list of
+// A slow model of README.md's table of edits, which rewrites every definition by name. The list of
 // definitions includes the junction.
 import patchwork { Definition, Edit, End, Instance, Library, Link, Patch, Side, Wire, junction }
 import ./model

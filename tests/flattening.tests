@@ -2,12 +2,12 @@ import patchwork { Instance, Library, Port, input, junction, output, patch, prim
 import random
 import ./generated { any_definitions }
 import ./model { expect_same_connections }
-import ./samples { basics, contents, series, towers, wiring, with_cable }
+import ./samples { basics, contents, series, sorted_wires, towers, with_cable }
 
 test "flattening opens one level, and renames only what clashes" {
   var library = towers(2)
   expect library.flatten("tower 2", "a") == Map.of_pairs([("a", "a"), ("b", "b_2")])
-  expect wiring(library, "tower 2")
+  expect sorted_wires(library, "tower 2")
     == ["a.out -> b_2.in", "b.out -> out", "b_2.out -> b.in", "in -> a.in"]
   expect library.get("tower 1") == towers(2).get("tower 1")
 }
@@ -17,7 +17,7 @@ test "a wire that passes straight through is joined up" {
   library.add([series("top", "cable", "cable")])
   library.flatten("top", "a")
   library.flatten("top", "b")
-  expect wiring(library, "top") == ["in -> out"]
+  expect sorted_wires(library, "top") == ["in -> out"]
 }
 
 test "a loop of bare wires is kept on a junction" {
@@ -37,7 +37,7 @@ test "a loop of bare wires is kept on a junction" {
   ])
 
   expect library.flatten("top", "c").is_empty()
-  expect wiring(library, "top")
+  expect sorted_wires(library, "top")
     == ["in -> junction.in", "junction.out -> junction.in", "junction.out -> out"]
   expect Library.of(library.definitions()).loops("top").size == 1
 }
@@ -62,7 +62,7 @@ test "each loop of bare wires gets a junction of its own" {
     library.replace([library.fully_flattened("top", 1).definition])
   }
 
-  expect wiring(library, "top")
+  expect sorted_wires(library, "top")
     == ["junction.out -> junction.in", "junction_2.out -> junction_2.in"]
   expect library.loops("top").size == 2
 }
@@ -82,7 +82,7 @@ test "a new junction doesn't take the name of a box that's already there" {
   expect library.fully_flattened("top", 2).origins.keys() == ["junction"]
   library.flatten("top", "c")
   expect contents(library, "top").instances.has(Instance { name: "junction", definition: "delay" })
-  expect wiring(library, "top") == ["in -> junction.in", "junction_2.out -> junction_2.in"]
+  expect sorted_wires(library, "top") == ["in -> junction.in", "junction_2.out -> junction_2.in"]
 }
 
 test "the junction can't be changed" {
@@ -160,7 +160,7 @@ test "a full flattening names each primitive after its path" {
   expect towers(5).fully_flattened("tower 5", 62).origins["a/b/b/a/b"] == ["a", "b", "b", "a", "b"]
 
   library.replace([flattened.definition])
-  expect wiring(library, "tower 2") == [
+  expect sorted_wires(library, "tower 2") == [
     "a/a.out -> a/b.in",
     "a/b.out -> b/a.in",
     "b/a.out -> b/b.in",
@@ -183,7 +183,7 @@ test "boxes can be flattened even if they have over 2^30 unwired ports between t
   var library = towers(13)
   library.replace([panel])
   library.replace([library.fully_flattened("tower 13", 1 << 14).definition])
-  expect wiring(library, "tower 13") == ["in -> out"]
+  expect sorted_wires(library, "tower 13") == ["in -> out"]
 }
 
 test "a full flattening has every primitive, connected as it was" (seed: u64) {

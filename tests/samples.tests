@@ -125,17 +125,17 @@ pub fn contents(library: Library, name: Str) -> Patch {
   found
 }
 
-// A patch's wires as text, in order, so that tests can spell them out.
-pub fn wiring(library: Library, name: Str) -> List<Text> {
-  contents(library, name).wires.map(each => "{each}").sorted()
+// A patch's wires as text, for a test that doesn't depend on their order.
+pub fn sorted_wires(library: Library, name: Str) -> List<Text> {
+  wires_in_order(library, name).sorted()
 }
 
 // A patch's boxes and wires as text, in the patch's own order.
-pub fn boxes(library: Library, name: Str) -> List<Text> {
+pub fn boxes_in_order(library: Library, name: Str) -> List<Text> {
   contents(library, name).instances.map(box => "{box.name}: {box.definition}")
 }
 
-pub fn wires(library: Library, name: Str) -> List<Text> {
+pub fn wires_in_order(library: Library, name: Str) -> List<Text> {
   contents(library, name).wires.map(each => "{each}")
 }
 

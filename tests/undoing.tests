@@ -1,5 +1,5 @@
 import patchwork { Edit, patch, primitive, wire }
-import ./samples { boxes, by_name, names, studio, wires }
+import ./samples { boxes_in_order, by_name, names, studio, wires_in_order }
 
 test "an undo takes a new loop away, and the redo brings it back" {
   var library = studio()
@@ -45,7 +45,8 @@ test "an undo waits until nothing is in its way, and keeps later changes to othe
   library.undo(aux)
   expect library.undo(first).changed == Set.of(["stereo", "rig"])
   expect by_name(library)[1..] == by_name(studio())
-  expect boxes(library, "booth") == ["s: stereo"] and wires(library, "booth").is_empty()
+  expect boxes_in_order(library, "booth") == ["s: stereo"]
+    and wires_in_order(library, "booth").is_empty()
   expect library.undo(first) fails :changed_since(_)
 }
 

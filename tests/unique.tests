@@ -1,7 +1,7 @@
 import patchwork { Edit, Library, Refusal, input, output, patch, primitive, wire }
 import random
 import ./edit_model { World }
-import ./samples { boxes, by_name, names, studio, wires }
+import ./samples { boxes_in_order, by_name, names, studio, wires_in_order }
 
 fn with_hall() -> Library {
   var library = studio()
@@ -14,8 +14,8 @@ test "an instance that's been made unique can be edited alone" {
   applied = library.apply([:make_unique("hall", ["a", "amp"])])
   expect applied.unique_definitions[0] == "stereo_2"
   expect names(applied) == ["hall", "rig_2", "stereo_2"]
-  expect boxes(library, "hall") == ["a: rig_2", "b: rig"]
-  expect boxes(library, "rig_2") == ["amp: stereo_2"]
+  expect boxes_in_order(library, "hall") == ["a: rig_2", "b: rig"]
+  expect boxes_in_order(library, "rig_2") == ["amp: stereo_2"]
 
   again = library.apply([:make_unique("hall", ["a", "amp"])])
   expect names(again).is_empty() and again.unique_definitions[0] == "stereo_2"
@@ -105,8 +105,8 @@ test "an instance keeps its wires when it's made unique, even if its patch has l
   ])
 
   for suffix in ["", "_2"] {
-    expect wires(library, "rig{suffix}") == ["amp.l -> amp.r", "amp.r -> speaker"]
-    expect wires(library, "stereo{suffix}") == ["r -> right.in"]
+    expect wires_in_order(library, "rig{suffix}") == ["amp.l -> amp.r", "amp.r -> speaker"]
+    expect wires_in_order(library, "stereo{suffix}") == ["r -> right.in"]
   }
 }
 

@@ -2,7 +2,7 @@
 import patchwork { End, Library, Side, Wire, input, output, patch, primitive, wire }
 import random
 import ./generated { any_definitions, some_names }
-import ./samples { by_name, contents, names, wires, wiring }
+import ./samples { by_name, contents, names, sorted_wires, wires_in_order }
 
 // A patch "desk" of these mics and gains, which has an input "aux" and an output "main".
 fn desk(mics: [Str], gains: [Str], cables: [Wire]) -> Library {
@@ -37,15 +37,16 @@ fn eight_mics() -> Library {
 test "eight mics that feed a wrapped gain share one input" {
   library = wrapped(eight_mics(), ["sum"])
   expect ports(library) == (["in"], ["out"])
-  expect wires(library, "group") == ["in -> sum.in", "sum.out -> out"]
-  expect wires(library, "desk") == eight.map(mic => "{mic}.out -> g.in") + ["g.out -> main"]
+  expect wires_in_order(library, "group") == ["in -> sum.in", "sum.out -> out"]
+  expect wires_in_order(library, "desk")
+    == eight.map(mic => "{mic}.out -> g.in") + ["g.out -> main"]
 }
 
 test "eight wrapped mics that feed one gain share one output" {
   library = wrapped(eight_mics(), eight)
   expect ports(library) == ([], ["out"])
-  expect wires(library, "group") == eight.map(mic => "{mic}.out -> out")
-  expect wires(library, "desk") == ["g.out -> sum.in", "sum.out -> main"]
+  expect wires_in_order(library, "group") == eight.map(mic => "{mic}.out -> out")
+  expect wires_in_order(library, "desk") == ["g.out -> sum.in", "sum.out -> main"]
 }
 
 test "a mic that fans out to three gains needs one port, whichever side is wrapped" {
@@ -53,13 +54,13 @@ test "a mic that fans out to three gains needs one port, whichever side is wrapp
   before = desk(["m"], gains, gains.map(gain => feed("m", gain)))
   with_gains = wrapped(before, gains)
   expect ports(with_gains) == (["in"], [])
-  expect wires(with_gains, "group") == ["in -> a.in", "in -> b.in", "in -> c.in"]
-  expect wires(with_gains, "desk") == ["m.out -> g.in"]
+  expect wires_in_order(with_gains, "group") == ["in -> a.in", "in -> b.in", "in -> c.in"]
+  expect wires_in_order(with_gains, "desk") == ["m.out -> g.in"]
 
   with_mic = wrapped(before, ["m"])
   expect ports(with_mic) == ([], ["out"])
-  expect wires(with_mic, "group") == ["m.out -> out"]
-  expect wires(with_mic, "desk") == ["g.out -> a.in", "g.out -> b.in", "g.out -> c.in"]
+  expect wires_in_order(with_mic, "group") == ["m.out -> out"]
+  expect wires_in_order(with_mic, "desk") == ["g.out -> a.in", "g.out -> b.in", "g.out -> c.in"]
 }
 
 test "gains that have the same mics share one input, whatever the order of their wires" {
@@ -67,25 +68,25 @@ test "gains that have the same mics share one input, whatever the order of their
   before = desk(["m1", "m2"], ["a", "b"], [feed("m1", "a"), feed("m2", "a")] + to_b)
   library = wrapped(before, ["a", "b"])
   expect ports(library) == (["in"], [])
-  expect wires(library, "group") == ["in -> a.in", "in -> b.in"]
-  expect wires(library, "desk") == ["m1.out -> g.in", "m2.out -> g.in"]
+  expect wires_in_order(library, "group") == ["in -> a.in", "in -> b.in"]
+  expect wires_in_order(library, "desk") == ["m1.out -> g.in", "m2.out -> g.in"]
 }
 
 test "ports come in the order of their first wires, and the patch's own input is like any source" {
   cables = [feed("m1", "b"), feed("m2", "a"), wire(:own("aux"), :on("b", "in")), feed("m3", "a")]
   library = wrapped(desk(["m1", "m2", "m3"], ["a", "b"], cables), ["a", "b"])
   expect ports(library) == (["in", "in_2"], [])
-  expect wiring(library, "desk")
+  expect sorted_wires(library, "desk")
     == ["aux -> g.in", "m1.out -> g.in", "m2.out -> g.in_2", "m3.out -> g.in_2"]
-  expect wires(library, "group") == ["in -> b.in", "in_2 -> a.in"]
+  expect wires_in_order(library, "group") == ["in -> b.in", "in_2 -> a.in"]
 }
 
 test "a wire inside the selection stays whole, though it ends where crossing wires do" {
   cables = [feed("m1", "sum"), feed("m2", "sum"), feed("pre", "sum")]
   library = wrapped(desk(["m1", "m2"], ["pre", "sum"], cables), ["pre", "sum"])
   expect ports(library) == (["in"], [])
-  expect wires(library, "group") == ["in -> sum.in", "pre.out -> sum.in"]
-  expect wires(library, "desk") == ["m1.out -> g.in", "m2.out -> g.in"]
+  expect wires_in_order(library, "group") == ["in -> sum.in", "pre.out -> sum.in"]
+  expect wires_in_order(library, "desk") == ["m1.out -> g.in", "m2.out -> g.in"]
 }
 
 test "a wrap in a list of edits makes the same ports, and is undone" {
@@ -103,13 +104,14 @@ test "gains that have only some mics in common get a port each, so no mic reache
   cables = [feed("m1", "a"), feed("m2", "a"), feed("m2", "b")]
   before = desk(["m1", "m2"], ["a", "b"], cables)
   with_gains = wrapped(before, ["a", "b"])
-  expect wires(with_gains, "desk") == ["m1.out -> g.in", "m2.out -> g.in", "m2.out -> g.in_2"]
-  expect wires(with_gains, "group") == ["in -> a.in", "in_2 -> b.in"]
+  expect wires_in_order(with_gains, "desk")
+    == ["m1.out -> g.in", "m2.out -> g.in", "m2.out -> g.in_2"]
+  expect wires_in_order(with_gains, "group") == ["in -> a.in", "in_2 -> b.in"]
   expect not with_gains.reaches("desk", output(["m1"], "out"), input(["g", "b"], "in"))
 
   with_mics = wrapped(before, ["m1", "m2"])
-  expect wires(with_mics, "group") == ["m1.out -> out", "m2.out -> out", "m2.out -> out_2"]
-  expect wires(with_mics, "desk") == ["g.out -> a.in", "g.out_2 -> b.in"]
+  expect wires_in_order(with_mics, "group") == ["m1.out -> out", "m2.out -> out", "m2.out -> out_2"]
+  expect wires_in_order(with_mics, "desk") == ["g.out -> a.in", "g.out_2 -> b.in"]
   expect not with_mics.reaches("desk", output(["g", "m1"], "out"), input(["b"], "in"))
 }
 
@@ -117,8 +119,8 @@ test "the patch's own output is like any target, and only crossing wires decide 
   cables = [to_main("m1"), to_main("m2"), feed("m2", "a"), feed("m1", "a"), feed("m3", "a")]
   library = wrapped(desk(["m1", "m2", "m3"], ["a"], cables), ["m1", "m2"])
   expect ports(library) == ([], ["out"])
-  expect wires(library, "group") == ["m1.out -> out", "m2.out -> out"]
-  expect wires(library, "desk") == ["g.out -> main", "g.out -> a.in", "m3.out -> a.in"]
+  expect wires_in_order(library, "group") == ["m1.out -> out", "m2.out -> out"]
+  expect wires_in_order(library, "desk") == ["g.out -> main", "g.out -> a.in", "m3.out -> a.in"]
 }
 
 fn is_selected(end: End, selection: [Text]) -> Bool { end is :on(box, _) and selection.has(box) }
@@ -179,8 +181,8 @@ fn expect_right_ports(take library: Library, parent: Str, selection: [Text]) {
 
   library.wrap(parent, selection.map(name => name[..]), "group", "g")
   expect ports(library) == (inputs.map(port => copy port.name), outputs.map(port => copy port.name))
-  expect wiring(library, parent) == outside.map(it => "{it}").sorted()
-  expect wiring(library, "group") == inside.map(it => "{it}").sorted()
+  expect sorted_wires(library, parent) == outside.map(it => "{it}").sorted()
+  expect sorted_wires(library, "group") == inside.map(it => "{it}").sorted()
 }
 
 test "any wrap makes the ports and wires that a slow model does" (seed: u64) {

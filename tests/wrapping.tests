@@ -2,7 +2,7 @@ import patchwork { Library, Port, patch, wire }
 import random
 import ./generated { random_definitions }
 import ./model
-import ./samples { basics, contents, wiring }
+import ./samples { basics, contents, sorted_wires }
 
 // in -> a -> b -> c -> out, and in also feeds c.
 fn chain() -> Library {
@@ -28,15 +28,15 @@ fn chain() -> Library {
 test "ports that have the same one source share one new port" {
   var library = chain()
   library.wrap("top", ["a", "b", "c"], "group", "g")
-  expect wiring(library, "top") == ["g.out -> out", "in -> g.in"]
-  expect wiring(library, "group")
+  expect sorted_wires(library, "top") == ["g.out -> out", "in -> g.in"]
+  expect sorted_wires(library, "group")
     == ["a.out -> b.in", "b.out -> c.in", "c.out -> out", "in -> a.in", "in -> c.in"]
 }
 
 test "wrapping both ends of a chain feeds the new box from itself, and makes no loop" {
   var library = chain()
   library.wrap("top", ["a", "c"], "ends", "g")
-  expect wiring(library, "top")
+  expect sorted_wires(library, "top")
     == ["b.out -> g.in_2", "g.out -> b.in", "g.out_2 -> out", "in -> g.in", "in -> g.in_2"]
   expect library.loops("top").is_empty()
 }
@@ -47,7 +47,7 @@ test "an empty selection makes an empty box, and the new box may take a selected
   expect library.get("nothing") == patch("nothing", [], [], [], [])
 
   library.wrap("top", ["b", "b"], "middle", "b")
-  expect wiring(library, "top") == wiring(chain(), "top")
+  expect sorted_wires(library, "top") == sorted_wires(chain(), "top")
 }
 
 test "a wrap that's refused changes nothing" {

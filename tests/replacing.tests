@@ -1,3 +1,4 @@
+// The calls `replace` and `remove`.
 import patchwork { Definition, Library, input, output, patch, primitive, wire }
 import random { Rng }
 import ./generated { random_definitions, random_patch, random_primitive, rewired }

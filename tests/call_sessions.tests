@@ -1,4 +1,4 @@
-// An editing session: every kind of change in any order, with names that are often wrong.
+// Random calls of `add`, `replace`, `remove`, `wrap` and `flatten`, often with wrong names.
 import patchwork { Definition, Library, Patch, junction }
 import random { Rng }
 import ./generated { any_definitions, random_patch, rewired, some_names }
@@ -77,7 +77,7 @@ fn change(edit rng: Rng, edit library: Library) {
   expect is_accepted or everything(library) == before
 }
 
-test "through any session, the library stays valid and its answers stay right" (seed: u64) {
+test "through any series of calls, the library stays valid and its answers stay right" (seed: u64) {
   var rng = random.new(seed)
   var library = Library.of(any_definitions(edit rng))
   for _ in 0..12 {
