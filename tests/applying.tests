@@ -1,21 +1,8 @@
 // Lists of edits, each applied to the README's library.
-import patchwork {
-  Edit, Library, Link, Problem, Refusal, input, junction, output, patch, primitive, wire,
-}
+import patchwork { Edit, Library, Link, Refusal, input, junction, output, patch, primitive, wire }
+import ./refusals { problem_as_edits }
 import ./samples {
   boxes_in_order, by_name, names, series, sorted_wires, studio, towers, wires_in_order,
-}
-
-// Why the last of these edits is refused, which has to leave the library as it was.
-fn fault(edits: [Edit]) -> Problem? {
-  var library = studio()
-  _ = library.apply(edits) catch refusal {
-    expect refusal.position == edits.size - 1
-    expect library.definitions() == studio().definitions()
-    return refusal.problem
-  }
-
-  none
 }
 
 const mic = wire(:own("mic"), :on("amp", "l"))
@@ -67,16 +54,20 @@ test "edits that leave everything as it was name nothing" {
 }
 
 test "an edit in a patch is checked when its turn comes" {
-  expect fault([:delete("hall", "amp")]) == :unknown_definition("hall")
-  expect fault([:delete("gain", "amp")]) == :not_a_patch("gain")
-  expect fault([:delete("rig", "amp"), :delete("rig", "amp")]) == :unknown_instance("rig", "amp")
-  expect fault([:rename_instance("stereo", "left", "right")])
+  expect problem_as_edits(studio(), [:delete("hall", "amp")]) == :unknown_definition("hall")
+  expect problem_as_edits(studio(), [:delete("gain", "amp")]) == :not_a_patch("gain")
+  expect problem_as_edits(studio(), [:delete("rig", "amp"), :delete("rig", "amp")])
+    == :unknown_instance("rig", "amp")
+  expect problem_as_edits(studio(), [:rename_instance("stereo", "left", "right")])
     == :duplicate_instance("stereo", "right")
-  expect fault([:delete("rig", "amp"), :connect("rig", mic)]) == :bad_wire_end("rig", mic.to)
-  expect fault([:connect("rig", wire(:own("speaker"), mic.to))])
+  expect problem_as_edits(studio(), [:delete("rig", "amp"), :connect("rig", mic)])
+    == :bad_wire_end("rig", mic.to)
+  expect problem_as_edits(studio(), [:connect("rig", wire(:own("speaker"), mic.to))])
     == :bad_wire_start("rig", :own("speaker"))
-  expect fault([:disconnect("rig", mic), :disconnect("rig", mic)]) == :unknown_wire("rig", mic)
-  expect fault([:delete("rig", "amp"), :disconnect("rig", mic)]) == :unknown_wire("rig", mic)
+  expect problem_as_edits(studio(), [:disconnect("rig", mic), :disconnect("rig", mic)])
+    == :unknown_wire("rig", mic)
+  expect problem_as_edits(studio(), [:delete("rig", "amp"), :disconnect("rig", mic)])
+    == :unknown_wire("rig", mic)
 }
 
 test "a refusal says which edit is at fault, and why" {
@@ -93,8 +84,9 @@ test "a placed instance has none of the wires of one that had its name" {
   ])
   expect boxes_in_order(library, "rig") == ["amp: stereo", "j: (junction)"]
   expect wires_in_order(library, "rig").is_empty()
-  expect fault([:place("rig", "amp", "gain")]) == :duplicate_instance("rig", "amp")
-  expect fault([:place("rig", "x", "reverb")]) == :unknown_definition("reverb")
+  expect problem_as_edits(studio(), [:place("rig", "amp", "gain")])
+    == :duplicate_instance("rig", "amp")
+  expect problem_as_edits(studio(), [:place("rig", "x", "reverb")]) == :unknown_definition("reverb")
 }
 
 test "a definition can't contain itself, even for a moment" {
@@ -118,7 +110,7 @@ test "a definition can't contain itself, even for a moment" {
 }
 
 test "a refusal lists the ring of definitions, which lasts until its last instance goes" {
-  expect fault([:place("rig", "x", "rig")]) == :contains_itself(["rig"])
+  expect problem_as_edits(studio(), [:place("rig", "x", "rig")]) == :contains_itself(["rig"])
 
   var library = towers(3)
   (first, second, closing) = (
@@ -187,20 +179,25 @@ test "instances follow a renamed definition, even if another takes its old name"
 }
 
 test "an edit to a port or a name is checked when its turn comes" {
-  expect fault([:add_port("gain", :output, "out")]) == :duplicate_port("gain", :output, "out")
-  expect fault([:remove_port("gain", :output, "in")]) == :unknown_port("gain", :output, "in")
-  expect fault([:rename_port("gain", :input, "x", "x")]) == :unknown_port("gain", :input, "x")
-  expect fault([:rename_definition("gain", junction)]) == :duplicate_definition(junction)
-  expect fault([:rename_definition("gain", "x"), :place("rig", "g", "gain")])
+  expect problem_as_edits(studio(), [:add_port("gain", :output, "out")])
+    == :duplicate_port("gain", :output, "out")
+  expect problem_as_edits(studio(), [:remove_port("gain", :output, "in")])
+    == :unknown_port("gain", :output, "in")
+  expect problem_as_edits(studio(), [:rename_port("gain", :input, "x", "x")])
+    == :unknown_port("gain", :input, "x")
+  expect problem_as_edits(studio(), [:rename_definition("gain", junction)])
+    == :duplicate_definition(junction)
+  expect problem_as_edits(studio(), [:rename_definition("gain", "x"), :place("rig", "g", "gain")])
     == :unknown_definition("gain")
 }
 
 test "the junction can't be changed" {
-  expect fault([:add_port(junction, :input, "x")]) == :built_in(junction)
-  expect fault([:rename_port(junction, :input, "in", "x")]) == :built_in(junction)
-  expect fault([:remove_port(junction, :input, "in")]) == :built_in(junction)
-  expect fault([:rename_definition(junction, "x")]) == :built_in(junction)
-  expect fault([:place(junction, "g", "gain")]) == :not_a_patch(junction)
+  expect problem_as_edits(studio(), [:add_port(junction, :input, "x")]) == :built_in(junction)
+  expect problem_as_edits(studio(), [:rename_port(junction, :input, "in", "x")])
+    == :built_in(junction)
+  expect problem_as_edits(studio(), [:remove_port(junction, :input, "in")]) == :built_in(junction)
+  expect problem_as_edits(studio(), [:rename_definition(junction, "x")]) == :built_in(junction)
+  expect problem_as_edits(studio(), [:place(junction, "g", "gain")]) == :not_a_patch(junction)
 }
 
 test "one list can wrap, rename and flatten, and one undo takes it all back" {
@@ -254,14 +251,23 @@ test "a replacement keeps the wires at its instances, whatever order its ports a
 
 test "adding, replacing, removing, wrapping and flattening are checked when their turns come" {
   gain = primitive("gain", [], ["out"], [])
-  expect fault([:add([gain])]) == :duplicate_definition("gain")
-  expect fault([:remove("rig"), :add([series("x", "gain", "rig")])]) == :unknown_definition("rig")
-  expect fault([:replace([gain])]) == :bad_wire_end("stereo", :on("left", "in"))
-  expect fault([:delete("stereo", "left"), :delete("stereo", "right"), :replace([gain])]) is none
-  expect fault([:replace([patch("gain", ["in"], ["out"], [("x", "rig")], [])])])
-    == :contains_itself(["gain", "rig", "stereo"])
-  expect fault([:remove("stereo")]) == :in_use("stereo", "rig")
-  expect fault([:remove(junction)]) == :built_in(junction)
-  expect fault([:wrap("stereo", ["left"], "rig", "x")]) == :duplicate_definition("rig")
-  expect fault([:flatten("rig", "amp"), :flatten("rig", "left")]) == :not_a_patch("gain")
+  expect problem_as_edits(studio(), [:add([gain])]) == :duplicate_definition("gain")
+  expect problem_as_edits(studio(), [:remove("rig"), :add([series("x", "gain", "rig")])])
+    == :unknown_definition("rig")
+  expect problem_as_edits(studio(), [:replace([gain])])
+    == :bad_wire_end("stereo", :on("left", "in"))
+  expect problem_as_edits(studio(), [
+    :delete("stereo", "left"),
+    :delete("stereo", "right"),
+    :replace([gain]),
+  ]) is none
+  expect problem_as_edits(studio(), [
+    :replace([patch("gain", ["in"], ["out"], [("x", "rig")], [])]),
+  ]) == :contains_itself(["gain", "rig", "stereo"])
+  expect problem_as_edits(studio(), [:remove("stereo")]) == :in_use("stereo", "rig")
+  expect problem_as_edits(studio(), [:remove(junction)]) == :built_in(junction)
+  expect problem_as_edits(studio(), [:wrap("stereo", ["left"], "rig", "x")])
+    == :duplicate_definition("rig")
+  expect problem_as_edits(studio(), [:flatten("rig", "amp"), :flatten("rig", "left")])
+    == :not_a_patch("gain")
 }

@@ -1,16 +1,6 @@
-import patchwork { Definition, End, Library, Problem, Wire, input, output, patch, primitive, wire }
+import patchwork { Definition, End, Library, Wire, input, output, patch, primitive, wire }
+import ./refusals { problem_as_call }
 import ./samples { basics, contents, series }
-
-// Why the basic library refuses a batch, which has to leave it as it was.
-fn refusal(batch: [Definition]) -> Problem? {
-  var library = basics()
-  library.add(batch) catch problem {
-    expect library.definitions() == basics().definitions()
-    return problem
-  }
-
-  none
-}
 
 fn wired(wires: [Wire]) -> Definition { patch("p", ["in"], ["out"], [("g", "gain")], wires) }
 
@@ -31,39 +21,47 @@ test "a wire that's given twice is kept once" {
 
 test "a name can't be used for two things" {
   fine = series("fine", "gain", "gain")
-  expect refusal([fine, primitive("gain", [], [], [])]) == :duplicate_definition("gain")
-  expect refusal([fine, fine]) == :duplicate_definition("fine")
-  expect refusal([primitive("p", ["x", "x"], [], [])]) == :duplicate_port("p", :input, "x")
-  expect refusal([primitive("p", [], ["x", "x"], [])]) == :duplicate_port("p", :output, "x")
+  expect problem_as_call(basics(), :add([fine, primitive("gain", [], [], [])]))
+    == :duplicate_definition("gain")
+  expect problem_as_call(basics(), :add([fine, fine])) == :duplicate_definition("fine")
+  expect problem_as_call(basics(), :add([primitive("p", ["x", "x"], [], [])]))
+    == :duplicate_port("p", :input, "x")
+  expect problem_as_call(basics(), :add([primitive("p", [], ["x", "x"], [])]))
+    == :duplicate_port("p", :output, "x")
 
   twins = patch("p", [], [], [("g", "gain"), ("g", "delay")], [])
-  expect refusal([fine, twins]) == :duplicate_instance("p", "g")
+  expect problem_as_call(basics(), :add([fine, twins])) == :duplicate_instance("p", "g")
 }
 
 test "a name has to refer to something" {
-  expect refusal([series("p", "gain", "reverb")]) == :unknown_definition("reverb")
-  expect refusal([primitive("p", ["a"], ["b"], [("b", "b")])]) == :unknown_port("p", :input, "b")
-  expect refusal([primitive("p", ["a"], ["b"], [("a", "a")])]) == :unknown_port("p", :output, "a")
+  expect problem_as_call(basics(), :add([series("p", "gain", "reverb")]))
+    == :unknown_definition("reverb")
+  expect problem_as_call(basics(), :add([primitive("p", ["a"], ["b"], [("b", "b")])]))
+    == :unknown_port("p", :input, "b")
+  expect problem_as_call(basics(), :add([primitive("p", ["a"], ["b"], [("a", "a")])]))
+    == :unknown_port("p", :output, "a")
 }
 
 test "a wire can't dangle or run backward" {
   for start in [End.own("out"), :own("x"), :on("g", "in"), :on("g", "x"), :on("x", "out")] {
-    expect refusal([wired([wire(start, :own("out"))])]) == :bad_wire_start("p", start)
+    expect problem_as_call(basics(), :add([wired([wire(start, :own("out"))])]))
+      == :bad_wire_start("p", start)
   }
 
   for end in [End.own("in"), :own("x"), :on("g", "out"), :on("g", "x"), :on("x", "in")] {
-    expect refusal([wired([wire(:own("in"), end)])]) == :bad_wire_end("p", end)
+    expect problem_as_call(basics(), :add([wired([wire(:own("in"), end)])]))
+      == :bad_wire_end("p", end)
   }
 }
 
 test "a definition can't contain itself" {
-  expect refusal([series("p", "gain", "p")]) == :contains_itself(["p"])
+  expect problem_as_call(basics(), :add([series("p", "gain", "p")])) == :contains_itself(["p"])
   ring = [series("p", "gain", "q"), series("q", "p", "gain")]
-  expect refusal(ring) == :contains_itself(["p", "q"])
+  expect problem_as_call(basics(), :add(ring)) == :contains_itself(["p", "q"])
 }
 
 test "a refusal says where the fault is" {
-  problem = try refusal([wired([wire(:on("g", "in"), :own("out"))])])
+  problem = try problem_as_call(basics(), :add([wired([wire(:on("g", "in"), :own("out"))])]))
   expect "{problem}"
     == "a wire in 'p' starts at 'g.in', which isn't its input or an instance's output"
 }

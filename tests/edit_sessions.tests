@@ -1,11 +1,10 @@
 // Random lists of edits and undos, compared with edit_model.tests.
-import patchwork {
-  Definition, Edit, End, Instance, Library, Patch, Problem, Refusal, Side, Undo, Wire, junction,
-}
+import patchwork { Definition, Edit, End, Instance, Library, Patch, Side, Undo, Wire, junction }
 import random { Rng }
 import ./edit_model { World }
 import ./generated { any_definitions, random_patch, random_primitive, rewired, some_names }
 import ./model
+import ./refusals { problem_as_call, problem_as_edits, refusal_of }
 import ./samples { by_name }
 
 // Any of these, or now and then a name that may well be wrong.
@@ -125,13 +124,7 @@ fn apply_some(edit rng: Rng, edit library: Library) -> Past {
       edits.push(step)
       world = next
     } else {
-      var position: Size? = none
-      _ = library.apply(edits + [step, :remove(junction)]) catch refusal {
-        position = refusal.position
-      }
-
-      expect position == edits.size
-      expect World.of(library).definitions == before.definitions
+      expect refusal_of(edit library, edits + [step, :remove(junction)])?.position == edits.size
     }
   }
 
@@ -202,28 +195,6 @@ fn spoiled(edit rng: Rng, take definition: Definition) -> Definition {
   definition
 }
 
-fn problem_as_call(take library: Library, step: Edit) -> Problem? {
-  {
-    match step {
-      :add(batch) => library.add(batch)
-      :replace(batch) => library.replace(batch)
-      :wrap(parent, selection, definition, instance) =>
-        library.wrap(parent, selection.map(box => box[..]), definition, instance)
-      :flatten(parent, instance) => { library.flatten(parent, instance) }
-      else => panic("it's one of those")
-    }
-  } catch problem {
-    return problem
-  }
-
-  none
-}
-
-fn problem_as_edit(take library: Library, step: Edit) -> Problem? {
-  _ = library.apply([step]) catch refusal { return refusal.problem }
-  none
-}
-
 test "an edit is refused for the same fault as the call of its name" (seed: u64) {
   var rng = random.new(seed)
   library = Library.of(any_definitions(edit rng))
@@ -237,7 +208,7 @@ test "an edit is refused for the same fault as the call of its name" (seed: u64)
       else => continue
     }
 
-    (as_edit, as_call) = (problem_as_edit(library, step), problem_as_call(library, step))
+    (as_edit, as_call) = (problem_as_edits(library, [step]), problem_as_call(library, step))
 
     // Replacing something that's in use can leave faults in several patches, and any may be named.
     if step is :replace(batch) and batch.any(definition => definition.name != "top") {

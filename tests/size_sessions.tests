@@ -7,6 +7,7 @@ import patchwork {
   Definition, Edit, End, Instance, Library, Patch, Problem, Refusal, junction, wire,
 }
 import random { Rng }
+import ./refusals { refusal_of }
 import ./samples { by_name, crowd, hub_matrix, numbered_ports }
 
 const width = 1024
@@ -132,18 +133,12 @@ fn expect_fair_blame(refusal: Refusal, edits: [Edit], models: [Library]) {
   expect is_over_by_itself(models[at + 1], name) and not is_over_by_itself(models[at], name)
 }
 
-fn refusal_of(edit library: Library, edits: [Edit]) -> Refusal? {
-  _ = library.apply(edits) catch refusal { return refusal }
-  none
-}
-
 test "a list is refused for size exactly if that's its only fault, and says where" (seed: u64) {
   set_time_limit(120s)
   var rng = random.new(seed), edits = List<Edit>()
   start = [hub_matrix(1), Definition { ..hub_matrix(1), name: "rack" }]
   var model = Library.of(start), library = Library.of(start.map(definition => widened(definition)))
   var models: List<Library> = [model]
-  before = by_name(library)
   for _ in 0..12 {
     step = any_edit(edit rng, model)
     if refusal_of(edit model, [step]) is not none {
@@ -160,7 +155,6 @@ test "a list is refused for size exactly if that's its only fault, and says wher
   if model.definitions().any(definition => is_too_large(model, definition.name)) {
     expect refusal?.problem is some(:too_large(_))
     expect_fair_blame(try refusal, edits, models)
-    expect by_name(library) == before
   } else {
     expect refusal is none
     expect by_name(library).map(each => (copy each.name, boxes_in(library, each.name)))
