@@ -1,27 +1,18 @@
 // Random calls of `add`, `replace`, `remove`, `wrap` and `flatten`, often with wrong names.
-import patchwork { Definition, Library, Patch, junction }
+import patchwork { Library, junction }
 import random { Rng }
-import ./generated { any_definitions, random_patch, rewired, some_names }
+import ./edit_model { World }
+import ./generated { any_definitions, pick, random_patch, rewired, some_names }
 import ./model
+import ./samples { instances_in, patch_in }
 
 const names: List<Text> = ["p", "low", "middle", "top", "new", "newer", junction]
 
-fn pick(edit rng: Rng, pool: [Text]) -> Text { rng.choice(pool) else panic("no pool is empty") }
-
-fn everything(library: Library) -> List<Definition> {
-  library.definitions() + [library.get(junction) else panic("it's built in")]
-}
-
-fn patch_of(library: Library, name: Str) -> Patch? {
-  :patch(patch) = (try library.get(name)).body else return none
-  patch
-}
-
 // Makes one random change, and checks that it's accepted exactly if it should be.
 fn change(edit rng: Rng, edit library: Library) {
-  before = everything(library)
+  before = World.of(library).definitions
   name = pick(edit rng, names)
-  instances = patch_of(library, name)?.instances else []
+  instances = instances_in(library.get(name))
   boxes = instances.map(instance => copy instance.name)
   var is_accepted = true
   is_allowed = match rng.below(5) {
@@ -54,7 +45,7 @@ fn change(edit rng: Rng, edit library: Library) {
       selection = some_names(edit rng, if rng.below(4) == 0 { boxes + ["stray"] } else { boxes })
       definition = pick(edit rng, names)
       wrapper = pick(edit rng, boxes + ["wrapper"])
-      is_patch = patch_of(library, name) is not none
+      is_patch = patch_in(library.get(name)) is not none
       library.wrap(name, selection.map(box => box[..]), definition, wrapper) catch _ {
         is_accepted = false
       }
@@ -67,14 +58,14 @@ fn change(edit rng: Rng, edit library: Library) {
     else => {
       box = pick(edit rng, boxes + ["stray"])
       is_patch =
-        instances.any(it => it.name == box and patch_of(library, it.definition) is not none)
+        instances.any(it => it.name == box and patch_in(library.get(it.definition)) is not none)
       _ = library.flatten(name, box) catch _ { is_accepted = false }
       is_patch
     }
   }
 
   expect is_accepted == is_allowed
-  expect is_accepted or everything(library) == before
+  expect is_accepted or World.of(library).definitions == before
 }
 
 test "through any series of calls, the library stays valid and its answers stay right" (seed: u64) {
@@ -82,7 +73,7 @@ test "through any series of calls, the library stays valid and its answers stay 
   var library = Library.of(any_definitions(edit rng))
   for _ in 0..12 {
     change(edit rng, edit library)
-    definitions = everything(library)
+    definitions = World.of(library).definitions
     expect model.is_valid(definitions)
 
     fresh = Library.of(library.definitions())

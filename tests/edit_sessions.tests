@@ -1,24 +1,20 @@
 // Random lists of edits and undos, compared with edit_model.tests.
-import patchwork { Definition, Edit, End, Instance, Library, Patch, Side, Undo, Wire, junction }
+import patchwork { Definition, Edit, End, Instance, Library, Side, Undo, Wire, junction }
 import random { Rng }
 import ./edit_model { World }
-import ./generated { any_definitions, random_patch, random_primitive, rewired, some_names }
+import ./generated { any_definitions, pick, random_patch, random_primitive, rewired, some_names }
 import ./model
 import ./refusals { problem_as_call, problem_as_edits, refusal_of }
-import ./samples { by_name }
+import ./samples { by_name, instances_in, patch_in }
 
 // Any of these, or now and then a name that may well be wrong.
-fn pick(edit rng: Rng, pool: [Text]) -> Text {
-  if rng.below(8) > 0 and rng.choice(pool) is some(name) { name } else { new_name(edit rng) }
+fn pick_or_guess(edit rng: Rng, pool: [Text]) -> Text {
+  if rng.below(8) > 0 and not pool.is_empty() { pick(edit rng, pool) } else { new_name(edit rng) }
 }
 
 const spare_names: List<Text> = ["a", "b", "x", "y", "low", "low_2", "middle_2", "low_3", junction]
 
-fn new_name(edit rng: Rng) -> Text { spare_names[rng.below(spare_names.size)] }
-
-fn World.patch(self, name: Str) -> Patch {
-  if @get(name)?.body is some(:patch(patch)) { patch } else { Patch { instances: [], wires: [] } }
-}
+fn new_name(edit rng: Rng) -> Text { pick(edit rng, spare_names) }
 
 fn World.ports(self, name: Str, side: Side) -> List<Text> {
   definition = @get(name) else return []
@@ -26,17 +22,17 @@ fn World.ports(self, name: Str, side: Side) -> List<Text> {
 }
 
 fn World.any_end(self, edit rng: Rng, name: Str, own_side: Side, box_side: Side) -> End {
-  if rng.below(3) > 0 and rng.choice(@patch(name).instances) is some(box) {
-    return :on(box.name, pick(edit rng, @ports(box.definition, box_side)))
+  if rng.below(3) > 0 and rng.choice(instances_in(@get(name))) is some(box) {
+    return :on(box.name, pick_or_guess(edit rng, @ports(box.definition, box_side)))
   }
 
-  :own(pick(edit rng, @ports(name, own_side)))
+  :own(pick_or_guess(edit rng, @ports(name, own_side)))
 }
 
 fn World.any_path(self, edit rng: Rng, root: Str) -> List<Text> {
   var path = List<Text>(), name = copy root
   for _ in 0..1 + rng.below(3) {
-    box = copy (rng.choice(@patch(name).instances) else break)
+    box = copy (rng.choice(instances_in(@get(name))) else break)
     path.push(box.name)
     name = box.definition
   }
@@ -59,22 +55,22 @@ fn World.any_version(self, edit rng: Rng, name: Str) -> Definition {
 
 fn World.any_edit(self, edit rng: Rng) -> Edit {
   names = @definitions.map(definition => copy definition.name)
-  name = pick(edit rng, names)
-  patch = @patch(name)
-  boxes = patch.instances.map(box => copy box.name)
+  name = pick_or_guess(edit rng, names)
+  boxes = instances_in(@get(name)).map(box => copy box.name)
+  wires = patch_in(@get(name))?.wires else []
   side: Side = if rng.below(2) == 0 { :input } else { :output }
-  port = pick(edit rng, @ports(name, side))
+  port = pick_or_guess(edit rng, @ports(name, side))
   wire = Wire {
     from: @any_end(edit rng, name, :input, :output),
     to: @any_end(edit rng, name, :output, :input),
   }
 
   match rng.below(19) {
-    0..=2 => :place(name, new_name(edit rng), pick(edit rng, names))
-    3 => :delete(name, pick(edit rng, boxes))
-    4 => :rename_instance(name, pick(edit rng, boxes), new_name(edit rng))
+    0..=2 => :place(name, new_name(edit rng), pick_or_guess(edit rng, names))
+    3 => :delete(name, pick_or_guess(edit rng, boxes))
+    4 => :rename_instance(name, pick_or_guess(edit rng, boxes), new_name(edit rng))
     5..=6 => :connect(name, wire)
-    7 => :disconnect(name, rng.choice(patch.wires + [wire]) else wire)
+    7 => :disconnect(name, rng.choice(wires + [wire]) else wire)
     8 => :add_port(name, side, new_name(edit rng))
     9 => :rename_port(name, side, port, new_name(edit rng))
     10 => :remove_port(name, side, port)
@@ -90,7 +86,7 @@ fn World.any_edit(self, edit rng: Rng) -> Edit {
     )
     16 => :remove(name)
     17 => :wrap(name, some_names(edit rng, boxes), new_name(edit rng), new_name(edit rng))
-    else => :flatten(name, pick(edit rng, boxes))
+    else => :flatten(name, pick_or_guess(edit rng, boxes))
   }
 }
 

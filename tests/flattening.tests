@@ -1,5 +1,6 @@
 import patchwork { Instance, Library, Port, input, junction, output, patch, primitive, wire }
 import random
+import ./edit_model { World }
 import ./generated { any_definitions }
 import ./model { expect_same_connections }
 import ./samples { basics, contents, series, sorted_wires, towers, with_cable }
@@ -143,7 +144,7 @@ test "flattening an instance connects and disconnects nothing" (seed: u64) {
   boxes = contents(library, "top").instances.filter(instance => instance.definition != junction)
   expect Set.of(boxes) == Set.of(expected)
 
-  after = model.expand(library.definitions() + [try library.get(junction)], "top")
+  after = model.expand(World.of(library).definitions, "top")
   expect_same_connections(before, after, port => {
     if port.path.first() != chosen.name { return copy port }
     inner = try port.path.get(1)  // The flattened instance's own ports are gone.
@@ -203,7 +204,7 @@ test "a full flattening has every primitive, connected as it was" (seed: u64) {
     expect name == joined or (name.starts_with("{joined}_") and flattened.origins.has(joined))
   }
 
-  after = model.expand(library.definitions() + [try library.get(junction)], "top")
+  after = model.expand(World.of(library).definitions, "top")
   expect_same_connections(before, after, port => {
     if port.path.is_empty() { copy port } else { Port { ..port, path: [try names.get(port.path)] } }
   })

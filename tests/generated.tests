@@ -128,3 +128,6 @@ pub fn some_names(edit rng: Rng, pool: [Text]) -> List<Text> {
   rng.shuffle(edit names)
   names
 }
+
+// Any of these. If there are none, it's a name that nothing has.
+pub fn pick(edit rng: Rng, pool: [Text]) -> Text { rng.choice(pool) else "nope" }

@@ -119,10 +119,17 @@ pub fn crowded(name: Str, used: Str, count: Size) -> Definition {
   Definition { name, inputs: [], outputs: [], body: :patch(inside) }
 }
 
+// The inside of a definition that was looked up, if it's there and is a patch.
+pub fn patch_in(found: read Definition?) -> Patch? {
+  if found?.body is some(:patch(inside)) { inside } else { none }
+}
+
+pub fn instances_in(found: read Definition?) -> List<Instance> {
+  patch_in(found)?.instances else []
+}
+
 pub fn contents(library: Library, name: Str) -> Patch {
-  definition = library.get(name) else panic("{name} is defined")
-  :patch(found) = definition.body else panic("{name} is a patch")
-  found
+  patch_in(library.get(name)) else panic("{name} is a patch")
 }
 
 // A patch's wires as text, for a test that doesn't depend on their order.

@@ -7,8 +7,9 @@ import patchwork {
   Definition, Edit, End, Instance, Library, Patch, Problem, Refusal, junction, wire,
 }
 import random { Rng }
+import ./generated { pick }
 import ./refusals { refusal_of }
-import ./samples { by_name, crowd, hub_matrix, numbered_ports }
+import ./samples { by_name, crowd, hub_matrix, instances_in, numbered_ports }
 
 const width = 1024
 const names: List<Text> = ["matrix", "rack", "hall", "stage"]
@@ -44,8 +45,6 @@ fn at_full_size(edits: [Edit]) -> List<Edit> {
     else => copy step
   })
 }
-
-fn pick(edit rng: Rng, pool: [Text]) -> Text { rng.choice(pool) else "nope" }
 
 // A matrix, a patch that leads through one box, or an empty one. Any of them may have a crowd too.
 fn any_version(edit rng: Rng, name: Str, usable: [Text]) -> Definition {
@@ -88,12 +87,8 @@ fn any_edit(edit rng: Rng, model: Library) -> Edit {
   }
 }
 
-fn boxes_in(model: Library, name: Str) -> List<Instance> {
-  if model.get(name)?.body is some(:patch(inside)) { inside.instances } else { [] }
-}
-
 fn is_too_large(model: Library, name: Str) -> Bool {
-  boxes_in(model, name)
+  instances_in(model.get(name))
       .count(box => box.definition != junction and not model.summary(box.definition).is_empty())
     > width
 }
@@ -105,7 +100,7 @@ fn is_over_by_itself(take model: Library, name: Str) -> Bool {
 }
 
 fn silence_inside(edit model: Library, name: Str) fails Problem {
-  for used in Set.of(boxes_in(model, name).map(box => copy box.definition)) {
+  for used in Set.of(instances_in(model.get(name)).map(box => copy box.definition)) {
     silence_inside(edit model, used)
     if is_too_large(model, used) and model.get(used) is some(definition) {
       silent = Definition { ..definition, body: :primitive([]) }
@@ -157,7 +152,7 @@ test "a list is refused for size exactly if that's its only fault, and says wher
     expect_fair_blame(try refusal, edits, models)
   } else {
     expect refusal is none
-    expect by_name(library).map(each => (copy each.name, boxes_in(library, each.name)))
-      == by_name(model).map(each => (copy each.name, boxes_in(model, each.name)))
+    expect by_name(library).map(each => (copy each.name, instances_in(library.get(each.name))))
+      == by_name(model).map(each => (copy each.name, instances_in(model.get(each.name))))
   }
 }
