@@ -3,6 +3,7 @@ import patchwork {
   Applied, Body, Definition, Edit, End, Instance, Library, Link, Patch, input, output, patch,
   primitive, wire,
 }
+import /tests/samples { studio }
 
 data WrongAnswer { step: Text }
 data TooSlow { step: Text, took: Duration }
@@ -18,35 +19,6 @@ fn timed(step: Str, edit library: Library, edits: [Edit], limit: Duration) -> ig
   Console.print("  {step}: {took.ms()} ms")
   if took >= limit { fail TooSlow { step, took } }
   applied
-}
-
-fn studio() -> Library {
-  Library.of([
-    primitive("gain", ["in"], ["out"], [("in", "out")]),
-    patch(
-      "stereo",
-      ["l", "r"],
-      ["l", "r"],
-      [("left", "gain"), ("right", "gain")],
-      [
-        wire(:own("l"), :on("left", "in")),
-        wire(:on("left", "out"), :own("l")),
-        wire(:own("r"), :on("right", "in")),
-        wire(:on("right", "out"), :own("r")),
-      ],
-    ),
-    patch(
-      "rig",
-      ["mic"],
-      ["speaker"],
-      [("amp", "stereo")],
-      [
-        wire(:own("mic"), :on("amp", "l")),
-        wire(:on("amp", "l"), :on("amp", "r")),
-        wire(:on("amp", "r"), :own("speaker")),
-      ],
-    ),
-  ])
 }
 
 // Each level holds two instances of the next, and the last holds a gain.

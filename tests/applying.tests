@@ -1,9 +1,8 @@
 // Lists of edits, each applied to the README's library.
 import patchwork { Edit, Library, Link, Refusal, input, junction, output, patch, primitive, wire }
+import ./reading { boxes_in_order, by_name, names, sorted_wires, wires_in_order }
 import ./refusals { problem_as_edits }
-import ./samples {
-  boxes_in_order, by_name, names, series, sorted_wires, studio, towers, wires_in_order,
-}
+import ./samples { series, studio, towers }
 
 const mic = wire(:own("mic"), :on("amp", "l"))
 

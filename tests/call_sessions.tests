@@ -4,7 +4,7 @@ import random { Rng }
 import ./edit_model { World }
 import ./generated { any_definitions, pick, random_patch, rewired, some_names }
 import ./model
-import ./samples { instances_in, patch_in }
+import ./reading { instances_in, patch_in }
 
 const names: List<Text> = ["p", "low", "middle", "top", "new", "newer", junction]
 

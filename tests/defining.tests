@@ -1,6 +1,7 @@
 import patchwork { Definition, End, Library, Wire, input, output, patch, primitive, wire }
+import ./reading { contents }
 import ./refusals { problem_as_call }
-import ./samples { basics, contents, series }
+import ./samples { basics, series }
 
 fn wired(wires: [Wire]) -> Definition { patch("p", ["in"], ["out"], [("g", "gain")], wires) }
 

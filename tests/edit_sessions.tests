@@ -4,8 +4,8 @@ import random { Rng }
 import ./edit_model { World }
 import ./generated { any_definitions, pick, random_patch, random_primitive, rewired, some_names }
 import ./model
+import ./reading { by_name, instances_in, patch_in }
 import ./refusals { problem_as_call, problem_as_edits, refusal_of }
-import ./samples { by_name, instances_in, patch_in }
 
 // Any of these, or now and then a name that may well be wrong.
 fn pick_or_guess(edit rng: Rng, pool: [Text]) -> Text {

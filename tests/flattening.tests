@@ -3,7 +3,8 @@ import random
 import ./edit_model { World }
 import ./generated { any_definitions }
 import ./model { expect_same_connections }
-import ./samples { basics, contents, series, sorted_wires, towers, with_cable }
+import ./reading { contents, sorted_wires }
+import ./samples { basics, series, towers, with_cable }
 
 test "flattening opens one level, and renames only what clashes" {
   var library = towers(2)
@@ -97,8 +98,8 @@ test "the junction can't be changed" {
 test "only an instance of a patch can be flattened" {
   var library = basics()
   expect library.flatten("nothing", "left") fails :unknown_definition("nothing")
-  expect library.flatten("pair", "middle") fails :unknown_instance("pair", "middle")
-  expect library.flatten("pair", "left") fails :not_a_patch("gain")
+  expect library.flatten("stereo", "middle") fails :unknown_instance("stereo", "middle")
+  expect library.flatten("stereo", "left") fails :not_a_patch("gain")
   expect library.definitions() == basics().definitions()
 }
 

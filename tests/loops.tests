@@ -15,18 +15,18 @@ fn back(from: Str, to: Str) -> Wire { wire(:on("box", from), :on("box", to)) }
 test "a wire from a box's output to its own input is a loop only if the input reaches the output" {
   expect loops_of_box("gain", [back("out", "in")]) == [[back("out", "in")]]
   expect loops_of_box("delay", [back("out", "in")]).is_empty()
-  expect loops_of_box("pair", [back("l", "l")]) == [[back("l", "l")]]
-  expect loops_of_box("pair", [back("l", "r")]).is_empty()
+  expect loops_of_box("stereo", [back("l", "l")]) == [[back("l", "l")]]
+  expect loops_of_box("stereo", [back("l", "r")]).is_empty()
 }
 
 test "two harmless wires can make a loop together" {
   crossed = [back("l", "r"), back("r", "l")]
-  expect loops_of_box("pair", crossed) == [copy crossed]
+  expect loops_of_box("stereo", crossed) == [copy crossed]
 }
 
 test "separate loops through one box are listed apart, without the wires between them" {
   wires = [back("l", "l"), back("l", "r"), back("r", "r")]
-  expect loops_of_box("pair", wires) == [[back("l", "l")], [back("r", "r")]]
+  expect loops_of_box("stereo", wires) == [[back("l", "l")], [back("r", "r")]]
 }
 
 test "wrapping part of a loop lists it as two, and flattening joins them again" {
@@ -55,7 +55,7 @@ test "a loop that has 2^100 instances is listed once, with a way to one of them"
 
   expected = Loop { definition: "howl 0", path: List.filled(100, "a"), wires: [back("out", "in")] }
   expect library.loops("howl 100") == [expected]
-  expect library.loops("pair").is_empty()
+  expect library.loops("stereo").is_empty()
   expect library.loops("nothing") fails :unknown_definition("nothing")
 }
 

@@ -35,7 +35,7 @@ test "a wire can't be left dangling by any definition in a batch" {
   var library = basics()
   batch = [primitive("delay", [], [], []), primitive("gain", [], ["out"], [])]
   ordered = if each(false, true) { batch.reversed() } else { copy batch[..] }
-  expect library.replace(ordered) fails :bad_wire_end("pair", :on("left", "in"))
+  expect library.replace(ordered) fails :bad_wire_end("stereo", :on("left", "in"))
   expect library.definitions() == basics().definitions()
 }
 
@@ -76,11 +76,11 @@ test "putting a patch's outputs in another order doesn't cross the wires that le
 test "a wired port can only go together with its wires" {
   var library = basics()
   deaf = primitive("gain", [], ["out"], [])
-  expect library.replace([deaf]) fails :bad_wire_end("pair", :on("left", "in"))
+  expect library.replace([deaf]) fails :bad_wire_end("stereo", :on("left", "in"))
   expect library.definitions() == basics().definitions()
 
-  library.replace([deaf, patch("pair", ["l"], ["l"], [("left", "gain")], [])])
-  expect library.summary("pair").is_empty()
+  library.replace([deaf, patch("stereo", ["l"], ["l"], [("left", "gain")], [])])
+  expect library.summary("stereo").is_empty()
 }
 
 test "a replacement can't put a definition inside itself, but can turn a nesting inside out" {
@@ -96,8 +96,8 @@ test "a replacement can't put a definition inside itself, but can turn a nesting
 
 test "only a definition that nothing uses can be removed" {
   var library = basics()
-  expect library.remove("gain") fails :in_use("gain", "pair")
-  library.remove("pair")
+  expect library.remove("gain") fails :in_use("gain", "stereo")
+  library.remove("stereo")
   library.remove("gain")
   expect library.definitions().map(definition => definition.name) == ["delay"]
   expect library.remove("gain") fails :unknown_definition("gain")

@@ -8,8 +8,9 @@ import patchwork {
 }
 import random { Rng }
 import ./generated { pick }
+import ./reading { by_name, instances_in }
 import ./refusals { refusal_of }
-import ./samples { by_name, crowd, hub_matrix, instances_in, numbered_ports }
+import ./samples { crowd, hub_matrix, numbered_ports }
 
 const width = 1024
 const names: List<Text> = ["matrix", "rack", "hall", "stage"]

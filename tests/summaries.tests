@@ -5,7 +5,7 @@ import ./model
 import ./samples { basics, series }
 
 test "a summary keeps separate channels apart" {
-  expect basics().summary("pair")
+  expect basics().summary("stereo")
     == [Link { input: "l", output: "l" }, Link { input: "r", output: "r" }]
   expect basics().summary("reverb") fails :unknown_definition("reverb")
 }

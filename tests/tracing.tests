@@ -4,14 +4,14 @@ import ./generated { random_definitions }
 import ./model { Flat }
 import ./samples { basics, series, towers }
 
-fn crossed_pairs() -> Library {
+fn crossed_stereos() -> Library {
   var library = basics()
   library.add([
     patch(
       "crossed",
       ["in"],
       ["out"],
-      [("one", "pair"), ("two", "pair")],
+      [("one", "stereo"), ("two", "stereo")],
       [
         wire(:own("in"), :on("one", "l")),
         wire(:on("one", "l"), :on("two", "r")),
@@ -23,7 +23,7 @@ fn crossed_pairs() -> Library {
 }
 
 test "two instances of one definition aren't confused" {
-  library = crossed_pairs()
+  library = crossed_stereos()
   start = output(["one", "left"], "out")
   expect library.reaches("crossed", start, input(["two", "right"], "in"))
   expect not library.reaches("crossed", start, input(["one", "right"], "in"))
@@ -32,14 +32,14 @@ test "two instances of one definition aren't confused" {
 }
 
 test "a trace climbs out of one box and crosses the next in one step" {
-  library = crossed_pairs()
+  library = crossed_stereos()
   ports = try library.trace("crossed", output(["one", "left"], "out"), output([], "out"))
   expect ports.map(port => "{port}") == ["one/left.out", "one.l", "two.r", "two.r", "out"]
   expect library.trace("crossed", output([], "out"), input([], "in")) is none
 }
 
 test "a port that isn't there is refused, and isn't called unreachable" {
-  library = crossed_pairs()
+  library = crossed_stereos()
   start = input([], "in")
   expect library.reaches("nothing", start, start) fails :unknown_definition("nothing")
   expect library.reaches("crossed", output([], "in"), start) fails :unknown_port(
@@ -48,7 +48,7 @@ test "a port that isn't there is refused, and isn't called unreachable" {
     "in",
   )
   expect library.reaches("crossed", start, input(["one", "mid"], "in")) fails :unknown_instance(
-    "pair",
+    "stereo",
     "mid",
   )
   expect library.trace("crossed", start, input(["one", "left"], "out")) fails :unknown_port(
@@ -108,7 +108,7 @@ test "every answer and trace matches the flattened graph" (seed: u64) {
 }
 
 test "what a port feeds, and what feeds it, are listed one box at a time" {
-  library = crossed_pairs()
+  library = crossed_stereos()
   start = input(["one", "left"], "in")
   expect library.downstream("crossed", start, ["two"]) == [
     input(["two"], "r"),

@@ -1,5 +1,6 @@
 import patchwork { Edit, patch, primitive, wire }
-import ./samples { boxes_in_order, by_name, names, studio, wires_in_order }
+import ./reading { boxes_in_order, by_name, names, wires_in_order }
+import ./samples { studio }
 
 test "an undo takes a new loop away, and the redo brings it back" {
   var library = studio()

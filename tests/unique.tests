@@ -1,7 +1,8 @@
 import patchwork { Edit, Library, Refusal, input, output, patch, primitive, wire }
 import random
 import ./edit_model { World }
-import ./samples { boxes_in_order, by_name, names, studio, wires_in_order }
+import ./reading { boxes_in_order, by_name, names, wires_in_order }
+import ./samples { studio }
 
 fn with_hall() -> Library {
   var library = studio()

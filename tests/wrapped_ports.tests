@@ -2,7 +2,7 @@
 import patchwork { End, Library, Side, Wire, input, output, patch, primitive, wire }
 import random
 import ./generated { any_definitions, some_names }
-import ./samples { by_name, contents, names, sorted_wires, wires_in_order }
+import ./reading { by_name, contents, names, sorted_wires, wires_in_order }
 
 // A patch "desk" of these mics and gains, which has an input "aux" and an output "main".
 fn desk(mics: [Str], gains: [Str], cables: [Wire]) -> Library {

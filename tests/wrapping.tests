@@ -2,7 +2,8 @@ import patchwork { Library, Port, patch, wire }
 import random
 import ./generated { random_definitions }
 import ./model
-import ./samples { basics, contents, sorted_wires }
+import ./reading { contents, sorted_wires }
+import ./samples { basics }
 
 // in -> a -> b -> c -> out, and in also feeds c.
 fn chain() -> Library {

@@ -1,44 +1,34 @@
-// Small definitions that several tests share.
-import patchwork {
-  Applied, Definition, Instance, Library, Link, Patch, junction, patch, primitive, wire,
+// Definitions that the tests here and the scripts in test/ share.
+import patchwork { Definition, Instance, Library, Link, Patch, junction, patch, primitive, wire }
+
+pub fn gain() -> Definition { primitive("gain", ["in"], ["out"], [("in", "out")]) }
+
+// Two gains that never meet.
+fn stereo() -> Definition {
+  patch(
+    "stereo",
+    ["l", "r"],
+    ["l", "r"],
+    [("left", "gain"), ("right", "gain")],
+    [
+      wire(:own("l"), :on("left", "in")),
+      wire(:on("left", "out"), :own("l")),
+      wire(:own("r"), :on("right", "in")),
+      wire(:on("right", "out"), :own("r")),
+    ],
+  )
 }
 
-// A gain passes its input on, and a delay doesn't. `pair` has two gains that never meet.
+// A gain passes its input on, and a delay doesn't.
 pub fn basics() -> Library {
-  Library.of([
-    primitive("gain", ["in"], ["out"], [("in", "out")]),
-    primitive("delay", ["in"], ["out"], []),
-    patch(
-      "pair",
-      ["l", "r"],
-      ["l", "r"],
-      [("left", "gain"), ("right", "gain")],
-      [
-        wire(:own("l"), :on("left", "in")),
-        wire(:on("left", "out"), :own("l")),
-        wire(:own("r"), :on("right", "in")),
-        wire(:on("right", "out"), :own("r")),
-      ],
-    ),
-  ])
+  Library.of([gain(), primitive("delay", ["in"], ["out"], []), stereo()])
 }
 
 // The README's library. In "rig", the amp's left output is wired back to its own right input.
 pub fn studio() -> Library {
   Library.of([
-    primitive("gain", ["in"], ["out"], [("in", "out")]),
-    patch(
-      "stereo",
-      ["l", "r"],
-      ["l", "r"],
-      [("left", "gain"), ("right", "gain")],
-      [
-        wire(:own("l"), :on("left", "in")),
-        wire(:on("left", "out"), :own("l")),
-        wire(:own("r"), :on("right", "in")),
-        wire(:on("right", "out"), :own("r")),
-      ],
-    ),
+    gain(),
+    stereo(),
     patch(
       "rig",
       ["mic"],
@@ -117,38 +107,4 @@ pub fn crowd(definition: Str, count: Size) -> List<Instance> {
 pub fn crowded(name: Str, used: Str, count: Size) -> Definition {
   inside = Patch { instances: crowd(used, count), wires: [] }
   Definition { name, inputs: [], outputs: [], body: :patch(inside) }
-}
-
-// The inside of a definition that was looked up, if it's there and is a patch.
-pub fn patch_in(found: read Definition?) -> Patch? {
-  if found?.body is some(:patch(inside)) { inside } else { none }
-}
-
-pub fn instances_in(found: read Definition?) -> List<Instance> {
-  patch_in(found)?.instances else []
-}
-
-pub fn contents(library: Library, name: Str) -> Patch {
-  patch_in(library.get(name)) else panic("{name} is a patch")
-}
-
-// A patch's wires as text, for a test that doesn't depend on their order.
-pub fn sorted_wires(library: Library, name: Str) -> List<Text> {
-  wires_in_order(library, name).sorted()
-}
-
-// A patch's boxes and wires as text, in the patch's own order.
-pub fn boxes_in_order(library: Library, name: Str) -> List<Text> {
-  contents(library, name).instances.map(box => "{box.name}: {box.definition}")
-}
-
-pub fn wires_in_order(library: Library, name: Str) -> List<Text> {
-  contents(library, name).wires.map(each => "{each}")
-}
-
-pub fn names(applied: Applied) -> List<Text> { applied.changed.keys().sorted() }
-
-// A library's definitions, whatever order it lists them in.
-pub fn by_name(library: Library) -> List<Definition> {
-  library.definitions().sorted_by(definition => definition.name[..])
 }
