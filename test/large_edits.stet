@@ -1,24 +1,15 @@
 // Applies very long lists of edits, checks what they did and prints the times.
 import patchwork {
-  Applied, Body, Definition, Edit, End, Instance, Library, Link, Patch, input, output, patch,
-  primitive, wire,
+  Applied, Body, Definition, Edit, Instance, Library, Link, Patch, input, output, patch, primitive,
+  wire,
 }
-import /tests/samples { studio }
+import /tests/samples { chain, numbered_ports, row, studio }
+import ./support/steps { check, timed }
 
-data WrongAnswer { step: Text }
-data TooSlow { step: Text, took: Duration }
-
-fn check(step: Str, is_right: Bool) {
-  if not is_right { fail WrongAnswer { step } }
-}
-
-fn timed(step: Str, edit library: Library, edits: [Edit], limit: Duration) -> ignorable Applied {
-  started = Clock.monotonic()
-  applied = library.apply(edits)
-  took = Clock.monotonic() - started
-  Console.print("  {step}: {took.ms()} ms")
-  if took >= limit { fail TooSlow { step, took } }
-  applied
+fn apply(step: Str, edit library: Library, edits: [Edit], limit: Duration) -> ignorable Applied {
+  var applied: Applied? = none
+  timed(step, () => { applied = library.apply(edits) }, limit)
+  applied else panic("the step has been done")
 }
 
 // Each level holds two instances of the next, and the last holds a gain.
@@ -30,8 +21,8 @@ fn deep(depth: Size, limit: Duration) {
     n => patch("level {n}", [], [], [("a", "level {n + 1}"), ("b", "level {n + 1}")], []),
   )
   last = patch("level {depth}", [], [], [("g", "gain")], [])
-  timed("add them", edit library, [:add(levels + [last])], limit)
-  timed(
+  apply("add them", edit library, [:add(levels + [last])], limit)
+  apply(
     "connect one wire elsewhere",
     edit library,
     [:connect("rig", wire(:own("mic"), :own("speaker")))],
@@ -39,7 +30,7 @@ fn deep(depth: Size, limit: Duration) {
   )
 
   count = library.definitions().size
-  applied = timed(
+  applied = apply(
     "make the innermost unique",
     edit library,
     [:make_unique("level 0", List.filled(depth, "a"))],
@@ -58,7 +49,7 @@ fn deep(depth: Size, limit: Duration) {
     Edit.add([primitive("new {n}", [], [], [])]),
     Edit.place(last.name, "{n}", "new {n}"),
   ])
-  timed(
+  apply(
     "paste as many new definitions in the innermost",
     edit library,
     pasted.flat_map(pair => copy pair[..]),
@@ -68,29 +59,28 @@ fn deep(depth: Size, limit: Duration) {
 
 fn long(size: Size, limit: Duration) {
   Console.print("A chain of {size.with_commas()} gains")
-  var library = studio(), paste = List<Edit>(), last = End.own("mic")
-  for n in 0..size {
-    paste.push(:place("rig", "{n}", "gain"))
-    paste.push(:connect("rig", wire(last, :on("{n}", "in"))))
-    last = :on("{n}", "out")
+  var library = studio(), paste = List<Edit>()
+  gains = row(:own("mic"), "gain", size)
+  for n, box in gains.instances {
+    paste.append([:place("rig", box.name, box.definition), :connect("rig", gains.wires[n])])
   }
 
-  timed("paste", edit library, paste, limit)
+  apply("paste", edit library, paste, limit)
   check("chain", library.reaches("rig", input([], "mic"), output(["{size - 1}"], "out")))
 
   renamed =
-    timed("rename their input", edit library, [:rename_port("gain", :input, "in", "x")], limit)
+    apply("rename their input", edit library, [:rename_port("gain", :input, "in", "x")], limit)
   library.undo(renamed.undo)
-  timed("delete", edit library, List.filled_by(size, n => :delete("rig", "{n}")), limit)
+  apply("delete", edit library, List.filled_by(size, n => :delete("rig", "{n}")), limit)
   check("rig is as it was", library.get("rig") == studio().get("rig"))
 
-  timed(
+  apply(
     "paste as many stereos",
     edit library,
     List.filled_by(size, n => :place("rig", "{n}", "stereo")),
     limit,
   )
-  unique = timed(
+  unique = apply(
     "make each unique",
     edit library,
     List.filled_by(size, n => :make_unique("rig", ["{n}"])),
@@ -101,32 +91,22 @@ fn long(size: Size, limit: Duration) {
 
 // "voice" has an input, an output and a chain of gains between them. "song" has the voices.
 fn choir(gain_count: Size, voice_count: Size) -> Library {
-  var library = studio(), last = End.own("in")
-  var edits: List<Edit> = [
-    :add([patch("voice", ["in"], ["out"], [], []), patch("song", [], [], [], [])]),
-  ]
-  for n in 0..gain_count {
-    edits.push(:place("voice", "g{n}", "gain"))
-    edits.push(:connect("voice", wire(last, :on("g{n}", "in"))))
-    last = :on("g{n}", "out")
-  }
-
-  edits.push(:connect("voice", wire(last, :own("out"))))
-  for n in 0..voice_count { edits.push(:place("song", "v{n}", "voice")) }
-  library.apply(edits)
+  var library = studio()
+  library.add([chain("voice", "gain", gain_count), patch("song", [], [], [], [])])
+  library.apply(List.filled_by(voice_count, n => :place("song", "v{n}", "voice")))
   library
 }
 
 fn trimmed(size: Size, limit: Duration) {
   Console.print("{size.with_commas()} voices of as many gains")
   var library = choir(size, size), edits = List<Edit>()
-  for n in 1..size { edits.push(:delete("voice", "g{n}")) }
+  for n in 1..size { edits.push(:delete("voice", "{n}")) }
   for n in 0..size { edits.push(:make_unique("song", ["v{n}"])) }
-  applied = timed("trim them to one gain, and make each unique", edit library, edits, limit)
+  applied = apply("trim them to one gain, and make each unique", edit library, edits, limit)
 
   for n in 0..size {
     name: Text = if n + 1 < size { "voice_{n + 2}" } else { "voice" }
-    left = patch(name, ["in"], ["out"], [("g0", "gain")], [wire(:own("in"), :on("g0", "in"))])
+    left = patch(name, ["in"], ["out"], [("0", "gain")], [wire(:own("in"), :on("0", "in"))])
     check("trimmed", applied.unique_definitions[size - 1 + n] == name and library.get(name) == left)
   }
 }
@@ -146,7 +126,7 @@ fn reset(size: Size, limit: Duration) {
     ])
   }
 
-  timed("reset each to a new copy", edit library, edits, limit)
+  apply("reset each to a new copy", edit library, edits, limit)
   check("reset", library.get("song")?.body == Body.patch(Patch { instances, wires: [] }))
 }
 
@@ -158,29 +138,27 @@ fn widely_used(size: Size, limit: Duration) {
     :add(List.filled_by(size, n => patch("new {n}", [], [], [("g", "gain")], []))),
   ]
   for n in reverse 0..size { edits.push(:place("rig", "{n}", "new {n}")) }
-  timed("add as many patches, and place them in it from last to first", edit library, edits, limit)
+  apply("add as many patches, and place them in it from last to first", edit library, edits, limit)
 }
 
 fn with_wide(width: Size) -> Library {
-  ports = List.filled_by(width, n => "{n}")
+  ports = numbered_ports(width)
   links = ports.map(port => Link { input: port, output: port })
   Library.of([Definition { name: "wide", inputs: ports, outputs: ports, body: :primitive(links) }])
 }
 
-// What these adds and replaces leave as separate calls, and how long those take.
-fn as_calls(take library: Library, edits: [Edit]) -> (List<Definition>, Duration) {
-  started = Clock.monotonic()
-  for step in edits {
-    if step is :add(batch) { library.add(batch) }
-    if step is :replace(batch) { library.replace(batch) }
-  }
-
-  (library.definitions(), Clock.monotonic() - started)
-}
-
+// These adds and replaces have to leave the same in one list as they do as separate calls.
 fn keeps_up_with_calls(step: Str, take library: Library, edits: [Edit]) {
-  (definitions, took) = as_calls(library, edits)
-  timed("{step}, which takes {took.ms()} ms as calls", edit library, edits, took * 3)
+  var called = copy library
+  took = timed("{step}, as calls", () => {
+    for each in edits {
+      if each is :add(batch) { called.add(batch) }
+      if each is :replace(batch) { called.replace(batch) }
+    }
+  })
+
+  definitions = called.definitions()
+  apply("{step}, as one list", edit library, edits, took * 3)
   check(step, library.definitions() == definitions)
 }
 

@@ -1,13 +1,10 @@
 // Wraps selections that very many wires cross, checks how many ports each gets and prints the
 // times.
 import patchwork { Definition, Instance, Library, Patch, Wire, primitive, wire }
-
-data WrongPorts { step: Text, inputs: Size, outputs: Size }
-data TooSlow { step: Text, took: Duration }
+import /tests/samples { feed, gain }
+import ./support/steps { check, timed }
 
 data Desk { mics: List<Text>, gains: List<Text>, wires: List<Wire> }
-
-fn feed(mic: Str, gain: Str) -> Wire { wire(:on(mic, "out"), :on(gain, "in")) }
 
 fn numbered(prefix: Str, count: Size) -> List<Text> {
   List.filled_by(count, n => "{prefix}{n + 1}")
@@ -17,7 +14,7 @@ fn Desk.library(self) -> Library {
   instances = @mics.map(name => Instance { name, definition: "mic" })
     + @gains.map(name => Instance { name, definition: "gain" })
   Library.of([
-    primitive("gain", ["in"], ["out"], [("in", "out")]),
+    gain(),
     primitive("mic", [], ["out"], []),
     Definition {
       name: "desk",
@@ -31,15 +28,9 @@ fn Desk.library(self) -> Library {
 // `ports` is how many inputs and outputs the new box should have.
 fn Desk.wrap(self, step: Str, selection: [Text], ports: (Size, Size), limit: Duration) {
   var library = @library()
-  started = Clock.monotonic()
-  library.wrap("desk", selection.map(name => name[..]), "group", "g")
-  took = Clock.monotonic() - started
-  Console.print("  {step}: {took.ms()} ms")
-
+  timed(step, () => library.wrap("desk", selection.map(name => name[..]), "group", "g"), limit)
   group = library.get("group") else panic("the wrap was accepted")
-  (inputs, outputs) = (group.inputs.size, group.outputs.size)
-  if (inputs, outputs) != ports { fail WrongPorts { step, inputs, outputs } }
-  if took >= limit { fail TooSlow { step, took } }
+  check(step, (group.inputs.size, group.outputs.size) == ports)
 }
 
 fn fan_in(size: Size, limit: Duration) {
@@ -62,8 +53,8 @@ fn matrix(
   Console.print("{mic_count.with_commas()} mics and {gain_count.with_commas()} gains, {title}")
   var desk = Desk { mics: numbered("m", mic_count), gains: numbered("g", gain_count), wires: [] }
   for m, mic in desk.mics {
-    for g, gain in desk.gains {
-      if feeds(m, g) { desk.wires.push(feed(mic, gain)) }
+    for g, name in desk.gains {
+      if feeds(m, g) { desk.wires.push(feed(mic, name)) }
     }
   }
 

@@ -1,5 +1,7 @@
 // Definitions that the tests here and the scripts in test/ share.
-import patchwork { Definition, Instance, Library, Link, Patch, junction, patch, primitive, wire }
+import patchwork {
+  Definition, End, Instance, Library, Link, Patch, Wire, junction, patch, primitive, wire,
+}
 
 pub fn gain() -> Definition { primitive("gain", ["in"], ["out"], [("in", "out")]) }
 
@@ -50,6 +52,8 @@ pub fn with_cable() -> Library {
   library
 }
 
+pub fn feed(from: Str, to: Str) -> Wire { wire(:on(from, "out"), :on(to, "in")) }
+
 // A patch that leads from "in" to "out" through an instance "a" and then an instance "b".
 pub fn series(name: Str, first: Str, second: Str) -> Definition {
   patch(
@@ -63,6 +67,23 @@ pub fn series(name: Str, first: Str, second: Str) -> Definition {
       wire(:on("b", "out"), :own("out")),
     ],
   )
+}
+
+// Instances of `used` called "0", "1" and so on. Each has a wire from the one before, or `start`.
+pub fn row(start: End, used: Str, length: Size) -> Patch {
+  Patch {
+    instances: List.filled_by(length, n => Instance { name: "{n}", definition: used }),
+    wires: List.filled_by(length, n => {
+      wire(if n == 0 { copy start } else { :on("{n - 1}", "out") }, :on("{n}", "in"))
+    }),
+  }
+}
+
+// A patch that leads from "in" to "out" through such a row.
+pub fn chain(name: Str, used: Str, length: Size) -> Definition {
+  var inside = row(:own("in"), used, length)
+  inside.wires.push(wire(:on("{length - 1}", "out"), :own("out")))
+  Definition { name, inputs: ["in"], outputs: ["out"], body: :patch(inside) }
 }
 
 // "tower 0" is a gain, and each one above it is two of the last in series, so it has 2^height

@@ -3,18 +3,18 @@ import patchwork { End, Library, Side, Wire, input, output, patch, primitive, wi
 import random
 import ./generated { any_definitions, some_names }
 import ./reading { by_name, contents, names, sorted_wires, wires_in_order }
+import ./samples { feed }
 
 // A patch "desk" of these mics and gains, which has an input "aux" and an output "main".
 fn desk(mics: [Str], gains: [Str], cables: [Wire]) -> Library {
   boxes = mics.map(name => (name, "mic"[..])) + gains.map(name => (name, "gain"[..]))
   Library.of([
-    primitive("gain", ["in"], ["out"], [("in", "out")]),
+    samples.gain(),
     primitive("mic", [], ["out"], []),
     patch("desk", ["aux"], ["main"], boxes, cables),
   ])
 }
 
-fn feed(from: Str, to: Str) -> Wire { wire(:on(from, "out"), :on(to, "in")) }
 fn to_main(from: Str) -> Wire { wire(:on(from, "out"), :own("main")) }
 
 fn wrapped(take library: Library, selection: [Str]) -> Library {
