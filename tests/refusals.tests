@@ -29,6 +29,13 @@ pub fn problem_as_call(take library: Library, step: Edit) -> Problem? {
   none
 }
 
+// Why a change is refused, which has to be the same for the call and for the edit.
+pub fn problem_both_ways(library: Library, step: Edit) -> Problem? {
+  problem = problem_as_call(library, step)
+  expect problem_as_edits(library, [step]) == problem
+  problem
+}
+
 fn call(edit library: Library, step: Edit) fails Problem {
   match step {
     :add(batch) => library.add(batch)

@@ -2,6 +2,7 @@
 import patchwork { Definition, Edit, Instance, Library, Patch, Refusal, junction, patch, wire }
 import random
 import ./generated { any_definitions }
+import ./refusals { refusal_of }
 import ./samples { crowd, crowded, dense_matrix, hub_matrix, numbered_ports }
 
 fn small_rack() -> Definition { crowded("rack", "matrix", 1) }
@@ -81,6 +82,29 @@ test "the edit is found even if a patch inside passes through every size up to t
 
   edits.push(:replace([small_rack()]))
   expect library.apply(edits) fails Refusal { position: 2049, problem: :too_large("hall") }
+}
+
+test "the edit that brings an inner patch back under the limit can take an outer one over it" {
+  hub = Definition { ..hub_matrix(1024), name: "unit" }
+  var full_hub = copy hub
+  if edit full_hub.body is :patch(inside) { inside.instances.append(crowd("matrix", 1025)) }
+  empty = hub.with_patch(Patch { instances: [], wires: [] })
+  var library = Library.of([hub_matrix(1024), empty, crowded("hall", "unit", 1025)])
+  expect refusal_of(edit library, [:replace([full_hub]), :replace([hub])])
+    == Refusal { position: 1, problem: :too_large("hall") }
+}
+
+test "the edit that gives a patch too many ports is found" {
+  ports = numbered_ports(16_384)
+  panel = Definition { name: "panel", inputs: [], outputs: ports, body: :primitive([]) }
+  var library = Library.of([panel, crowded("rack", "panel", 1)])
+  edits: List<Edit> = [
+    :add_port("rack", :input, "a"),
+    :replace([crowded("rack", "panel", 65_537)]),
+    :add_port("rack", :input, "b"),
+  ]
+
+  expect refusal_of(edit library, edits) == Refusal { position: 1, problem: :too_large("rack") }
 }
 
 fn expect_hall_is_blamed(definitions: [Definition]) {

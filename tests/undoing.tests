@@ -1,4 +1,4 @@
-import patchwork { Edit, patch, primitive, wire }
+import patchwork { Edit, Library, Link, patch, primitive, wire }
 import ./reading { boxes_in_order, by_name, names, wires_in_order }
 import ./samples { studio }
 
@@ -74,4 +74,35 @@ test "an undo can't bring back an instance of what has gone, or of what now cont
 
   library.remove("stereo")
   expect library.undo(undo) fails :unknown_definition("stereo")
+}
+
+test "undoing a swap of ports' names leaves a later patch's wires on the same names" {
+  var library = studio()
+  swapped = library.apply([
+    :rename_port("stereo", :input, "l", "t"),
+    :rename_port("stereo", :input, "r", "l"),
+    :rename_port("stereo", :input, "t", "r"),
+  ])
+
+  through = [wire(:own("i"), :on("s", "l")), wire(:on("s", "r"), :own("o"))]
+  booth = patch("booth", ["i"], ["o"], [("s", "stereo")], through)
+  library.add([booth])
+  expect library.summary("booth") == [Link { input: "i", output: "o" }]
+
+  expect library.undo(swapped.undo).changed == Set.of(["rig", "stereo"])
+  expect library.get("booth") == booth
+  expect library.summary("booth").is_empty()
+}
+
+test "a link that's given twice stays twice, through an edit and its undo" {
+  twice = primitive("twice", ["in"], ["out"], [("in", "out"), ("in", "out")])
+  var library = Library.of([twice])
+  expect library.get("twice") == twice
+  expect library.summary("twice") == [Link { input: "in", output: "out" }]
+
+  applied = library.apply([:rename_port("twice", :input, "in", "x")])
+  expect library.get("twice") == primitive("twice", ["x"], ["out"], [("x", "out"), ("x", "out")])
+
+  library.undo(applied.undo)
+  expect library.get("twice") == twice
 }
