@@ -1,6 +1,6 @@
 // Which fault a refusal names, where there's more than one that it could.
 import patchwork { Definition, Library, patch, primitive, wire }
-import ./refusals { problem_both_ways }
+import ./refusals { problem_as_edits, problem_both_ways }
 import ./samples { gain, studio }
 
 test "in a primitive, flattening finds no instance and wrapping finds no patch" {
@@ -31,4 +31,30 @@ test "a replace names a dangling wire in a user of its batch's first definition"
     == :bad_wire_end("a", :on("b", "in"))
   expect problem_both_ways(library, :replace([without_input("q"), without_input("p")]))
     == :bad_wire_end("b", :on("b", "in"))
+}
+
+test "a replace in a list checks a user that's inside an earlier one first" {
+  library = Library.of([
+    gain_called("p"),
+    gain_called("q"),
+    feeding("outer", "q"),
+    feeding("other", "q", [("x", "p")]),
+    feeding("inner", "q", [("x", "p")]),
+  ])
+
+  batch = [gain_called("p"), without_input("q")]
+  expect problem_as_edits(library, [:place("outer", "i", "inner"), :replace(batch)])
+    == :bad_wire_end("inner", :on("b", "in"))
+}
+
+test "the users that a replace checks don't decide which user a later refusal names" {
+  library = Library.of([
+    gain(),
+    gain_called("first"),
+    gain_called("second"),
+    patch("checked", [], [], [("s", "second")], []),
+  ])
+
+  batch = [feeding("first", "gain", [("c", "checked")]), feeding("second", "gain")]
+  expect problem_as_edits(library, [:replace(batch), :remove("gain")]) == :in_use("gain", "first")
 }
