@@ -24,6 +24,12 @@ pub type End = own(Text) | on(Text, Text)
 
 pub type Side = input | output
 
+// Which end of a wire an End is. That decides which side its port is on, which an End doesn't say.
+pub table Role | own_side: Side | instance_side: Side {
+  source       | :input         | :output
+  target       | :output        | :input
+}
+
 // A port at any depth. Its path names the instances that lead to it from the definition that's
 // being asked about, outermost first, and is empty for that definition's own ports.
 pub data Port { path: List<Text>, side: Side, name: Text }

@@ -5,7 +5,7 @@
 // themselves, and one that has lost an end is left out when the definition is written back.
 import graph
 import ./changes { Changes }
-import ./definitions { Body, Definition, End, Instance, Link, Patch, Side, Wire }
+import ./definitions { Body, Definition, End, Instance, Link, Patch, Role, Side, Wire }
 import ./flattening { flatten_one, junction }
 import ./layouts { Layout, distinct_ports }
 import ./nesting { Nesting }
@@ -98,8 +98,8 @@ fn Draft.add_box(edit self, patch: Size, instance: Str, used: Size) fails Proble
 }
 
 fn Draft.add_wire(edit self, patch: Size, wire: Wire) fails Problem {
-  from = @pin(patch, wire.from, :input, :output) else fail :bad_wire_start(@name(patch), wire.from)
-  to = @pin(patch, wire.to, :output, :input) else fail :bad_wire_end(@name(patch), wire.to)
+  from = @pin(patch, wire.from, :source) else fail :bad_wire_start(@name(patch), wire.from)
+  to = @pin(patch, wire.to, :target) else fail :bad_wire_end(@name(patch), wire.to)
   @board(patch).wires.add((from, to))
 }
 
@@ -366,18 +366,18 @@ fn Draft.box(self, patch: Size, instance: Str) -> Size fails Problem {
 }
 
 fn Draft.wire_number(self, patch: Size, wire: Wire) -> Size? {
-  from = try @pin(patch, wire.from, :input, :output)
-  to = try @pin(patch, wire.to, :output, :input)
+  from = try @pin(patch, wire.from, :source)
+  to = try @pin(patch, wire.to, :target)
   @board(patch).wires.number_of((from, to))
 }
 
-fn Draft.pin(self, patch: Size, end: End, own_side: Side, instance_side: Side) -> Pin? {
+fn Draft.pin(self, patch: Size, end: End, role: Role) -> Pin? {
   match end {
-    :own(port) => :own(try @ports[patch].on(own_side).number_of(port))
+    :own(port) => :own(try @ports[patch].on(role.own_side).number_of(port))
     :on(instance, port) => {
       board = @board(patch)
       box = try board.boxes.number_of(instance)
-      :on(box, try @ports[board.used[box]].on(instance_side).number_of(port))
+      :on(box, try @ports[board.used[box]].on(role.instance_side).number_of(port))
     }
   }
 }
@@ -501,26 +501,16 @@ fn Draft.with_body(self, number: Size, take body: Body) -> Definition {
 }
 
 fn Draft.wire(self, own: Ports, board: Board, pins: (Pin, Pin)) -> Wire? {
-  Wire {
-    from: try @end(own, board, pins.0, :input, :output),
-    to: try @end(own, board, pins.1, :output, :input),
-  }
+  Wire { from: try @end(own, board, pins.0, :source), to: try @end(own, board, pins.1, :target) }
 }
 
 // It's none if the pin's box or port has gone.
-fn Draft.end(
-  self,
-  own: Ports,
-  board: Board,
-  pin: Pin,
-  own_side: Side,
-  instance_side: Side,
-) -> End? {
+fn Draft.end(self, own: Ports, board: Board, pin: Pin, role: Role) -> End? {
   match pin {
-    :own(port) => :own(try own.on(own_side).item(port))
+    :own(port) => :own(try own.on(role.own_side).item(port))
     :on(box, port) => {
       instance = try board.boxes.item(box)
-      :on(instance, try @ports[board.used[box]].on(instance_side).item(port))
+      :on(instance, try @ports[board.used[box]].on(role.instance_side).item(port))
     }
   }
 }

@@ -1,7 +1,7 @@
 // Replaces instances with what's inside them.
 part proofs/expansions
 
-import ./definitions { Definition, End, Instance, Link, Patch, Side, Wire }
+import ./definitions { Definition, End, Instance, Link, Patch, Role, Side, Wire }
 import ./layouts { Layout }
 import ./names { distinct_names, is_first }
 import ./problems { Problem }
@@ -117,8 +117,8 @@ fn Expansion.unpack(
   for done, wire in patch.wires {
     invariant has_wires_of(sorted, self, frame, patch.wires[..done], fates)
 
-    from = @tip(frame, fates, wire.from, :input, :output)
-    to = @tip(frame, fates, wire.to, :output, :input)
+    from = @tip(frame, fates, wire.from, :source)
+    to = @tip(frame, fates, wire.to, :target)
     @wires.push((from, to))
   }
 
@@ -166,23 +166,16 @@ fn Expansion.path_to(self, frame: Size?, instance: Str) -> List<Text> {
   path
 }
 
-fn Expansion.tip(
-  edit self,
-  frame: Size?,
-  fates: Fates,
-  end: End,
-  own_side: Side,
-  instance_side: Side,
-) -> Tip {
+fn Expansion.tip(edit self, frame: Size?, fates: Fates, end: End, role: Role) -> Tip {
   from end
-  claim is_tip(@seams, frame, fates, end, own_side, instance_side, result)
+  claim is_tip(@seams, frame, fates, end, role.own_side, role.instance_side, result)
   claim keeps_numbers(old @seams, @seams) and @seams.size <= old @seams.size + 1
 
   match end {
-    :own(port) => if frame is some(at) { @seam(at, own_side, port) } else { :own(port) }
+    :own(port) => if frame is some(at) { @seam(at, role.own_side, port) } else { :own(port) }
     :on(instance, port) => match fates[instance] {
       :kept(box) => :on(box, port)
-      :dissolved(inner) => @seam(inner, instance_side, port)
+      :dissolved(inner) => @seam(inner, role.instance_side, port)
     }
   }
 }

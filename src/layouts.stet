@@ -7,7 +7,7 @@ part layout_terms
 
 import graph { Graph }
 import ./components { components_of, reverse_of }
-import ./definitions { Definition, End, Instance, Link, Patch, Port, Side, Wire }
+import ./definitions { Definition, End, Instance, Link, Patch, Port, Role, Side, Wire }
 import ./loops { are_loops, group_cycles }
 import ./paths { has_edge, has_edges, is_reverse }
 import ./places { Place, connections, end_of, instances, place_of, place_of_port, start_of }
@@ -285,19 +285,19 @@ fn Numbering.edge_of_wire(self, wire: Wire) -> (Int, Int) fails Problem {
 
   claim if succeeds { not is_instance_input(@placements, result.0) }
 
-  from = @node_of(wire.from, :input, :output) else fail :bad_wire_start(@name, wire.from)
-  to = @node_of(wire.to, :output, :input) else fail :bad_wire_end(@name, wire.to)
+  from = @node_of(wire.from, :source) else fail :bad_wire_start(@name, wire.from)
+  to = @node_of(wire.to, :target) else fail :bad_wire_end(@name, wire.to)
   (from, to)
 }
 
-fn Numbering.node_of(self, end: End, own_side: Side, instance_side: Side) -> Int? {
-  claim result == @node_at(place_of(end, own_side, instance_side))
+fn Numbering.node_of(self, end: End, role: Role) -> Int? {
+  claim result == @node_at(place_of(end, role.own_side, role.instance_side))
 
   match end {
-    :own(port) => try @interface.number_of(own_side, port)
+    :own(port) => try @interface.number_of(role.own_side, port)
     :on(instance, port) => {
       placement = try @placements.get(instance)
-      placement.first_node + (try placement.interface.number_of(instance_side, port))
+      placement.first_node + (try placement.interface.number_of(role.instance_side, port))
     }
   }
 }
