@@ -55,25 +55,14 @@ pub fn flatten_all(layouts: Map<Text, Layout>, root: Layout, max_instances: Size
     return Flattened { definition: root.definition, origins: Map() }
   }
 
-  var expansion = Expansion {}, frame: Size? = none, instance_count = 0
-  loop {
-    name = if frame is some(at) {
-      expansion.frames[at].instance.definition
-    } else {
-      root.definition.name
-    }
+  var expansion = Expansion {}
+  expansion.open_patches(layouts, root.definition.name, none, max_instances)
 
-    patch = layouts[name].patch()
-    instance_count += patch.instances.size
-    if instance_count > max_instances {
-      fail :too_many_instances(root.definition.name, max_instances)
-    }
-
-    _ = expansion.unpack(frame, patch, box => layouts[box.definition].definition.body is :patch(_))
-    next = if frame is some(at) { at + 1 } else { 0 }
-    if next == expansion.frames.size { break }
-
-    frame = next
+  // The frames are a queue, since each adds one for every patch inside it.
+  var frame = 0
+  while frame < expansion.frames.size {
+    expansion.open_patches(layouts, root.definition.name, frame, max_instances)
+    frame += 1
   }
 
   flat = expansion.finish(expansion.kept.map(box => box.path.join("/")))
@@ -99,6 +88,27 @@ type Expansion {
   kept: List<Kept> = [],
   wires: List<(Tip, Tip)> = [],
   seams: Set<Seam> = Set(),  // Just the wired ones, since the others can far outnumber the wires.
+}
+
+// Unpacks a frame, or else `root` itself, and keeps just its primitives.
+fn Expansion.open_patches(
+  edit self,
+  layouts: Map<Text, Layout>,
+  root: Str,
+  frame: Size?,
+  max_instances: Size,
+) fails Problem {
+  from layouts
+
+  name: Str = if frame is some(at) { @frames[at].instance.definition } else { root }
+  patch = layouts[name].patch()
+
+  // Every instance so far has become a frame or been kept.
+  if @frames.size + @kept.size + patch.instances.size > max_instances {
+    fail :too_many_instances(root, max_instances)
+  }
+
+  _ = @unpack(frame, patch, box => layouts[box.definition].definition.body is :patch(_))
 }
 
 // Collects a frame's wires and the instances that remain, and adds a frame for each of the others.
