@@ -2,7 +2,13 @@
 // item by its number follows it when it's renamed, and finds nothing once it has been removed.
 pub type Roster<Item: Key + Copy + Owned> {
   numbers: Map<Item, Size> = Map(),
-  slots: List<(Size, Item?)> = [],  // In order of their numbers. A removed item leaves one empty.
+
+  // These stay in order of their numbers, so that one can be found by its number. A removed item
+  // leaves its slot empty, since closing the gap would move all of those after it.
+  slots: List<(Size, Item?)> = [],
+
+  // The numbers as they're listed, including those of empty slots. It's apart from `slots` because
+  // `arrange` puts items in another order, and they have to keep their numbers.
   order: List<Size> = [],
   next_number: Size = 0,
 }
@@ -21,6 +27,8 @@ pub fn Roster.item(self, number: Size) -> read Item? {
 }
 
 fn Roster.slot_of(self, number: Size) -> Size? {
+  // Until a slot is dropped, each one's position is its number. That saves most rosters a search
+  // for each end of each wire.
   if @slots.size == @next_number { return number }
 
   at = @slots.partition_point(slot => slot.0 < number)
