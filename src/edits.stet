@@ -1,7 +1,7 @@
 // Works out what a list of edits does to a library, without changing it.
 import ./definitions { Body, Definition, Patch, Side, Wire }
 import ./drafts { Draft }
-import ./layouts { Interface, Layout, fits }
+import ./layouts { Interface, Layout, is_too_large }
 import ./problems { Problem }
 import ./updates { inner_to_outer }
 
@@ -108,7 +108,7 @@ fn size_problem(definitions: [Definition]) -> Problem? fails Problem {
   outer = try definitions.first()
   var interfaces = Map<Text, Frozen<Interface>>()
   for inner in inner_to_outer(definitions[1..]) {
-    body: Body = if fits(inner, name => interfaces.get(name)) {
+    body: Body = if fits(inner, interfaces) {
       without_unwired_boxes(inner.body)
     } else {
       :primitive([])
@@ -119,7 +119,12 @@ fn size_problem(definitions: [Definition]) -> Problem? fails Problem {
     interfaces[inner.name] = layout.interface
   }
 
-  if fits(outer, name => interfaces.get(name)) { none } else { :too_large(outer.name) }
+  if fits(outer, interfaces) { none } else { :too_large(outer.name) }
+}
+
+fn fits(definition: Definition, interfaces: Map<Text, Frozen<Interface>>) -> Bool {
+  :patch(patch) = definition.body else return true
+  not is_too_large(definition, patch.instances.map(box => interfaces[box.definition]))
 }
 
 // A box with no wires adds nothing to a summary. If it stayed, a patch that's only passing

@@ -23,8 +23,10 @@ pub type Interface {
   pub readonly inputs: Set<Text>,
   pub readonly outputs: Set<Text>,
   pub readonly summary: Summary,
+  pair_count: Int,  // The summary's. It's kept so that sizing a patch doesn't read every summary.
 }
   claim @summary.size == @inputs.size
+  claim @pair_count == @summary.sum(row => row.size)
   claim every row in @summary {
     every output in row { output < @outputs.size }
   }
@@ -173,13 +175,20 @@ fn Layout.numbered(take definition: Definition, take numbering: Numbering) -> La
   }
 
   edges = numbering.edges_of(definition)
+
+  // This comes before the graph is built, since a few wide instances can ask for a very large one.
+  if is_too_large(definition, numbering.placements.map((_, placement) => placement.interface)) {
+    fail :too_large(definition.name)
+  }
+
   forward = numbering.graph_with(edges)
   backward = reverse_of(forward)
   components = components_of(forward, backward)
   summary = summarize(forward, components, definition.inputs.size, definition.outputs.size)
+  pair_count = summary.sum(row => row.size)
   Layout {
     definition,
-    interface: Frozen.of(Interface { ..numbering.interface, summary }),
+    interface: Frozen.of(Interface { ..numbering.interface, summary, pair_count }),
     first_nodes: numbering.placements.map((_, placement) => placement.first_node),
     placements: numbering.placements,
     backward,
@@ -189,19 +198,17 @@ fn Layout.numbered(take definition: Definition, take numbering: Numbering) -> La
   }
 }
 
-// Whether a patch is within the size that `Layout.of` allows, without building its graph.
-pub fn fits(definition: Definition, interface_of: fn(Str) -> Frozen<Interface>?) -> Bool {
-  :patch(patch) = definition.body else return true
-  var nodes = definition.inputs.size + definition.outputs.size, edges = patch.wires.size
-  var counts = Map<Text, Int>()
-  for instance in patch.instances { counts.increment(instance.definition) }
-  for name, count in counts {
-    used = interface_of(name) else panic("the patch has been checked")
-    nodes += count * used.port_count()
-    edges += count * used.summary.sum(row => row.size)
+// The limit on a definition's size. Its graph has a node for each port and an edge for each
+// connection, and those are limited separately. `boxes` has the interface of each of its instances.
+pub fn is_too_large(definition: Definition, boxes: [Frozen<Interface>]) -> Bool {
+  own_connections = match definition.body {
+    :primitive(links) => links.size
+    :patch(patch) => patch.wires.size
   }
 
-  nodes <= max_graph_size and edges <= max_graph_size
+  ports = definition.inputs.size + definition.outputs.size + boxes.sum(box => box.port_count())
+  connections = own_connections + boxes.sum(box => box.pair_count)
+  ports > max_graph_size or connections > max_graph_size
 }
 
 pub fn distinct_ports(owner: Str, side: Side, names: [Text]) -> Set<Text> fails Problem {
@@ -230,6 +237,7 @@ fn Numbering.of(definition: Definition) -> Numbering fails Problem {
     inputs: distinct_ports(definition.name, :input, definition.inputs),
     outputs: distinct_ports(definition.name, :output, definition.outputs),
     summary: List.filled(definition.inputs.size, List<u32>()),
+    pair_count: 0,
   }
 
   Numbering { name: definition.name, node_count: interface.port_count(), interface }
@@ -303,17 +311,11 @@ fn Numbering.node_of(self, end: End, role: Role) -> Int? {
 }
 
 // The graph of these edges and of the instances' summaries.
-fn Numbering.graph_with(self, edges: [(Int, Int)]) -> Graph fails Problem {
+fn Numbering.graph_with(self, edges: [(Int, Int)]) -> Graph {
   proved require every (from, _) in edges { not is_instance_input(@placements, from) }
-  claim if succeeds {
-    result.node_count == @node_count and is_graph_of(edges, @placements, result)
-  }
+  claim result.node_count == @node_count and is_graph_of(edges, @placements, result)
 
-  // The size is checked first, since a few wide instances can ask for a very large graph.
-  edge_count = edges.size + @crossing_count()
-  if edge_count > max_graph_size { fail :too_large(@name) }
-
-  wires = Graph.from_edges(@node_count, edges) else fail :too_large(@name)
+  wires = Graph.from_edges(@node_count, edges) else panic("the size has been checked")
   prove every from: Int {
     every to: Int { has_edge(wires, from, to) == edges.has((from, to)) }
   }
@@ -336,12 +338,6 @@ fn Numbering.graph_with(self, edges: [(Int, Int)]) -> Graph fails Problem {
   }
 
   forward
-}
-
-fn Numbering.crossing_count(self) -> Int {
-  var count = 0
-  for _, placement in @placements { count += placement.interface.summary.sum(row => row.size) }
-  count
 }
 
 // Adds the next few nodes, with the edges that they have in `source`.
