@@ -1,6 +1,6 @@
 // Which definitions have instances of which, while a list of edits places and deletes them.
 // Definitions go by their numbers in the draft.
-import ./layouts { Layout }
+import ../layouts { Layout }
 
 pub type Nesting {
   // For each definition, the patches that have instances of it.

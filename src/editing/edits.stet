@@ -1,9 +1,9 @@
 // Works out what a list of edits does to a library, without changing it.
-import ./definitions { Body, Definition, Patch, Side, Wire }
+import ../definitions { Body, Definition, Patch, Side, Wire }
+import ../layouts { Interface, Layout, is_too_large }
+import ../problems { Problem }
+import ../updates { inner_to_outer }
 import ./drafts { Draft }
-import ./layouts { Interface, Layout, is_too_large }
-import ./problems { Problem }
-import ./updates { inner_to_outer }
 
 // One step of editing. The definition that it's about comes first.
 pub type Edit =
