@@ -6,7 +6,8 @@ pub module
 
 import ./src/changes { Changes, are_storable, batch_for, removed_names, uses_none_of }
 import ./src/definitions
-import ./src/editing/edits { Drafted, drafted, oversize_refusal }
+import ./src/editing/edits { Drafted, drafted }
+import ./src/editing/oversize { oversize_refusal }
 import ./src/flat { box_at, flat_reaches, has_port, no_box_beyond }
 import ./src/flattening
 import ./src/layouts { Layout, is_stored_as }

@@ -247,11 +247,18 @@ pub fn Draft.remove(edit self, name: Str) fails Problem {
   @note_freed(name)
 }
 
-// The definition with this number, if there is one, and then all that are inside it at any depth.
-pub fn Draft.with_all_inside(edit self, number: Size) -> List<Definition> {
-  if number >= @nesting.users.size { return [] }
+// The definition with this number, unless no edit has made it yet.
+pub fn Draft.definition(edit self, number: Size) -> Definition? {
+  if number >= @nesting.users.size { return none }
 
-  numbers = graph.reachable([number], each => {
+  @open(number)
+  @written(number)
+}
+
+// The definitions that are inside this one, at any depth.
+pub fn Draft.all_inside(edit self, number: Size) -> List<Definition> {
+  @open(number)
+  numbers = graph.reachable(@used_by(number), each => {
     @open(each)
     @used_by(each)
   })
