@@ -4,20 +4,19 @@
 
 pub module
 
-import ./src/changes { Changes, are_storable, batch_for, removed_names, uses_none_of }
 import ./src/definitions
 import ./src/editing/edits { Drafted, drafted }
 import ./src/editing/oversize { oversize_refusal }
 import ./src/flat { box_at, flat_reaches, has_port, no_box_beyond }
 import ./src/flattening
 import ./src/layouts { Layout, is_stored_as }
-import ./src/libraries { is_sound, stays_finite }
+import ./src/libraries { is_sound }
 import ./src/loops
 import ./src/places { is_on_show, one_port_at_a_place, place_of_port }
 import ./src/problems
 import ./src/proofs/levels { summary_matches }
 import ./src/searches
-import ./src/updates { is_applied, updated_layouts }
+import ./src/storing { Difference, is_kept, is_stored }
 import ./src/uses { is_shortest }
 import ./src/views { View }
 import ./src/wrapping
@@ -85,7 +84,10 @@ pub type Library { layouts: Map<Text, Layout> }
 
 pub fn Library.new() -> Library {
   var library = Library { layouts: Map() }
-  library.store([flattening.junction_definition()]) catch _ { panic("the junction is valid") }
+  storing.store(edit library.layouts, [flattening.junction_definition()]) catch _ {
+    panic("the junction is valid")
+  }
+
   library
 }
 
@@ -114,7 +116,7 @@ pub fn Library.add(edit self, batch: [Definition]) fails Problem {
     if @layouts.has(definition.name) { fail :duplicate_definition(definition.name) }
   }
 
-  @store(batch)
+  storing.store(edit @layouts, batch)
 }
 
 // Changes all of these definitions, or none of them. Every instance follows its definition, so to
@@ -125,7 +127,7 @@ pub fn Library.replace(edit self, batch: [Definition]) fails Problem {
 
   for definition in batch { @check_changeable(definition.name) }
 
-  @store(batch)
+  storing.store(edit @layouts, batch)
 }
 
 // Removes a definition that nothing has an instance of.
@@ -138,15 +140,7 @@ pub fn Library.remove(edit self, name: Str) fails Problem {
   }
 
   @check_changeable(name)
-  for user, layout in @layouts {
-    if layout.placements.any((_, placement) => placement.definition == name) {
-      fail :in_use(name, user)
-    }
-  }
-
-  spec before = @layouts
-  @layouts.swap_remove(name)
-  proof stays_finite(before, @layouts, Set())
+  storing.remove(edit @layouts, name)
 }
 
 pub fn Library.get(self, name: Str) -> read Definition? { (try @layouts.get(name)).definition }
@@ -167,58 +161,6 @@ pub fn Library.definitions(self) -> List<Definition> {
 fn Library.check_changeable(self, name: Str) fails Problem {
   if not @layouts.has(name) { fail :unknown_definition(name) }
   if name == junction { fail :built_in(name) }
-}
-
-// Every change goes through here, and is checked in full before any of it is stored.
-fn Library.store(edit self, batch: [Definition]) fails Problem {
-  claim if fails { identical(self, old self) }
-  claim if succeeds { is_stored(old @layouts, batch, @layouts) }
-
-  updated = updated_layouts(@layouts, batch)
-  put_all(edit @layouts, updated)
-}
-
-fn put_all(edit layouts: Map<Text, Layout>, take updated: Map<Text, Layout>) {
-  claim is_applied(old layouts, updated, layouts)
-
-  spec changes = updated
-  for done, (name, layout) in take updated.into_list() {
-    invariant every other: Text {
-      identical(
-        layouts.get(other),
-        if changes.position(other) is some(at) and at < done {
-          changes.get(other)
-        } else {
-          (old layouts).get(other)
-        },
-      )
-    }
-
-    layouts.put(name, layout)
-  }
-}
-
-// The library now has the batch, and its other definitions say what they did before.
-spec fn is_stored(
-  before: Map<Text, Layout>,
-  batch: [Definition],
-  after: Map<Text, Layout>,
-) -> Bool {
-  (every given in batch {
-    after.get(given.name) is some(layout) and is_stored_as(given, layout.definition)
-  })
-    and every name: Text {
-      (any given in batch { given.name == name }) or is_kept(before, name, after)
-    }
-}
-
-// A name has the same ports, boxes and wires as before, or still isn't defined.
-spec fn is_kept(before: Map<Text, Layout>, name: Text, after: Map<Text, Layout>) -> Bool {
-  if before.get(name) is some(earlier) {
-    after.get(name) is some(layout) and is_stored_as(earlier.definition, layout.definition)
-  } else {
-    not after.has(name)
-  }
 }
 
 fn Library.layout(self, name: Str) -> read Layout fails Problem {
@@ -418,7 +360,7 @@ pub fn Library.wrap(edit self, parent: Str, selection: [Str], definition: Str, i
   spec before = contents
   spec made = wrapped
   outer = layout.definition.with_patch(wrapped.outer)
-  @store([wrapped.inner, outer])
+  storing.store(edit @layouts, [wrapped.inner, outer])
   prove made.inner.body is :patch(_)
     and @contents(parent) is not none
     and @contents(definition) is not none
@@ -464,7 +406,7 @@ pub fn Library.flatten(edit self, parent: Str, instance: Str) -> ignorable Map<T
   inner = @layout(outer.placement(instance).definition)
   unwrapped = flattening.flatten_one(outer.patch(), instance, inner.patch())
   flattened = outer.definition.with_patch(unwrapped.patch)
-  @store([flattened])
+  storing.store(edit @layouts, [flattened])
   unwrapped.new_names
 }
 
@@ -489,12 +431,7 @@ pub data Applied {
 pub data Undone { changed: Set<Text>, redo: Undo }
 
 // The definitions that a call changed, as they were before it and as it left them.
-pub type Undo { before: Changes, after: Changes }
-  claim are_storable(@before) and are_storable(@after)
-  claim every name: Text {
-    @before.has(name) == @after.has(name)
-      and if @before.has(name) { @before.get(name) != @after.get(name) }
-  }
+pub type Undo { difference: Difference }
 
 // Makes all of these edits in order, or none of them. Each has to be valid when its turn comes.
 pub fn Library.apply(edit self, steps: [Edit]) -> ignorable Applied fails Refusal {
@@ -509,8 +446,12 @@ pub fn Library.apply(edit self, steps: [Edit]) -> ignorable Applied fails Refusa
   Drafted { draft, new_names, unique_definitions } = drafted(@layouts, steps)
   var changes = draft.changes()
   changes.retain((name, definition) => @get(name) != definition)
-  undo = @change(changes) catch problem { fail oversize_refusal(@layouts, steps, problem) }
-  Applied { changed: Set.of(undo.before.keys()), new_names, unique_definitions, undo }
+  difference = storing.change(edit @layouts, changes) catch problem {
+    fail oversize_refusal(@layouts, steps, problem)
+  }
+
+  changed = Set.of(difference.before.keys())
+  Applied { changed, new_names, unique_definitions, undo: Undo { difference } }
 }
 
 // Puts back the definitions that a call changed, and keeps later changes to any others. It's
@@ -528,94 +469,15 @@ pub fn Library.undo(edit self, undo: Undo) -> ignorable Undone fails Problem {
     }
   }
 
-  for name, left in undo.after {
+  for name, left in undo.difference.after {
     if @get(name) != left { fail :changed_since(name) }
   }
 
-  redo = @change(undo.before)
-  Undone { changed: Set.of(redo.before.keys()), redo }
+  difference = storing.change(edit @layouts, undo.difference.before)
+  Undone { changed: Set.of(difference.before.keys()), redo: Undo { difference } }
 }
 
 // An undo holds just the definitions that differ between two libraries, as each has them.
 pub spec fn Undo.records(self, before: Library, after: Library) -> Bool {
-  every name: Text {
-    if @before.get(name) is some(earlier) and @after.get(name) is some(later) {
-      before.get(name) == earlier and after.get(name) == later and earlier != later
-    } else {
-      before.get(name) == after.get(name)
-    }
-  }
-}
-
-fn Library.change(edit self, changes: Changes) -> Undo fails Problem {
-  claim if fails { identical(self, old self) }
-  claim if succeeds { result.records(old self, self) }
-  claim if succeeds and are_storable(changes) {
-    every name: Text { @get(name) == (changes.get(name) else (old self).get(name)) }
-  }
-
-  var before = @versions(changes)
-  @store_changes(changes)
-  before.retain((name, definition) => @get(name) != definition)
-  Undo { after: @versions(before), before }
-}
-
-// What the names in these changes stand for now.
-fn Library.versions(self, changes: Changes) -> Changes {
-  claim are_storable(result)
-  claim every name: Text {
-    result.has(name) == changes.has(name)
-      and if result.get(name) is some(found) { found == @get(name) }
-  }
-
-  var versions = Changes()
-  for name, _ in changes { versions[name] = @get(name) }
-  versions
-}
-
-fn Library.store_changes(edit self, changes: Changes) fails Problem {
-  claim if fails { identical(self, old self) }
-  claim if succeeds {
-    every name: Text { changes.has(name) or @get(name) == (old self).get(name) }
-  }
-
-  claim if succeeds and are_storable(changes) {
-    every name, definition in changes { @get(name) == definition }
-  }
-
-  removed = removed_names(@layouts, changes)
-  @store(batch_for(changes))
-  prove every name, layout in @layouts { uses_none_of(removed, layout.definition) } by {
-    cases changes.has(name)
-  }
-
-  drop_all(edit @layouts, removed)
-}
-
-fn drop_all(edit layouts: Map<Text, Layout>, names: Set<Text>) {
-  proved require is_sound(layouts)
-  proved require every _, layout in layouts { uses_none_of(names, layout.definition) }
-  claim is_sound(layouts)
-  claim every name: Text {
-    identical(layouts.get(name), if names.has(name) { none } else { (old layouts).get(name) })
-  }
-
-  spec before = layouts
-  for done in 0..names.size {
-    invariant every name: Text {
-      identical(
-        layouts.get(name),
-        if names.position(name) is some(at) and at < done { none } else { before.get(name) },
-      )
-    }
-
-    layouts.swap_remove(names.key_at(done))
-  }
-
-  prove every name, layout in layouts { identical(before.get(name), layout) }
-  prove every _, layout in before {
-    every _, placement in layout.placements { not names.has(placement.definition) }
-  }
-
-  proof stays_finite(before, layouts, Set())
+  @difference.is_between(before.layouts, after.layouts)
 }

@@ -4,12 +4,12 @@
 // things by number and not by name. So an edit never has to look for wires: they follow a rename by
 // themselves, and one that has lost an end is left out when the definition is written back.
 import graph
-import ../changes { Changes }
 import ../definitions { Body, Definition, End, Instance, Link, Patch, Role, Side, Wire }
 import ../flattening { flatten_one, junction }
 import ../layouts { Layout, distinct_ports }
 import ../problems { Problem }
-import ../updates { inner_to_outer }
+import ../rebuilding { inner_to_outer }
+import ../storing { Changes }
 import ../wrapping
 import ./nesting { Nesting }
 import ./rosters { Roster }

@@ -5,7 +5,7 @@
 import ../definitions { Body, Definition, Patch }
 import ../layouts { Interface, Layout, is_too_large }
 import ../problems { Problem }
-import ../updates { inner_to_outer }
+import ../rebuilding { inner_to_outer }
 import ./drafts { Draft }
 import ./edits { Edit, Refusal, drafted }
 

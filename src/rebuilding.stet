@@ -1,4 +1,4 @@
-// Works out what a batch of new or changed definitions does to a library, without changing it.
+// Works out the layouts that a batch of new or changed definitions needs. It stores none of them.
 import graph { Graph }
 import ./definitions { Definition }
 import ./layouts { Layout, is_stored_as }
@@ -8,7 +8,7 @@ import ./problems { Problem }
 
 // The layouts of the batch, and of the definitions around it that it makes stale. A patch only goes
 // stale when the ports or the summary of something that it uses have changed.
-pub fn updated_layouts(layouts: Map<Text, Layout>, batch: [Definition]) -> Map<Text, Layout>
+pub fn rebuilt_layouts(layouts: Map<Text, Layout>, batch: [Definition]) -> Map<Text, Layout>
     fails Problem {
   proved require is_sound(layouts)
   claim if succeeds {
