@@ -7,6 +7,7 @@ pub module
 import ./src/definitions
 import ./src/editing/edits { Drafted, drafted }
 import ./src/editing/oversize { oversize_refusal }
+import ./src/first_checks { check_add, check_changeable, check_replace, check_wrap }
 import ./src/flat { box_at, flat_reaches, has_port, no_box_beyond }
 import ./src/flattening
 import ./src/layouts { Layout, is_stored_as }
@@ -112,10 +113,7 @@ pub fn Library.add(edit self, batch: [Definition]) fails Problem {
     every given in batch { (old self).get(given.name) is none }
   }
 
-  for definition in batch {
-    if @layouts.has(definition.name) { fail :duplicate_definition(definition.name) }
-  }
-
+  check_add(batch, name => @layouts.has(name))
   storing.store(edit @layouts, batch)
 }
 
@@ -125,8 +123,7 @@ pub fn Library.replace(edit self, batch: [Definition]) fails Problem {
   claim if fails { identical(self, old self) }
   claim if succeeds { is_stored(old @layouts, batch, @layouts) }
 
-  for definition in batch { @check_changeable(definition.name) }
-
+  check_replace(batch, name => @layouts.has(name))
   storing.store(edit @layouts, batch)
 }
 
@@ -139,7 +136,7 @@ pub fn Library.remove(edit self, name: Str) fails Problem {
     }
   }
 
-  @check_changeable(name)
+  check_changeable(name, @layouts.has(name))
   storing.remove(edit @layouts, name)
 }
 
@@ -156,11 +153,6 @@ pub fn Library.definitions(self) -> List<Definition> {
   } else {
     copy layout.definition
   })
-}
-
-fn Library.check_changeable(self, name: Str) fails Problem {
-  if not @layouts.has(name) { fail :unknown_definition(name) }
-  if name == junction { fail :built_in(name) }
 }
 
 fn Library.layout(self, name: Str) -> read Layout fails Problem {
@@ -350,13 +342,11 @@ pub fn Library.wrap(edit self, parent: Str, selection: [Str], definition: Str, i
   layout = @layout(parent)
   contents = layout.patch()
   selected = Set.of(owned(selection))
-  for name in selected { _ = layout.placement(name) }
-  if @layouts.has(definition) { fail :duplicate_definition(definition) }
-  if layout.placements.has(instance) and not selected.has(instance) {
-    fail :duplicate_instance(parent, instance)
-  }
+  wrapper = Instance { name: instance, definition }
+  boxes = layout.placements
+  check_wrap(parent, selected, wrapper, name => @layouts.has(name), box => boxes.has(box))
 
-  wrapped = wrapping.wrap(contents, selected, Instance { name: instance, definition })
+  wrapped = wrapping.wrap(contents, selected, wrapper)
   spec before = contents
   spec made = wrapped
   outer = layout.definition.with_patch(wrapped.outer)

@@ -5,7 +5,8 @@
 // themselves, and one that has lost an end is left out when the definition is written back.
 import graph
 import ../definitions { Body, Definition, End, Instance, Link, Patch, Role, Side, Wire }
-import ../flattening { flatten_one, junction }
+import ../first_checks { check_add, check_changeable, check_replace, check_wrap }
+import ../flattening { flatten_one }
 import ../layouts { Layout, distinct_ports }
 import ../problems { Problem }
 import ../rebuilding { inner_to_outer }
@@ -145,34 +146,28 @@ pub fn Draft.rename_definition(edit self, name: Str, new_name: Str) fails Proble
 // which summarize what they store. That's costly, and a patch may be too large until the list ends.
 
 pub fn Draft.add(edit self, batch: [Definition]) fails Problem {
-  for definition in batch {
-    if @names.number_of(definition.name) is not none { fail :duplicate_definition(definition.name) }
-  }
-
+  check_add(batch, name => @names.has(name))
   @put(batch)
 }
 
 pub fn Draft.replace(edit self, batch: [Definition]) fails Problem {
-  for definition in batch { _ = @find_changeable(definition.name) }
-
+  check_replace(batch, name => @names.has(name))
   @put(batch, @endangered_by(batch))
 }
 
 pub fn Draft.wrap(edit self, parent: Str, selection: [Text], definition: Str, instance: Str)
     fails Problem {
   patch = @open_patch(parent)
-  for name in selection { _ = @box(patch, name) }
-  if @names.number_of(definition) is not none { fail :duplicate_definition(definition) }
-  if @board(patch).boxes.number_of(instance) is not none and not selection.has(instance) {
-    fail :duplicate_instance(parent, instance)
-  }
+  (selected, wrapper) = (Set.of(selection), Instance { name: instance, definition })
+  boxes = @board(patch).boxes
+  check_wrap(parent, selected, wrapper, name => @names.has(name), box => boxes.has(box))
 
-  wrapped =
-    wrapping.wrap(@contents(patch), Set.of(selection), Instance { name: instance, definition })
+  wrapped = wrapping.wrap(@contents(patch), selected, wrapper)
   @put([wrapped.inner, @with_body(patch, :patch(wrapped.outer))])
 }
 
 pub fn Draft.flatten(edit self, parent: Str, instance: Str) -> Map<Text, Text> fails Problem {
+  // The call just looks for the instance, so it refuses a primitive `parent` for not having one.
   patch = @open_patch(parent) catch :not_a_patch(_) { fail :unknown_instance(parent, instance) }
   inner = @open_patch_of(patch, instance)
   outside = @contents(patch)
@@ -343,7 +338,7 @@ fn Draft.name_for_copy(edit self, name: Str) -> Text {
     suffix = suffixes.freed.pop(is_lower) else (suffixes.last + 1)
     suffixes.last = max(suffixes.last, suffix)
     candidate = "{name}_{suffix}"
-    if @names.number_of(candidate) is none { return candidate }
+    if not @names.has(candidate) { return candidate }
   }
 }
 
@@ -361,11 +356,6 @@ fn is_lower(a: Int, b: Int) -> Bool { a < b }
 
 pub fn Draft.find(self, name: Str) -> Size fails Problem {
   @names.number_of(name) else fail :unknown_definition(name)
-}
-
-fn Draft.find_changeable(self, name: Str) -> Size fails Problem {
-  if name == junction { fail :built_in(name) }
-  @find(name)
 }
 
 fn Draft.box(self, patch: Size, instance: Str) -> Size fails Problem {
@@ -412,7 +402,8 @@ fn Draft.open_patch_of(edit self, parent: Size, instance: Str) -> Size fails Pro
 }
 
 fn Draft.open_changeable(edit self, name: Str) -> Size fails Problem {
-  number = @find_changeable(name)
+  check_changeable(name, @names.has(name))
+  number = @find(name)
   @open(number)
   number
 }

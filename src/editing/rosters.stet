@@ -20,6 +20,8 @@ pub fn Roster.of(items: [Item]) -> Roster<Item> {
   roster
 }
 
+pub fn Roster.has(self, item: Item) -> Bool { @numbers.has(item) }
+
 pub fn Roster.number_of(self, item: Item) -> Size? { try @numbers.get(item) }
 
 pub fn Roster.item(self, number: Size) -> read Item? {
