@@ -12,6 +12,7 @@ import ../problems { Problem }
 import ../rebuilding { inner_to_outer }
 import ../storing { Changes }
 import ../wrapping
+import ./copy_names { CopyNames }
 import ./nesting { Nesting }
 import ./rosters { Roster }
 
@@ -22,11 +23,8 @@ pub type Draft {
   ports: Map<Size, Ports> = Map(),     // Those of the open definitions, and of all that they use.
   with_open_users: Set<Size> = Set(),
   nesting: Nesting,
-  suffixes: Map<Text, Suffixes> = Map(),  // Those of each name that has been copied.
+  copy_names: CopyNames = CopyNames.new(),
 }
-
-// Of the suffixes from 2 to `last`, only those in `freed` can be free.
-type Suffixes { last: Int = 1, freed: Heap<Int> = Heap() }
 
 type Ports { inputs: Roster<Text>, outputs: Roster<Text> }
 
@@ -137,7 +135,7 @@ pub fn Draft.rename_definition(edit self, name: Str, new_name: Str) fails Proble
   number = @open_changeable(name)
   @open_users(number)
   if not @names.rename(number, new_name) { fail :duplicate_definition(new_name) }
-  @note_freed(name)
+  @copy_names.note_freed(name)
 }
 
 // ## Whole definitions
@@ -239,7 +237,7 @@ pub fn Draft.remove(edit self, name: Str) fails Problem {
 
   @unnest_boxes(number)
   @names.remove(number)
-  @note_freed(name)
+  @copy_names.note_freed(name)
 }
 
 // The definition with this number, unless no edit has made it yet.
@@ -324,33 +322,14 @@ pub fn Draft.make_unique(edit self, root: Str, path: [Text]) -> Text fails Probl
 }
 
 fn Draft.duplicate(edit self, original: Size) -> Size fails Problem {
-  number = @define(@name_for_copy(@name(original)))
+  name = @copy_names.next(@name(original), candidate => @names.has(candidate))
+  number = @define(name)
   @tidy(original)
   @ports[number] = @ports[original]
   @insides[number] = @insides[original]
   for used in @used_by(number) { @nest(number, used) }
   number
 }
-
-fn Draft.name_for_copy(edit self, name: Str) -> Text {
-  edit suffixes = @suffixes.get_or_insert(name, Suffixes {})
-  loop {
-    suffix = suffixes.freed.pop(is_lower) else (suffixes.last + 1)
-    suffixes.last = max(suffixes.last, suffix)
-    candidate = "{name}_{suffix}"
-    if not @names.has(candidate) { return candidate }
-  }
-}
-
-// A definition's old name may now be the first that's free for a copy.
-fn Draft.note_freed(edit self, name: Str) {
-  (stem, ending) = name.cut_last('_')
-  suffix = (ending else return).to_int() else return
-  edit suffixes = @suffixes.get(stem) else return
-  if 2 <= suffix <= suffixes.last { suffixes.freed.push(suffix, is_lower) }
-}
-
-fn is_lower(a: Int, b: Int) -> Bool { a < b }
 
 // ## From names to numbers
 
