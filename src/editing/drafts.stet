@@ -160,6 +160,7 @@ pub fn Draft.wrap(edit self, parent: Str, selection: [Text], definition: Str, in
   boxes = @board(patch).boxes
   check_wrap(parent, selected, wrapper, name => @names.has(name), box => boxes.has(box))
 
+  @compact(patch)
   wrapped = wrapping.wrap(@contents(patch), selected, wrapper)
   @put([wrapped.inner, @with_body(patch, :patch(wrapped.outer))])
 }
@@ -168,8 +169,9 @@ pub fn Draft.flatten(edit self, parent: Str, instance: Str) -> Map<Text, Text> f
   // The call just looks for the instance, so it refuses a primitive `parent` for not having one.
   patch = @open_patch(parent) catch :not_a_patch(_) { fail :unknown_instance(parent, instance) }
   inner = @open_patch_of(patch, instance)
-  outside = @contents(patch)
-  unwrapped = flatten_one(outside, instance, @contents(inner))
+  @compact(patch)
+  @compact(inner)
+  unwrapped = flatten_one(@contents(patch), instance, @contents(inner))
   @put([@with_body(patch, :patch(unwrapped.patch))])
   unwrapped.new_names
 }
@@ -187,7 +189,12 @@ fn Draft.endangered_by(edit self, batch: [Definition]) -> List<Definition> fails
   if users.is_empty() { return [] }
 
   replaced = Set.of(batch.map(definition => copy definition.name))
-  patches = users.map(user => @with_body(user, :patch(@contents(user))))
+  patches = users.map(user => {
+    @open(user)
+    @compact(user)
+    @written(user)
+  })
+
   var others = List<(Int?, Definition)>()
   for user in inner_to_outer(patches) {
     first_used = user.used_names().filter_map(name => replaced.position(name)).min()
@@ -271,7 +278,7 @@ fn Draft.define(edit self, name: Str) -> Size {
 // Frees the room of what a patch has lost, if that's most of it. An edit does this before it reads
 // or copies a whole patch, so that it only pays for what's left. The boxes and wires may get new
 // numbers, but the ports keep theirs, since other patches refer to them.
-fn Draft.tidy(edit self, number: Size) {
+fn Draft.compact(edit self, number: Size) {
   @ports[number].inputs.tidy()
   @ports[number].outputs.tidy()
   if @is_mostly_lost(number) {
@@ -324,7 +331,7 @@ pub fn Draft.make_unique(edit self, root: Str, path: [Text]) -> Text fails Probl
 fn Draft.duplicate(edit self, original: Size) -> Size fails Problem {
   name = @copy_names.next(@name(original), candidate => @names.has(candidate))
   number = @define(name)
-  @tidy(original)
+  @compact(original)
   @ports[number] = @ports[original]
   @insides[number] = @insides[original]
   for used in @used_by(number) { @nest(number, used) }
@@ -459,10 +466,8 @@ fn Draft.body(self, number: Size) -> Body {
   }
 }
 
-// A patch's boxes and wires, for an edit that needs all of them.
-fn Draft.contents(edit self, number: Size) -> Patch {
-  @open(number)
-  @tidy(number)
+// An open patch's boxes and wires.
+fn Draft.contents(self, number: Size) -> Patch {
   :patch(patch) = @body(number) else panic("it's a patch")
   patch
 }
