@@ -3,6 +3,8 @@
 // A definition is opened when an edit first needs it. From then on, its boxes and wires refer to
 // things by number and not by name. So an edit never has to look for wires: they follow a rename by
 // themselves, and one that has lost an end is left out when the definition is written back.
+part batches
+
 import graph
 import ../definitions { Body, Definition, End, Instance, Link, Patch, Role, Side, Wire }
 import ../first_checks { check_add, check_changeable, check_replace, check_wrap }
@@ -150,7 +152,8 @@ pub fn Draft.add(edit self, batch: [Definition]) fails Problem {
 
 pub fn Draft.replace(edit self, batch: [Definition]) fails Problem {
   check_replace(batch, name => @names.has(name))
-  @put(batch, @endangered_by(batch))
+  endangered = @open_endangered(batch)
+  if endangered.is_empty() { @put(batch) } else { @put_and_recheck(batch, endangered) }
 }
 
 pub fn Draft.wrap(edit self, parent: Str, selection: [Text], definition: Str, instance: Str)
@@ -174,67 +177,6 @@ pub fn Draft.flatten(edit self, parent: Str, instance: Str) -> Map<Text, Text> f
   unwrapped = flatten_one(@contents(patch), instance, @contents(inner))
   @put([@with_body(patch, :patch(unwrapped.patch))])
   unwrapped.new_names
-}
-
-// The other patches whose wires could dangle after these replacements. Those that use the batch's
-// first definition come first, and so on, which decides the one that a refusal names.
-fn Draft.endangered_by(edit self, batch: [Definition]) -> List<Definition> fails Problem {
-  var users = Set<Size>()
-  for definition in batch {
-    number = @find(definition.name)
-    @open_ports(number)
-    if not @ports[number].are_all_in(definition) { users.extend(@nesting.users[number].keys()) }
-  }
-
-  if users.is_empty() { return [] }
-
-  replaced = Set.of(batch.map(definition => copy definition.name))
-  patches = users.map(user => {
-    @open(user)
-    @compact(user)
-    @written(user)
-  })
-
-  var others = List<(Int?, Definition)>()
-  for user in inner_to_outer(patches) {
-    first_used = user.used_names().filter_map(name => replaced.position(name)).min()
-    if not replaced.has(user.name) { others.push((first_used, user)) }
-  }
-
-  others.sort_by(other => other.0 else panic("it uses one of them"))
-  others.map(other => copy other.1)
-}
-
-fn Ports.are_all_in(self, definition: Definition) -> Bool {
-  Set.of(definition.inputs).has_all(Set.of(@inputs.list()))
-    and Set.of(definition.outputs).has_all(Set.of(@outputs.list()))
-}
-
-// Checks a batch, and adds or replaces its definitions. `endangered` are loaded again as they are,
-// which checks their wires.
-fn Draft.put(edit self, batch: [Definition], endangered: [Definition] = []) fails Problem {
-  all = batch + endangered
-  ordered = inner_to_outer(all)
-
-  // All of the old instances go first, since a batch can turn a nesting inside out.
-  for definition in batch {
-    number = @names.number_of(definition.name) else @define(definition.name)
-    @open(number)
-    @unnest_boxes(number)
-  }
-
-  for definition in ordered {
-    number = @find(definition.name)
-    @ports[number].inputs.arrange(distinct_ports(definition.name, :input, definition.inputs))
-    @ports[number].outputs.arrange(distinct_ports(definition.name, :output, definition.outputs))
-    @load(number, definition.body)
-  }
-
-  // In this order, the search for a ring never passes through the rest of the batch.
-  for definition in inner_to_outer(batch) {
-    number = @find(definition.name)
-    for used in @used_by(number) { @nest(number, used) }
-  }
 }
 
 pub fn Draft.remove(edit self, name: Str) fails Problem {
