@@ -27,27 +27,22 @@ fn Draft.put_and_recheck(edit self, batch: [Definition], endangered: [Definition
 // All of the old instances go first, since a batch can turn a nesting inside out.
 fn Draft.make_room(edit self, batch: [Definition]) {
   for definition in batch {
-    number = @names.number_of(definition.name) else @define(definition.name)
-    @open(number)
+    number = @bench.names.number_of(definition.name) else @define(definition.name)
+    @bench.open(number)
     @unnest_boxes(number)
   }
 }
 
 // From inner to outer, each patch's wires are checked against its boxes' new ports.
 fn Draft.rewrite_all(edit self, ordered: [read Definition]) fails Problem {
-  for definition in ordered {
-    number = @find(definition.name)
-    @ports[number].inputs.arrange(distinct_ports(definition.name, :input, definition.inputs))
-    @ports[number].outputs.arrange(distinct_ports(definition.name, :output, definition.outputs))
-    @load(number, definition.body)
-  }
+  for definition in ordered { @bench.rewrite(definition) }
 }
 
 // From inner to outer, the search for a ring never passes through the rest of the batch.
 fn Draft.nest_all(edit self, ordered: [read Definition]) fails Problem {
   for definition in ordered {
-    number = @find(definition.name)
-    for used in @used_by(number) { @nest(number, used) }
+    number = @bench.find(definition.name)
+    for used in @bench.used_by(number) { @nest(number, used) }
   }
 }
 
@@ -55,17 +50,16 @@ fn Draft.nest_all(edit self, ordered: [read Definition]) fails Problem {
 fn Draft.open_endangered(edit self, batch: [Definition]) -> List<Definition> fails Problem {
   var users = Set<Size>()
   for definition in batch {
-    number = @find(definition.name)
-    @open_ports(number)
-    if not @ports[number].are_all_in(definition) { users.extend(@nesting.users[number].keys()) }
+    number = @bench.find(definition.name)
+    if not @bench.keeps_ports(number, definition) { users.extend(@nesting.users[number].keys()) }
   }
 
   if users.is_empty() { return [] }
 
   patches = users.map(user => {
-    @open(user)
-    @compact(user)
-    @written(user)
+    @bench.open(user)
+    @bench.compact(user)
+    @bench.written(user)
   })
 
   in_checking_order(patches, batch)
@@ -86,9 +80,4 @@ fn in_checking_order(users: [Definition], batch: [Definition]) -> List<Definitio
   var ordered = List<Definition>()
   for group in take groups { ordered.append(group) }
   ordered
-}
-
-fn Ports.are_all_in(self, definition: Definition) -> Bool {
-  Set.of(definition.inputs).has_all(Set.of(@inputs.list()))
-    and Set.of(definition.outputs).has_all(Set.of(@outputs.list()))
 }
