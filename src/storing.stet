@@ -53,7 +53,7 @@ pub fn remove(edit layouts: Map<Text, Layout>, name: Str) fails Problem {
 
   for _, layout in layouts { check_unused(layout.definition, used => used == name) }
 
-  drop_all(edit layouts, Set<Text>.of([name]))
+  drop(edit layouts, name)
 }
 
 fn check_unused(user: Definition, is_removed: fn(Text) -> Bool) fails Problem {
@@ -65,29 +65,22 @@ fn check_unused(user: Definition, is_removed: fn(Text) -> Bool) fails Problem {
   }
 }
 
-fn drop_all(edit layouts: Map<Text, Layout>, names: Set<Text>) {
+fn drop(edit layouts: Map<Text, Layout>, name: Str) {
   proved require is_sound(layouts)
-  proved require every _, layout in layouts { uses_none_of(names, layout.definition) }
+  proved require every _, layout in layouts {
+    every box in instances(layout.definition) { box.definition != name }
+  }
+
   claim is_sound(layouts)
-  claim every name: Text {
-    identical(layouts.get(name), if names.has(name) { none } else { (old layouts).get(name) })
+  claim every other: Text {
+    identical(layouts.get(other), if other == name { none } else { (old layouts).get(other) })
   }
 
   spec before = layouts
-  for done in 0..names.size {
-    invariant every name: Text {
-      identical(
-        layouts.get(name),
-        if names.position(name) is some(at) and at < done { none } else { before.get(name) },
-      )
-    }
-
-    layouts.swap_remove(names.key_at(done))
-  }
-
-  prove every name, layout in layouts { identical(before.get(name), layout) }
+  layouts.swap_remove(name)
+  prove every other, layout in layouts { identical(before.get(other), layout) }
   prove every _, layout in before {
-    every _, placement in layout.placements { not names.has(placement.definition) }
+    every _, placement in layout.placements { placement.definition != name }
   }
 
   proof stays_finite(before, layouts, Set())
@@ -153,7 +146,19 @@ fn store_and_drop(edit layouts: Map<Text, Layout>, changes: Changes) fails Probl
     cases changes.has(name)
   }
 
-  drop_all(edit layouts, removed)
+  spec emptied = layouts
+  for done in 0..removed.size {
+    invariant is_sound(layouts)
+    invariant every name: Text {
+      identical(
+        layouts.get(name),
+        if removed.position(name) is some(at) and at < done { none } else { emptied.get(name) },
+      )
+    }
+
+    prove every name, layout in layouts { identical(emptied.get(name), layout) }
+    drop(edit layouts, removed.key_at(done))
+  }
 }
 
 // What the names in these changes stand for now.
