@@ -28,6 +28,12 @@ pub fn check_wrap(
   is_defined: fn(Text) -> Bool,
   has_instance: fn(Text) -> Bool,
 ) fails Problem {
+  claim if succeeds {
+    (every name in selection { has_instance(name) })
+      and not is_defined(wrapper.definition)
+      and (selection.has(wrapper.name) or not has_instance(wrapper.name))
+  }
+
   for name in selection {
     if not has_instance(name) { fail :unknown_instance(parent, name) }
   }
