@@ -34,8 +34,8 @@ Wrapping and flattening:
 - Flattening leaves the instance's definition in the library, even if nothing else uses it.
 - A flattened instance's contents keep their names, and a full flattening joins each path with "/".
   A name that's taken gets "_2", "_3" and so on, but a box that stays where it was is never renamed.
-- A loop of bare wires is left on one instance of `(junction)`, which is wired to itself. It's called
-  "junction", and is the last to choose a name.
+- A loop of bare wires is left on one instance of `(junction)`, which is wired to itself. It's
+  called "junction", and is the last to choose a name.
 
 Order:
 - A placed instance or a new wire goes after the others, and a renamed one keeps its position. So

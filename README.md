@@ -1,11 +1,17 @@
 # patchwork
-Nested graphs with named ports, for node editors. You define boxes, and patches of boxes and wires
-that can be used as boxes themselves. Each definition is summarized once, as which inputs reach which
-outputs. Questions about connections and feedback loops use those summaries, so they work at any
-depth without expanding anything. You can also edit step by step and undo it, wrap a selection into
-a new box, and flatten one.
+This package keeps the graphs of a node editor, in which people wrap a *patch* of boxes and wires
+into a new box and use it many times. It tells you whether a signal gets from one port to another,
+and where the feedback loops are, however deeply the boxes are nested.
 
-Add it with `stet add DIR local/patchwork`, where DIR is this folder.
+A `Library` holds *definitions*. Each is either a patch or a *primitive*, which has nothing inside
+it. A box in a patch is an *instance* of a definition. The library works out each definition's
+*summary* once, which says which of its inputs reach which outputs. It answers questions from those
+summaries, so it never has to expand an instance. You can also edit step by step and undo it, wrap a
+selection into a new box, and flatten one.
+
+## Getting started
+Add the package with `stet add DIR local/patchwork`, where DIR is this folder. This program defines
+three boxes, asks two questions about them, and then wraps and flattens one.
 
 ```stet
 import local/patchwork { Library, input, output, patch, primitive, wire }
@@ -42,28 +48,40 @@ fn main() {
   library.flatten("stereo", "first")  // "stereo" has its old boxes and wires again.
 }
 ```
-demo/main.stet is a longer example.
+There's a longer example in demo/main.stet.
 
 ## Editing and undoing
-`apply` makes a list of edits in order, all or none. With the library above:
+`apply` makes a list of edits in order. If any of them is refused, it makes none.
 
 ```stet
-applied = library.apply([
-  :place("rig", "echo", "gain"),
-  :connect("rig", wire(:on("amp", "r"), :on("echo", "in"))),
-  :connect("rig", wire(:on("echo", "out"), :on("amp", "l"))),
-  :rename_port("stereo", :input, "l", "a"),  // Its wires follow, in "stereo" and in "rig".
-])
+import local/patchwork { Library, patch, primitive, wire }
 
-Console.print("{applied.changed.keys().sorted().join(", ")}")  // rig, stereo
-Console.print("{library.loops("rig").size} loop")  // 1 loop
+fn main() {
+  var library = Library.of([
+    primitive("gain", ["in"], ["out"], [("in", "out")]),
+    patch("rig", ["mic"], ["speaker"], [("amp", "gain")], [
+      wire(:own("mic"), :on("amp", "in")),
+      wire(:on("amp", "out"), :own("speaker")),
+    ]),
+  ])
 
-undone = library.undo(applied.undo)  // Both are exactly as they were.
-library.undo(undone.redo)            // The loop is back.
+  applied = library.apply([
+    :place("rig", "echo", "gain"),
+    :connect("rig", wire(:on("amp", "out"), :on("echo", "in"))),
+    :connect("rig", wire(:on("echo", "out"), :on("amp", "in"))),
+    :rename_port("gain", :input, "in", "signal"),  // Its link and its wires follow.
+  ])
 
-// Each edit has to be valid when its turn comes. This changes nothing.
-_ = library.apply([:delete("rig", "echo"), :place("stereo", "x", "rig")]) catch refusal {
-  Console.print("{refusal.position}: {refusal.problem}")  // 1: a definition would contain itself…
+  Console.print(applied.changed.keys().sorted().join(", "))  // gain, rig
+  Console.print("{library.loops("rig").size} loop")  // 1 loop
+
+  undone = library.undo(applied.undo)  // Both definitions are exactly as they were.
+  library.undo(undone.redo)            // The loop is back.
+
+  // Each edit has to be valid when its turn comes, so this list changes nothing.
+  _ = library.apply([:delete("rig", "echo"), :delete("rig", "echo")]) catch refusal {
+    Console.print("{refusal.position}: {refusal.problem}")  // 1: 'rig' has no instance 'echo'
+  }
 }
 ```
 
@@ -112,14 +130,14 @@ which `apply` puts in a `Refusal`.
 | `reaches(root, from, to)` | Says whether one port reaches another, at any depths. |
 | `trace(root, from, to)` | Lists the ports on the way, crossing boxes in one step where it can. |
 | `downstream(root, from, within)`, `upstream(root, to, within)` | Lists the connected ports that are on show in one box, which is the root by default. |
-| `loops(root)` | Lists each feedback loop once: its definition, its wires, and a path to one instance. |
+| `loops(root)` | Lists each feedback loop once, outermost first. It gives the definition whose wires close the loop, those wires, and a shortest path to an instance. |
 | `wrap(parent, selection, definition, instance)` | Moves instances into a new definition. |
 | `flatten(parent, instance)` | Replaces an instance with what's directly inside it, and returns the new names. |
 | `fully_flattened(root, max_instances)` | Returns a copy with only primitives inside, and the path that each came from. |
 
 A question only sees what's inside `root`. `wrap` and `flatten` edit the definition `parent`, and so
-every instance of it. If flattening would lose a loop that has no box on it, it leaves an instance of
-the built-in `junction` there.
+every instance of it. If flattening would lose a loop that has no box on it, it leaves an instance
+of the built-in `junction` there.
 
 ## Which ports a wrap makes
 All the wires that cross the selection's edge and end at the same port, their *target*, go through
@@ -142,14 +160,27 @@ The ports come in the order of the first wire through each, going by the patch's
 Each is named after the selected port on that wire, with "_2", "_3" and so on where that name is
 taken.
 
-## What it costs
-A question about ports only searches the patches on their paths, and `loops` looks at each definition
-once. A patch's size is its ports, its wires, and each pair in each instance's summary, and can be up
-to 2^30. Summarizing takes one pass over that for every 64 of the patch's outputs. `replace` only
-summarizes a patch again if something in it has different ports or a different summary. But every
-change except `add` looks through all of the library's instances, to find a definition's users.
+## The size limit
+A patch has two limits, and a change that breaks either is refused as `:too_large`.
+- It can have up to 2^30 ports, counting its own and those of the boxes directly inside it.
+- It can have up to 2^30 connections, counting its wires and each pair in each of those boxes'
+  summaries.
 
-test/large.stet measured these:
+A list of edits is checked against the limits last, and only in its result. So a list that goes over
+and comes back under is accepted, and any other fault is reported first. A refusal for size names a
+patch that's too large in the result, and an edit that took it over the limit.
+
+## What it costs
+Nothing limits the memory that wires, summaries and paths take, so the package isn't meant for
+patches from strangers. Some answers are far larger than the library, and can use up memory before
+anything refuses them. Each section below gives the usual cost, and then the cases to watch for. The
+scripts in test/ measure the usual costs.
+
+### Adding, replacing and removing
+Summarizing a patch takes one pass over its ports and connections for every 64 of its outputs.
+`replace` only summarizes another patch again if something in it has different ports or a different
+summary. But every change except `add` looks through all of the library's instances, to find a
+definition's users.
 
 | Library | Adding it | `reaches`, end to end |
 |-|-|-|
@@ -157,17 +188,43 @@ test/large.stet measured these:
 | 100,000 levels, which would expand to 2^100,000 boxes | 0.6 s | 0.2 s |
 | 2,000 mixers of 64 by 64 ports | 0.25 s | 0.07 s |
 
+- **A patch with very many outputs** takes quadratic time to summarize.
+- **A summary** holds a pair for each input and each output that it reaches. With 10,000 inputs that
+  all reach 10,000 outputs, it takes 0.6 GB to store.
+
+### Asking questions
+A question about ports only searches the patches on their paths, and `loops` looks at each
+definition once. The table above has times for `reaches`.
+
+- **Asking for a large summary** takes far more memory than storing it. For those 10,000 inputs and
+  outputs, `summary` takes 8.5 GB.
+- **`trace` and `loops`** return a whole path for each port or loop. A trace through 4,000 levels
+  takes 2.4 GB.
+
+### Wrapping
+Choosing a wrap's ports takes about as long as sorting the wires that cross. Where 200,000 mics feed
+one gain, wrapping either side takes 0.3 s. The new box is then summarized like any other.
+
+- **A wrap that makes very many outputs** is slow. Wrapping every other box in a chain of 200,000
+  makes 100,000 outputs, and takes 4 s.
+- **A wrap whose many ports all reach each other** has a large summary. With 10,000 different mixes
+  going in and 10,000 coming out, it takes 2 s and 1.6 GB.
+
+### Flattening
 Flattening usually takes time in proportion to the boxes and wires that it opens and makes. A row of
 100,000 patches that each add a signal to one bus takes 0.15 s.
 
-Choosing a wrap's ports takes about as long as sorting the wires that cross. Where 200,000 mics feed
-one gain, wrapping either side takes 0.3 s (test/large_wraps.stet). The new box is then summarized
-like any other, which is costly if it has very many ports. With 10,000 different mixes going in and
-10,000 coming out, which all reach each other, a wrap takes 2 s and 1.6 GB.
+- **Many sources and targets that meet at one port** need a wire for each pair, in either kind of
+  flattening. That takes 1 GB for 2,000 of each.
+- **A long bus with many sources** takes quadratic time, if it branches all the way along and
+  reaches more than 16 ports. With 4,000 strips that each feed the same 17 meters, it takes 3 s.
+- **A densely wired patch bay** takes cubic time in its ports, which is 19 s for 1,000.
+- **`fully_flattened`** returns a whole path for each box. Its `max_instances` only limits the
+  instances that it visits, and not its wires, paths or new junctions.
 
+### Editing and undoing
 A list of edits is one change. It takes time and memory in proportion to its length plus the
 definitions that it touches and makes, and only its result is summarized.
-test/large_edits.stet measured these:
 
 | One list that | Takes |
 |-|-|
@@ -176,34 +233,14 @@ test/large_edits.stet measured these:
 | Makes an instance unique, 100,000 levels down | 0.5 s |
 | Connects one wire, in a library of 100,000 definitions | 0.04 s |
 
-If a list is refused for size, finding the edit runs it again about log2(length) times. Each run
-summarizes the patches inside the one that's too large.
-
-Four cases take quadratic time:
-- A list with many edits that each rework a whole patch. `:wrap` and `:flatten` do that to their
-  parent, and a `:replace` that drops a port does it to each user. Flattening each of a patch's
-  2,000 unwired boxes takes 1.4 s.
-- A list that places a patch in others and places boxes inside it, at any depth, by turns. 100,000
-  of each take up to 41 s, against 0.3 s when the patch is placed everywhere first.
-- Summarizing a patch that has very many outputs. Wrapping every other one of those 200,000 boxes
-  makes a box with 100,000 outputs, and takes 4 s.
-- Flattening a long bus with many sources, if it branches all the way along and reaches more than 16
-  ports. With 4,000 strips that each feed the same 17 meters, it takes 3 s.
-
-Flattening a densely wired patch bay takes cubic time in its ports: 19 s for 1,000.
-
-An undo holds whole definitions, so 300 undos in a patch of 20,000 boxes take 3 GB.
-
-Some answers are far larger than the library, and can use up memory before anything refuses them:
-
-| Answer | Its size | For example |
-|-|-|-|
-| Either kind of flattening | A wire for each source and target that met at a port | 1 GB for 2,000 of each |
-| A summary | A pair for each input and output that it reaches | 0.6 GB to store for 10,000 of each, and far more to ask for: `summary` takes 8.5 GB |
-| `trace`, `loops` and `fully_flattened` | A whole path for each port, loop or box | 2.4 GB to trace through 4,000 levels |
-
-`max_instances` only limits the instances that a full flattening visits, and not its wires, paths or
-new junctions.
+- **Many edits that each rework a whole patch** take quadratic time. `:wrap` and `:flatten` do that
+  to their parent, and a `:replace` that drops a port does it to each user. Flattening each of a
+  patch's 2,000 unwired boxes takes 1.4 s.
+- **Placing a patch in others and placing boxes inside it, by turns,** takes quadratic time, at any
+  depth. It takes 17 s for 100,000 of each, against 0.3 s if the patch is placed everywhere first.
+- **A list that's refused for size** is run again about log2(length) times, to find the edit. Each
+  run summarizes the patches inside the one that's too large.
+- **An undo** holds whole definitions, so 300 undos in a patch of 20,000 boxes take 3 GB.
 
 ## What's proved
 The *flattened graph* has every port of every instance at any depth, joined by the wires and the
@@ -213,10 +250,11 @@ patchwork.stet, and in proved.stet. They hold for any library, after any changes
 **Questions.** Each of these is refused only if it names something that isn't there.
 - `definitions` returns just the definitions that `get` does, apart from the built-in `junction`.
 - `summary` and `reaches` give exactly the flattened graph's answers.
-- `trace` finds a way exactly if there is one. It has the right ends, and each port reaches the next.
+- `trace` finds a way exactly if there is one. It has the right ends, and each port reaches the
+  next.
 - `downstream` and `upstream` list just the connected ports that are on show.
-- `loops` lists a wire exactly if a signal can come back to it inside the wire's own definition. So a
-  wire from a box's output to its own input is listed exactly if that input reaches that output.
+- `loops` lists a wire exactly if a signal can come back to it inside the wire's own definition. So
+  a wire from a box's output to its own input is listed exactly if that input reaches that output.
   Each loop has all of that definition's wires that lead to each other, and a shortest path to an
   instance.
 
@@ -262,13 +300,14 @@ invalid library through, `apply` would panic before it stored anything.
 
 ## What's only tested
 tests/model.tests expands every instance and searches the result, with no summaries. It also says
-which definitions make a valid library. The tests compare random libraries and editing sessions
-with it, and with tests/edit_model.tests, which makes each edit the slow way. They also have
+which definitions make a valid library. The tests compare random libraries, calls and lists of
+edits with it, and with tests/edit_model.tests, which makes each edit the slow way. They also have
 examples. They cover what's proved above, and these, which aren't proved:
 - `primitive`, `patch`, `wire`, `input` and `output` describe what they're given.
-- A change is accepted exactly if it's valid, and a refusal names the fault.
+- A change is accepted exactly if it's valid and within the size limit, and a refusal names the
+  fault.
 - Each edit does what its table says, and `new_names` and `unique_definitions` are right. A list is
-  refused at its first bad edit, except that the limit of 2^30 is checked last (NOTES.md).
+  refused at its first bad edit, except that the size limit is checked last.
 - A list is refused for size exactly if it has no other fault and a patch is too large in its
   result. The refusal names such a patch, and an edit that took it over the limit.
   tests/size_sessions.tests compares random lists with a scale model.
