@@ -154,9 +154,7 @@ pub fn Layout.of(take definition: Definition, interface_of: fn(Str) -> Frozen<In
 
   var numbering = Numbering.of(definition)
   if definition.body is :patch(patch) {
-    for done, instance in patch.instances {
-      invariant are_placed(patch.instances[..done], numbering.placements)
-
+    for instance in patch.instances {
       used = interface_of(instance.definition) else fail :unknown_definition(instance.definition)
       numbering.place(instance, used)
     }
