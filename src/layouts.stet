@@ -175,7 +175,7 @@ fn Layout.numbered(take definition: Definition, take numbering: Numbering) -> La
   edges = numbering.edges_of(definition)
 
   // This comes before the graph is built, since a few wide instances can ask for a very large one.
-  if is_too_large(definition, numbering.placements.map((_, placement) => placement.interface)) {
+  if is_too_large(definition, at => numbering.placements.value_at(at).interface) {
     fail :too_large(definition.name)
   }
 
@@ -197,15 +197,21 @@ fn Layout.numbered(take definition: Definition, take numbering: Numbering) -> La
 }
 
 // The limit on a definition's size. Its graph has a node for each port and an edge for each
-// connection, and those are limited separately. `boxes` has the interface of each of its instances.
-pub fn is_too_large(definition: Definition, boxes: [Frozen<Interface>]) -> Bool {
-  own_connections = match definition.body {
-    :primitive(links) => links.size
-    :patch(patch) => patch.wires.size
+// connection, and those are limited separately. `interface_at` goes by an instance's position.
+pub fn is_too_large(definition: Definition, interface_at: fn(Size) -> read Interface) -> Bool {
+  var ports = definition.inputs.size + definition.outputs.size, connections = 0
+  match definition.body {
+    :primitive(links) => connections += links.size
+    :patch(patch) => {
+      connections += patch.wires.size
+      for at in 0..patch.instances.size {
+        used = interface_at(at)
+        ports += used.port_count()
+        connections += used.pair_count
+      }
+    }
   }
 
-  ports = definition.inputs.size + definition.outputs.size + boxes.sum(box => box.port_count())
-  connections = own_connections + boxes.sum(box => box.pair_count)
   ports > max_graph_size or connections > max_graph_size
 }
 

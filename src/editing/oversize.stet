@@ -47,7 +47,7 @@ type Interfaces = Map<Text, Frozen<Interface>>
 
 fn fits(definition: Definition, interfaces: Interfaces) -> Bool {
   :patch(patch) = definition.body else return true
-  not is_too_large(definition, patch.instances.map(box => interfaces[box.definition]))
+  not is_too_large(definition, at => interfaces[patch.instances[at].definition])
 }
 
 // Summarizes definitions that only use each other. One that's too large gets an empty summary.
